@@ -1,0 +1,100 @@
+// Reads a log's CSV into rows. No message quotes a cell that was refused, since a file that's given
+// by mistake may hold clinical content.
+import csv
+import time
+
+// A write's sequence number. As a position in a history, 0 is before the first write.
+pub type Seq = Int where it >= 0
+
+// Each promotion starts a branch. Two servers that can't reach each other may choose the same term,
+// so the server is part of the name.
+pub data BranchName { server: Text, term: Int }
+
+pub BranchName is Shown {
+  fn text(self) -> Text { "{@server}/{@term}" }
+}
+
+// Who sent a write, and what their system calls it. The reference may be empty.
+pub data Sender { department: Text, reference: Text }
+
+pub type Event = promote(Seq) | demote | write(Seq, Sender) | ack(Seq) | replicated(Seq)
+
+// `branch` is the one that was copied in a `replicated` row, and the server's own in any other.
+pub data Row { line: Int, time: Moment, server: Text, branch: BranchName, event: Event }
+
+pub data BadRow { line: Int, problem: Text }
+
+const columns: List<Text> = [
+  "time", "server", "event", "term", "seq", "source", "department", "reference",
+]
+
+table Kind   | unused_columns: List<Text> {
+  promote    | ["source", "department", "reference"]
+  demote     | ["seq", "source", "department", "reference"]
+  write      | ["source"]
+  ack        | ["source", "department", "reference"]
+  replicated | ["department", "reference"]
+}
+
+fn bad_row(reader: csv.Reader, problem: Str) -> BadRow { BadRow { line: reader.line, problem } }
+
+fn bad_csv(error: csv.ParseError) -> BadRow {
+  BadRow { line: error.line, problem: "{error.kind.message()}" }
+}
+
+fn optional_cell(reader: csv.Reader, column: Str) -> Text {
+  text = (reader.get(column) else panic("the header has every column")).trim()
+  for char in text.chars {
+    if char.is_unsafe_to_print() { fail bad_row(reader, "{column} has a control character") }
+  }
+
+  text
+}
+
+fn cell(reader: csv.Reader, column: Str) -> Text {
+  text = optional_cell(reader, column)
+  if text.is_empty() { fail bad_row(reader, "{column} is empty") }
+  text
+}
+
+fn number(reader: csv.Reader, column: Str) -> Seq {
+  if cell(reader, column).to_int() is some(value) and value >= 0 { return value }
+  fail bad_row(reader, "{column} must be a whole number from 0 to {Int.max_value()}")
+}
+
+fn parse_row(reader: csv.Reader) -> Row {
+  moment = time.parse(cell(reader, "time"))
+    else fail bad_row(reader, "time must be like 2027-01-06T02:10:00Z, with Z or an offset")
+  server = cell(reader, "server")
+  kind = Kind.from_name(cell(reader, "event"))
+    else fail bad_row(reader, "event must be promote, demote, write, ack or replicated")
+  for column in kind.unused_columns {
+    if not optional_cell(reader, column).is_empty() {
+      fail bad_row(reader, "{column} must be empty when the event is {kind.name}")
+    }
+  }
+
+  leader = if kind is :replicated { cell(reader, "source") } else { server }
+  branch = BranchName { server: leader, term: number(reader, "term") }
+  event: Event = match kind {
+    :promote => :promote(number(reader, "seq"))
+    :demote => :demote
+    :write => :write(number(reader, "seq"), Sender {
+      department: cell(reader, "department"),
+      reference: optional_cell(reader, "reference"),
+    })
+    :ack => :ack(number(reader, "seq"))
+    :replicated => :replicated(number(reader, "seq"))
+  }
+
+  Row { line: reader.line, time: moment, server, branch, event }
+}
+
+pub fn each_row(text: Str, handle: fn(Row) fails BadRow) {
+  var reader = csv.named_reader(text, ',') catch e { fail bad_csv(e) }
+  if reader.names.sorted() != columns.sorted() {
+    fail bad_row(reader, "the header must have just these columns: {columns.join(",")}")
+  }
+
+  while (reader.next() catch e { fail bad_csv(e) }) { handle(parse_row(reader)) }
+}
