@@ -1,0 +1,42 @@
+// The branching history of the data, as the logs tell it.
+import ./rows { BranchName, Sender, Seq }
+
+// An index into History.branches.
+pub type BranchId = Size
+
+// A place in one branch's history. A sequence number means nothing without its branch.
+pub data Position { branch: BranchId, seq: Seq }
+
+// A server led from `start` until `last_seen`, and had stopped by `ended_by`. Those two are equal
+// after a demotion, and apart after a crash. `ended_by` is none if it led when its log ended.
+pub data Tenure { start: Moment, last_seen: Moment, ended_by: Moment? }
+  where start <= last_seen <= (ended_by else last_seen)
+
+// What a branch's own leader logged. Its data was at `base` when it was promoted, and its own
+// writes are numbered above that. `held` is where its log had last put its data before then.
+pub data Leader { base: Seq, held: Position?, tenure: Tenure }
+
+pub data Branch {
+  name: BranchName,
+  leader: Leader?,  // This is none for a branch that only confirmations name.
+  tip: Seq,         // The highest number that any log shows on it.
+  last_confirmed: Moment? = none,
+}
+
+pub data Write { time: Moment, sender: Sender, is_acknowledged: Bool = false }
+
+pub data Server { last_time: Moment, holds: Position? = none }
+
+pub data History {
+  branches: List<Branch> = [],
+  writes: Map<Position, Write> = Map(),
+  servers: Map<Text, Server> = Map(),
+}
+
+// Whether its server still led it when that server's log ended.
+pub fn Branch.is_open(self) -> Bool { @leader is some(leader) and leader.tenure.ended_by is none }
+
+pub fn Branch.parent(self) -> BranchId? {
+  leader = try @leader
+  leader.held?.branch
+}

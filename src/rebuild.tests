@@ -1,0 +1,84 @@
+import ./samples { ack, acked_write, at, demote, history_of, promote, replicated, write }
+
+test "a promotion branches from what the server held, whichever log is read first" {
+  a = promote(0, "a", 1, 0) + write(1, "a", 1, 1) + write(2, "a", 1, 2)
+  b = replicated(1, "b", "a", 1, 1) + promote(9, "b", 2, 1)
+  branches = history_of([each(a + b, b + a)]).branches
+  parent = branches.find_where(branch => branch.name.server == "a") else panic("a led")
+  expect branches.size == 2 and branches[parent].tip == 2
+  expect branches[1 - parent].leader?.held == Position { branch: parent, seq: 1 }
+}
+
+test "two servers' writes stay apart, even with the same term and number" {
+  writes = history_of([
+    promote(0, "a", 1, 0),
+    promote(0, "b", 1, 0),
+    write(1, "a", 1, 1),
+    acked_write(1, "b", 1, 1),
+  ]).writes
+  expect writes.values().map(found => found.is_acknowledged) == [false, true]
+}
+
+test "a late or repeated acknowledgement belongs to the term that it names" {
+  writes = history_of([
+    promote(0, "a", 1, 0),
+    write(1, "a", 1, 1),
+    demote(2, "a", 1),
+    promote(3, "a", 2, 0),
+    write(4, "a", 2, 1),
+    ack(5, "a", 1, 1),
+    ack(6, "a", 1, 1),
+  ]).writes
+  expect writes.values().map(found => found.is_acknowledged) == [true, false]
+}
+
+test "a tenure ends at a demotion, by the server's next role, or not at all" {
+  (last_row, last_seen, ended_by) = each<(Text, Moment, Moment?)>(
+    (demote(9, "a", 1), at(9), at(9)),
+    (replicated(9, "a", "b", 2, 1), at(1), at(9)),
+    (promote(9, "a", 2, 1), at(1), at(9)),
+    (replicated(8, "b", "a", 1, 1) + promote(9, "b", 2, 1), at(1), none),
+  )
+  branches = history_of([promote(0, "a", 1, 0), write(1, "a", 1, 1), last_row]).branches
+  expect branches[0].leader?.tenure == Tenure { start: at(0), last_seen, ended_by }
+}
+
+test "a clock may step back within the uncertainty" {
+  branches = history_of([promote(10, "a", 1, 0), demote(8, "a", 1)]).branches
+  expect branches[0].leader?.tenure == Tenure { start: at(10), last_seen: at(10), ended_by: at(10) }
+}
+
+test "a row that can't follow the rows before it is refused" {
+  last_row = each(
+    write(7, "a", 1, 7),  // The clock steps back too far.
+    write(11, "a", 1, 6),
+    write(11, "a", 2, 7),
+    write(11, "b", 1, 7),
+    ack(11, "a", 1, 7),
+    ack(11, "b", 1, 6),
+    demote(11, "b", 1),
+    promote(11, "a", 1, 6),
+    replicated(11, "a", "a", 1, 6),
+  )
+  expect history_of([promote(0, "a", 1, 5), write(10, "a", 1, 6), last_row]) fails BadRow {
+    line: 4,
+    ..,
+  }
+}
+
+test "a write after a demotion is refused" {
+  expect history_of([promote(0, "a", 1, 0), demote(1, "a", 1), write(2, "a", 1, 1)]) fails BadRow {
+    line: 4,
+    ..,
+  }
+}
+
+test "empty logs, and branches that descend from each other, are refused" {
+  expect history_of([]) fails BadHistory.no_rows
+  expect history_of([
+    replicated(0, "a", "b", 2, 5),
+    promote(1, "a", 1, 5),
+    replicated(0, "b", "a", 1, 5),
+    promote(1, "b", 2, 5),
+  ]) fails BadHistory.own_ancestor(_)
+}
