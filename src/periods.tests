@@ -1,0 +1,120 @@
+import ./samples { at, demote, history_of, promote, replicated, write }
+
+// Each incident as "two 10..20 certain", with the samples' uncertainty of two seconds.
+fn found_in(lines: [Text]) -> List<Text> {
+  incidents(history_of(lines).branches, samples.uncertainty).map(incident => {
+    period = incident.period
+    kind = if incident.leaders is :nobody { "none" } else { "two" }
+    end = if period.end is some(until) { "{(until - at(0)).seconds()}" } else { "" }
+    why = if period.certainty is :possible(doubt) { doubt.name } else { "certain" }
+    "{kind} {(period.start - at(0)).seconds()}..{end} {why}"
+  })
+}
+
+test "a handover, on each side of the clock uncertainty" {
+  (promoted, expected) = each<(Int, List<Text>)>(
+    (7, ["two 7..10 certain"]),
+    (8, ["two 8..10 clocks"]),
+    (9, ["two 9..10 clocks", "none 9..10 clocks"]),
+    (10, ["two 10..10 clocks", "none 10..10 clocks"]),
+    (11, ["two 10..11 clocks", "none 10..11 clocks"]),
+    (12, ["none 10..12 clocks"]),
+    (13, ["none 10..13 certain"]),
+  )
+  expect found_in([
+    promote(0, "a", 1, 0),
+    demote(10, "a", 1),
+    promote(promoted, "b", 2, 0),
+    write(30, "b", 2, 1),
+  ]) == expected
+}
+
+test "one leader alone has no incident, and never overlaps itself" {
+  expect found_in([promote(0, "a", 1, 0), replicated(60, "b", "a", 1, 0)]) == []
+  expect found_in([promote(0, "a", 1, 0), demote(5, "a", 1), promote(5, "a", 2, 0)]) == []
+}
+
+test "a leader that goes silent may be down, or may still lead" {
+  crash =
+    promote(0, "a", 1, 0) + write(5, "a", 1, 1) + promote(20, "b", 2, 1) + write(60, "b", 2, 2)
+  expect found_in([crash]) == ["none 5..20 silent_leader", "two 20.. silent_leader"]
+  expect found_in([crash, replicated(40, "a", "b", 2, 1)])
+    == ["none 5..20 silent_leader", "two 20..40 silent_leader"]
+  expect found_in([crash, write(30, "a", 1, 2), replicated(40, "a", "b", 2, 1)])
+    == ["two 20..30 certain", "two 30..40 silent_leader"]
+}
+
+test "three leaders are reported in pairs, and the logs may end with none" {
+  expect found_in([
+    promote(0, "a", 1, 0) + demote(100, "a", 1),
+    promote(10, "b", 2, 0) + demote(30, "b", 2),
+    promote(20, "c", 3, 0) + demote(40, "c", 3),
+    promote(60, "c", 4, 0) + demote(61, "c", 4),
+  ])
+    == [
+      "two 10..30 certain", "two 20..40 certain", "two 20..30 certain", "two 60..61 clocks",
+      "none 100.. certain",
+    ]
+}
+
+test "a gap is only possible if a leader's log is missing" {
+  expect found_in([
+    promote(0, "a", 1, 0),
+    demote(10, "a", 1),
+    replicated(30, "a", "b", 2, 5),
+    promote(50, "a", 3, 5),
+  ]) == ["none 10..50 missing_log"]
+}
+
+test "with perfect clocks, a second leader is reported even if it lasted no time" {
+  lines = [promote(0, "a", 1, 0), write(9, "a", 1, 1), promote(5, "b", 2, 0), demote(5, "b", 2)]
+  expect incidents(history_of(lines).branches, 0s).map(incident => incident.period)
+    == [Period { start: at(5), end: at(5), certainty: :possible(:clocks) }]
+}
+
+type Node = a | b | c
+type Pause = Int where 1 <= it <= 5
+type Skew = Int where -1 <= it <= 1
+
+// Each step promotes or demotes one server. The model counts the true leaders in every second.
+test "the periods agree with what really happened" (steps: List<(Node, Pause)>, skews: [Skew; 3]) {
+  var lines = List<Text>(), terms = Map<Node, Int>(), leader_counts = List<Int>()
+  for term, (node, pause) in steps {
+    clock = leader_counts.size + skews[Int(node)]
+    if terms.swap_remove(node) is some(led) {
+      lines.push(demote(clock, node.name, led))
+    } else {
+      terms[node] = term
+      lines.push(promote(clock, node.name, term, 0))
+    }
+
+    // The first reign is a long one, since nothing is reported before the first promotion.
+    leader_counts.grow_by(if term == 0 { 9 } else { pause }, terms.size)
+  }
+
+  if lines.is_empty() { return }
+  for node, term in terms {
+    lines.push(demote(leader_counts.size + skews[Int(node)], node.name, term))
+  }
+
+  leader_counts.grow_by(3, 0)
+  found = incidents(history_of(lines).branches, samples.uncertainty)
+  for second, count in leader_counts {
+    now = at(second) + 500ms
+    if count != 1 {
+      expect found.any(
+        it => it.period.has(now, margin: 1s) and (it.leaders is :nobody) == (count == 0)
+      )
+    }
+
+    for incident in found {
+      if incident.period.certainty is :certain and incident.period.has(now, margin: -1s) {
+        expect if incident.leaders is :nobody { count == 0 } else { count >= 2 }
+      }
+    }
+  }
+}
+
+fn Period.has(self, moment: Moment, margin: Duration) -> Bool {
+  @start - margin < moment and (@end is not some(end) or moment < end + margin)
+}
