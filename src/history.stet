@@ -21,6 +21,7 @@ pub data Branch {
   leader: Leader?,  // This is none for a branch that only confirmations name.
   tip: Seq,         // The highest number that any log shows on it.
   last_confirmed: Moment? = none,
+  was_demoted: Bool = false,
 }
 
 pub data Write { time: Moment, sender: Sender, is_acknowledged: Bool = false }

@@ -43,6 +43,7 @@ fn Rebuilder.add_row(edit self, row: Row) {
     :demote => {
       if not @see_leading(id, now) { fail not_leading(row) }
       @stop_leading(row.server, server)
+      @history.branches[id].was_demoted = true
     }
     :write(seq, sender) => {
       if not @see_leading(id, now) { fail not_leading(row) }
