@@ -5,7 +5,7 @@ import ./rows { Seq }
 
 // The numbers above `base` are the branch's own writes. Those through `confirmed` were copied from
 // one of the `sources`, and the logs don't say where the rest came from.
-pub data Ancestry { base: Seq, confirmed: Seq, sources: List<BranchId> }
+pub data Ancestry { base: Seq, confirmed: Seq, sources: List<BranchId> } where confirmed <= base
 
 pub fn ancestries(branches: [Branch], uncertainty: Duration) -> List<Ancestry> {
   branches.map(branch => ancestry_of(branch, branches, uncertainty))
