@@ -1,17 +1,23 @@
 // Works out where each branch's data may have come from. Usually that's just the parent that its
 // server's log names, but a log can lag behind the data.
-import ./history { Branch, BranchId, Leader }
+import ./history { Branch, BranchId, History, Leader }
 import ./rows { Seq }
 
 // The numbers above `base` are the branch's own writes. Those through `confirmed` were copied from
 // one of the `sources`, and the logs don't say where the rest came from.
 pub data Ancestry { base: Seq, confirmed: Seq, sources: List<BranchId> } where confirmed <= base
 
-pub fn ancestries(branches: [Branch], uncertainty: Duration) -> List<Ancestry> {
-  branches.map(branch => ancestry_of(branch, branches, uncertainty))
+pub fn ancestries(logged: History, uncertainty: Duration) -> List<Ancestry> {
+  has_every_log = logged.branches.all(branch => logged.has_log_of(branch))
+  logged.branches.map(branch => ancestry_of(branch, logged.branches, uncertainty, has_every_log))
 }
 
-fn ancestry_of(branch: Branch, branches: [Branch], uncertainty: Duration) -> Ancestry {
+fn ancestry_of(
+  branch: Branch,
+  branches: [Branch],
+  uncertainty: Duration,
+  has_every_log: Bool,
+) -> Ancestry {
   leader = branch.leader else return unknown_through(Int.max_value())
   held = leader.held else return unknown_through(leader.base)
   base = leader.base
@@ -19,7 +25,9 @@ fn ancestry_of(branch: Branch, branches: [Branch], uncertainty: Duration) -> Anc
     return Ancestry { base, confirmed: base, sources: [held.branch] }
   }
 
-  // The data moved after the log last placed it. It may even have been rewound onto another branch.
+  // The data moved after the log last placed it. It may even have been rewound onto another branch,
+  // and a server whose log is missing could have supplied anything.
+  if not has_every_log { return unknown_through(base) }
   var sources = suppliers(leader, branches, uncertainty)
   if sources.is_empty() and base > held.seq { return unknown_through(base) }
   sources.push_unique(held.branch)

@@ -5,9 +5,9 @@ const start: Text =
   promote(0, "a", 1, 0) + write(1, "a", 1, 1) + write(2, "a", 1, 2) + write(3, "a", 1, 3)
 
 fn ancestry_of_b(lines: [Text]) -> Ancestry {
-  branches = history_of([start, lines.join("")]).branches
-  id = branches.find_where(branch => branch.name.server == "b") else panic("b was promoted")
-  ancestries(branches, samples.uncertainty)[id]
+  logged = history_of([start, lines.join("")])
+  id = logged.branches.find_where(branch => branch.name.server == "b") else panic("b was promoted")
+  ancestries(logged, samples.uncertainty)[id]
 }
 
 test "a promotion inherits only what was confirmed and kept" {
@@ -25,6 +25,12 @@ test "data that moved unlogged may be from any earlier branch that reached its n
   rival = promote(rival_start, "c", 2, 1) + write(rival_start, "c", 2, 3)
   expect ancestry_of_b([rival, replicated(2, "b", "a", 1, 2), promote(20, "b", 3, 3)]).sources
     == sources
+}
+
+test "data that moved unlogged is unknown while a server's log is missing" {
+  (base, confirmed) = each((2, 2), (3, 0))
+  b = replicated(2, "b", "a", 1, 2) + promote(20, "b", 2, base)
+  expect ancestry_of_b([replicated(5, "c", "absent", 9, 1), b]).confirmed == confirmed
 }
 
 test "a number that no log shows can be from a crashed leader, but not from a demoted one" {

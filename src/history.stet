@@ -34,6 +34,9 @@ pub data History {
   servers: Map<Text, Server> = Map(),
 }
 
+// Whether the log of the server that led this branch was given.
+pub fn History.has_log_of(self, branch: Branch) -> Bool { @servers.has(branch.name.server) }
+
 // Whether its server still led it when that server's log ended.
 pub fn Branch.is_open(self) -> Bool { @leader is some(leader) and leader.tenure.ended_by is none }
 

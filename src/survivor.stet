@@ -10,7 +10,7 @@ pub fn candidates(logged: History, uncertainty: Duration) -> List<BranchId> {
   var found = List<BranchId>()
   for id, branch in logged.branches {
     outlived_them = open_until is not some(until) or last_sign_of_life(branch) - until > uncertainty
-    has_no_log = not logged.servers.has(branch.name.server)
+    has_no_log = not logged.has_log_of(branch)
     if branch.is_open() or (held.has(id) and (outlived_them or has_no_log)) { found.push(id) }
   }
 

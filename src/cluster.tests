@@ -1,0 +1,103 @@
+// A simulated cluster whose servers really hold data, and log only some of what they do. It knows
+// nothing about branches: a write survived if its reference is in the last leader's data.
+import random
+import ./samples
+
+pub data Faults {
+  late_confirmations: Bool,  // A standby gets ahead of its log.
+  unlogged_rewinds: Bool,    // A standby drops data, or changes leader, and doesn't log it.
+  lost_log: Bool,            // One server's log isn't given.
+}
+
+pub data Night { logs: List<Text>, acknowledged: List<Text>, kept: List<Text> }
+
+data Node {
+  name: Text,
+  skew: Int,
+  stored: List<Text> = [],
+  logged_size: Int = 0,
+  term: Int = 0,  // Each server counts for itself, so terms often collide.
+  is_leader: Bool = false,
+  log: Text = "",
+  acknowledged: List<Text> = [],
+}
+
+fn Node.promote(edit self, now: Int) {
+  @term += 1
+  @is_leader = true
+  @logged_size = @stored.size
+  @log += samples.promote(now + @skew, @name, @term, @stored.size)
+}
+
+fn Node.demote(edit self, now: Int) {
+  if @is_leader { @log += samples.demote(now + @skew, @name, @term) }
+  @is_leader = false
+}
+
+fn Node.write(edit self, now: Int, reference: Str, is_acknowledged: Bool) {
+  @stored.push(reference)
+  @logged_size = @stored.size
+  @log += samples.write(now + @skew, @name, @term, @stored.size, "Lab,{reference}")
+  if is_acknowledged {
+    @log += samples.ack(now + @skew, @name, @term, @stored.size)
+    @acknowledged.push(reference)
+  }
+}
+
+// A leader that does this has crashed, and come back as a standby.
+fn Node.copy_from(edit self, now: Int, leader: Node, size: Int, faults: Faults?) {
+  copied = copy leader.stored[..size]
+  is_rewind = copied.first_items(@stored.size) != @stored
+  is_unlogged = faults is some(on)
+    and if is_rewind { on.unlogged_rewinds } else { on.late_confirmations }
+
+  // Nobody could notice an unlogged change that ends at the very number that was last logged.
+  if @is_leader or not is_unlogged or size == @logged_size {
+    @log += samples.replicated(now + @skew, @name, leader.name, leader.term, size)
+    @logged_size = size
+  }
+
+  @stored = copied
+  @is_leader = false
+}
+
+pub fn run_night(seed: Int, faults: Faults) -> Night {
+  var rng = random.new(seed), now = 0
+  var nodes =
+    List.filled_by(rng.between(2, 4), n => Node { name: "s{n}", skew: rng.between(-1, 1) })
+  nodes[0].promote(now)
+  for step in 0..rng.below(120) {
+    now += rng.below(3)
+    other = copy nodes[rng.below(nodes.size)]
+    edit node = nodes[rng.below(nodes.size)]
+    match rng.below(20) {
+      0 => node.promote(now)
+      1 => node.demote(now)
+      2..=11 => if node.is_leader { node.write(now, "w{step}", rng.chance(0.9)) }
+      else => if other.is_leader
+          and other.name != node.name
+          and (not node.is_leader or rng.chance(0.2)) {
+        size = max(other.stored.size - rng.below(3), 0)
+        node.copy_from(now, other, size, if rng.chance(0.5) { faults } else { none })
+      }
+    }
+  }
+
+  // By morning, one server is in charge.
+  rng.shuffle(edit nodes)
+  for at in 1..nodes.size { nodes[at].demote(now) }
+  if not nodes[0].is_leader { nodes[0].promote(now) }
+  nodes[0].write(now, "last", true)
+
+  // Nobody could notice an unlogged rewind onto a server that no given log even names.
+  lost = nodes.size - 1
+  is_named = nodes[..lost].any(node => node.log.contains(nodes[lost].name))
+  if faults.lost_log and (is_named or not faults.unlogged_rewinds) { nodes.truncate(lost) }
+  kept = nodes[0].stored
+  rng.shuffle(edit nodes)
+  Night {
+    logs: nodes.map(node => node.log),
+    acknowledged: nodes.flat_map(node => node.acknowledged),
+    kept,
+  }
+}
