@@ -44,6 +44,10 @@ pub fn examine(take logged: History, uncertainty: Uncertainty, stated: BranchId?
   }
 }
 
+pub fn Audit.needs_attention(self) -> Bool {
+  @acknowledged.any(entry => entry.fate is not :surviving)
+}
+
 fn entries(writes: Map<Position, Write>, evidence: Evidence, is_acknowledged: Bool) -> List<Entry> {
   claim every position: Position {
     result.count(entry => entry.position == position)

@@ -40,7 +40,17 @@ pub fn History.has_log_of(self, branch: Branch) -> Bool { @servers.has(branch.na
 // Whether its server still led it when that server's log ended.
 pub fn Branch.is_open(self) -> Bool { @leader is some(leader) and leader.tenure.ended_by is none }
 
+pub fn Branch.last_sign_of_life(self) -> Moment {
+  if @leader is some(leader) { return leader.tenure.last_seen }
+  @last_confirmed else panic("a branch comes from a promotion or a confirmation")
+}
+
 pub fn Branch.parent(self) -> BranchId? {
   leader = try @leader
   leader.held?.branch
+}
+
+// How the report names a write, as in "db-a/7 #103".
+pub fn History.label(self, position: Position) -> Text {
+  "{@branches[position.branch].name} #{position.seq}"
 }

@@ -1,23 +1,22 @@
 // Finds the branch that survived, or the branches between which the logs can't decide.
-import ./history { Branch, BranchId, History }
+import ./history { BranchId, History }
 
 // A branch that's still led when its log ends may have survived. So may one that a server is left
 // holding, if it outlived all of those, since their leaders may have died, or if its own leader's
 // log is missing.
 pub fn candidates(logged: History, uncertainty: Duration) -> List<BranchId> {
-  open_until = logged.branches.filter(branch => branch.is_open()).map(last_sign_of_life).max()
+  open_until = logged.branches
+    .filter(branch => branch.is_open())
+    .map(branch => branch.last_sign_of_life())
+    .max()
   held = Set.of(logged.servers.filter_map((_, server) => server.holds?.branch))
   var found = List<BranchId>()
   for id, branch in logged.branches {
-    outlived_them = open_until is not some(until) or last_sign_of_life(branch) - until > uncertainty
+    outlived_them =
+      open_until is not some(until) or branch.last_sign_of_life() - until > uncertainty
     has_no_log = not logged.has_log_of(branch)
     if branch.is_open() or (held.has(id) and (outlived_them or has_no_log)) { found.push(id) }
   }
 
   found
-}
-
-fn last_sign_of_life(branch: Branch) -> Moment {
-  if branch.leader is some(leader) { return leader.tenure.last_seen }
-  branch.last_confirmed else panic("a branch comes from a promotion or a confirmation")
 }

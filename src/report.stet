@@ -1,0 +1,151 @@
+// Writes an audit for people to read.
+import unicode
+import ./audit { Audit, Entry }
+import ./fates { Fate, Reason }
+import ./history { Branch, BranchId, History, Leader }
+import ./periods { Certainty, Incident }
+
+pub fn text(found: Audit) -> Text {
+  var out = summary(found)
+  out += section("BRANCHES", branch_table(found))
+  out += section("PERIODS WITH TWO LEADERS OR NONE", columns(found.incidents.map(incident_row)))
+  for status in Status.all {
+    entries = found.acknowledged.filter(entry => status_of(entry.fate) == status)
+    out += section(status.heading, by_department(found, entries))
+  }
+
+  if not found.unacknowledged.is_empty() {
+    heading = "NOT ACKNOWLEDGED: no log shows that the sender was told these were saved"
+    out += section(heading, by_department(found, found.unacknowledged))
+  }
+
+  out
+}
+
+table Status   | heading: Str {
+  stranded     | "STRANDED: these departments must resend these writes"
+  undetermined | "UNDETERMINED: look for these in the database, and resend any that are missing"
+  surviving    | "SURVIVING: nothing to do"
+}
+
+table status_of(fate: Fate) -> Status {
+  :stranded        => :stranded
+  :undetermined(_) => :undetermined
+  :surviving       => :surviving
+}
+
+table explain(reason: Reason) -> Str {
+  :unconfirmed    => "no confirmation shows whose write the survivor holds at this number"
+  :rival_branches => "the survivor may hold this branch or another at this number"
+}
+
+table describe(certainty: Certainty) -> Str {
+  :certain                  => "certain"
+  :possible(:clocks)        => "possible: within the clock uncertainty"
+  :possible(:silent_leader) => "possible: a leader was silent, and may have been down"
+  :possible(:missing_log)   => "possible: a leader's log is missing"
+}
+
+fn section(heading: Str, body: Str) -> Text {
+  "\n{heading}\n{if body.is_empty() { "  none\n" } else { body }}"
+}
+
+// The empty first column indents the table.
+fn columns(take lines: List<List<Text>>) -> Text {
+  for edit cells in lines { cells.insert(0, "") }
+  unicode.format_table(lines, [])
+}
+
+fn summary(found: Audit) -> Text {
+  two_leaders = found.incidents.filter(incident => incident.leaders is :two(_, _))
+  no_leader = found.incidents.filter(incident => incident.leaders is :nobody)
+  """
+    Surviving branch: {survivor_text(found)}
+    Acknowledged writes: {found.acknowledged.size} ({fate_counts(found.acknowledged)})
+    Periods with two leaders: {certainty_counts(two_leaders)}
+    Periods with no leader: {certainty_counts(no_leader)}
+    Times are in UTC. Two servers' clocks may differ by up to {found.uncertainty}.
+
+    """
+}
+
+fn survivor_text(found: Audit) -> Text {
+  names = found.survivors.map(id => "{found.history.branches[id].name}").sorted()
+  [name] = names else return "undetermined, {names.join(" or ")} (name it with --survivor)"
+  if found.is_survivor_stated { "{name} (as stated by --survivor)" } else { name }
+}
+
+fn fate_counts(entries: [Entry]) -> Text {
+  Status.all
+    .map(status => "{entries.count(entry => status_of(entry.fate) == status)} {status.name}")
+    .join(", ")
+}
+
+fn certainty_counts(incidents: [Incident]) -> Text {
+  certain = incidents.count(incident => incident.period.certainty is :certain)
+  "{certain} certain, {incidents.size - certain} possible"
+}
+
+fn branch_table(found: Audit) -> Text {
+  branches = found.history.branches.sorted_by(branch => {
+    (
+      branch.leader?.tenure.start else branch.last_sign_of_life(),
+      branch.name.server[..],
+      branch.name.term,
+    )
+  })
+
+  header: List<Text> = ["branch", "promoted", "led until", "starts after"]
+  columns([header] + branches.map(branch => branch_row(found.history, branch)))
+}
+
+fn branch_row(logged: History, branch: Branch) -> List<Text> {
+  leader = branch.leader else return ["{branch.name}", "unknown", "unknown", "unknown"]
+  tenure = leader.tenure
+  ending = if branch.was_demoted { "demoted" } else { "or later" }
+  ["{branch.name}", "{tenure.start}", "{tenure.last_seen} ({ending})", fork_text(logged, leader)]
+}
+
+fn fork_text(logged: History, leader: Leader) -> Text {
+  held = leader.held else return "#{leader.base}, from before its log begins"
+  if held.seq == leader.base { return logged.label(held) }
+  "#{leader.base}, last known to hold {logged.label(held)}"
+}
+
+fn incident_row(incident: Incident) -> List<Text> {
+  period = incident.period
+  leaders = match incident.leaders {
+    :two(first, second) => "two leaders, {first} and {second}"
+    :nobody => "no leader"
+  }
+
+  until = if period.end is some(end) {
+    "{end} ({end - period.start})"
+  } else {
+    "the end of the logs"
+  }
+
+  ["{period.start} to {until}", leaders, describe(period.certainty)]
+}
+
+fn by_department(found: Audit, entries: [Entry]) -> Text {
+  var out = ""
+  groups = entries.group_by(entry => entry.write.sender.department)
+  for department in groups.keys().sorted() {
+    group = groups[department]
+    out += "{department}: {group.size.with_noun("write", "writes")}\n"
+    out += columns(group.map(entry => write_row(found, entry)))
+  }
+
+  out
+}
+
+fn write_row(found: Audit, entry: Entry) -> List<Text> {
+  write = entry.write
+  [found.history.label(entry.position), "{write.time}", write.sender.reference, remark(entry)]
+}
+
+fn remark(entry: Entry) -> Text {
+  if not entry.write.is_acknowledged { return status_of(entry.fate).name }
+  if entry.fate is :undetermined(reason) { explain(reason) } else { "" }
+}
