@@ -4,6 +4,7 @@ import ./fates { Evidence, Fate }
 import ./history { BranchId, History, Position, Write }
 import ./periods { Incident }
 import ./survivor
+import ./warnings { Warning }
 
 pub type Uncertainty = Duration where it >= 0s, "can't be negative"
 
@@ -15,6 +16,7 @@ pub data Audit {
   survivors: List<BranchId>,  // There are several if the logs can't decide.
   is_survivor_stated: Bool,
   incidents: List<Incident>,
+  warnings: List<Warning>,
   acknowledged: List<Entry>,
   unacknowledged: List<Entry>,
 }
@@ -26,11 +28,8 @@ pub fn examine(take logged: History, uncertainty: Uncertainty, stated: BranchId?
       == if (old logged).writes.get(position)?.is_acknowledged == true { 1 } else { 0 }
   }
 
-  survivors: List<BranchId> = if stated is some(id) {
-    [id]
-  } else {
-    survivor.candidates(logged, uncertainty)
-  }
+  candidates = survivor.candidates(logged, uncertainty)
+  survivors: List<BranchId> = if stated is some(id) { [id] } else { candidates }
 
   evidence = Evidence { ancestries: ancestry.ancestries(logged, uncertainty), survivors }
   Audit {
@@ -38,6 +37,7 @@ pub fn examine(take logged: History, uncertainty: Uncertainty, stated: BranchId?
     survivors,
     is_survivor_stated: stated is not none,
     incidents: periods.incidents(logged.branches, uncertainty),
+    warnings: warnings.find(logged, uncertainty, candidates, survivors),
     acknowledged: entries(logged.writes, evidence, is_acknowledged: true),
     unacknowledged: entries(logged.writes, evidence, is_acknowledged: false),
     history: logged,
@@ -45,7 +45,9 @@ pub fn examine(take logged: History, uncertainty: Uncertainty, stated: BranchId?
 }
 
 pub fn Audit.needs_attention(self) -> Bool {
-  @acknowledged.any(entry => entry.fate is not :surviving)
+  not @warnings.is_empty()
+    or @survivors.size > 1
+    or @acknowledged.any(entry => entry.fate is not :surviving)
 }
 
 fn entries(writes: Map<Position, Write>, evidence: Evidence, is_acknowledged: Bool) -> List<Entry> {

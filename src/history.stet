@@ -26,11 +26,14 @@ pub data Branch {
 
 pub data Write { time: Moment, sender: Sender, is_acknowledged: Bool = false }
 
+pub data Confirmation { position: Position, time: Moment }
+
 pub data Server { last_time: Moment, holds: Position? = none }
 
 pub data History {
   branches: List<Branch> = [],
   writes: Map<Position, Write> = Map(),
+  confirmations: List<Confirmation> = [],
   servers: Map<Text, Server> = Map(),
 }
 

@@ -30,6 +30,14 @@ test "the exit code is 0 if every write survived" with scenarios {
   })
 }
 
+test "a hole in a log gets a warning, and the exit code 1" with scenarios {
+  with_tool(() => {
+    ran = run_on([promote(0, "a", 1, 0), acked_write(1, "a", 1, 3)])
+    expect ran.exit_code == 1
+    expect ran.stdout.contains("WARNINGS\n  a/1: no row shows 2 of its writes, starting with #1\n")
+  })
+}
+
 test "--survivor decides between two leaders" with scenarios {
   lines = [
     promote(0, "a", 1, 0) + acked_write(1, "a", 1, 1) + acked_write(20, "a", 1, 2),

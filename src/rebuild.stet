@@ -1,6 +1,8 @@
 // Replays each server's rows in the order that it logged them. Rows of different servers may come
 // in any order, since no clock is trusted to say which branch came from which.
-import ./history { Branch, BranchId, History, Leader, Position, Server, Tenure, Write }
+import ./history {
+  Branch, BranchId, Confirmation, History, Leader, Position, Server, Tenure, Write,
+}
 import ./rows { BadRow, BranchName, Row, Sender, Seq }
 
 pub type Rebuilder { uncertainty: Duration, history: History, ids: Map<BranchName, BranchId> }
@@ -102,6 +104,7 @@ fn Rebuilder.promote(edit self, row: Row, id: BranchId, base: Seq, server: Serve
 
 fn Rebuilder.confirm(edit self, position: Position, now: Moment) {
   @extend_tip(position)
+  @history.confirmations.push(Confirmation { position, time: now })
   edit branch = @history.branches[position.branch]
   branch.last_confirmed = max(branch.last_confirmed else now, now)
 }

@@ -4,9 +4,15 @@ import ./audit { Audit, Entry }
 import ./fates { Fate, Reason }
 import ./history { Branch, BranchId, History, Leader }
 import ./periods { Certainty, Incident }
+import ./warnings { Warning }
 
 pub fn text(found: Audit) -> Text {
   var out = summary(found)
+  if not found.warnings.is_empty() {
+    lines = found.warnings.map(warning => "  {warning_text(found.history, warning)}\n")
+    out += section("WARNINGS", lines.sorted().join(""))
+  }
+
   out += section("BRANCHES", branch_table(found))
   out += section("PERIODS WITH TWO LEADERS OR NONE", columns(found.incidents.map(incident_row)))
   for status in Status.all {
@@ -84,6 +90,20 @@ fn fate_counts(entries: [Entry]) -> Text {
 fn certainty_counts(incidents: [Incident]) -> Text {
   certain = incidents.count(incident => incident.period.certainty is :certain)
   "{certain} certain, {incidents.size - certain} possible"
+}
+
+fn warning_text(logged: History, warning: Warning) -> Text {
+  problem = match warning.concern {
+    :no_promotion => "its leader's log is missing, so its writes can't be listed"
+    :missing_writes(count, first) => "no row shows {count} of its writes, starting with #{first}"
+    :unknown_start(seq) => "it starts after #{seq}, which no log shows being written"
+    :log_stops => "its log stops while it's leading, so later writes may be missing"
+    :confirmed_early(lead) =>
+      "a confirmation is {lead} early, so the clocks differ more than stated"
+    :unlikely_survivor => "it's the stated survivor, but the logs point to another branch"
+  }
+
+  "{logged.branches[warning.branch].name}: {problem}"
 }
 
 fn branch_table(found: Audit) -> Text {

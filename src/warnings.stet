@@ -1,0 +1,82 @@
+// Finds signs that the logs are incomplete, or disagree with what the user stated. A write that no
+// log shows can't be listed, so without these a report could look cleaner than the night was.
+import ./history { Branch, BranchId, History }
+import ./rows { Seq }
+
+pub type Concern =
+  | no_promotion  // Only confirmations name the branch.
+  | missing_writes(count: Int, first: Seq)
+  | unknown_start(Seq)         // It was promoted at a number that nobody logged writing.
+  | log_stops                  // Its leader may have gone on writing.
+  | confirmed_early(Duration)  // A write was confirmed this long before it was made.
+  | unlikely_survivor
+
+pub data Warning { branch: BranchId, concern: Concern }
+
+// `candidates` are the survivors by the logs alone, and `survivors` the ones that the audit uses.
+pub fn find(
+  logged: History,
+  uncertainty: Duration,
+  candidates: [BranchId],
+  survivors: [BranchId],
+) -> List<Warning> {
+  numbers = written_numbers(logged)
+  leads = confirmation_leads(logged)
+  var found = List<Warning>()
+  for id, branch in logged.branches {
+    var concerns = List<Concern>()
+    if branch.leader is none { concerns.push(:no_promotion) }
+    if missing_writes(branch, numbers[id]) is some(concern) { concerns.push(concern) }
+    if unknown_start(branch, logged.branches) is some(concern) { concerns.push(concern) }
+    if branch.is_open() and not survivors.has(id) { concerns.push(:log_stops) }
+    if leads[id] > uncertainty { concerns.push(:confirmed_early(leads[id])) }
+    if survivors.has(id) and not candidates.has(id) { concerns.push(:unlikely_survivor) }
+    for concern in concerns { found.push(Warning { branch: id, concern }) }
+  }
+
+  found
+}
+
+// For each branch, the numbers of its writes, which are logged in rising order.
+fn written_numbers(logged: History) -> List<List<Seq>> {
+  var numbers = logged.branches.map(_ => List<Seq>())
+  for position, _ in logged.writes { numbers[position.branch].push(position.seq) }
+  numbers
+}
+
+fn missing_writes(branch: Branch, numbers: [Seq]) -> Concern? {
+  base = (try branch.leader).base
+  count = branch.tip - base - numbers.size
+  if count == 0 { return none }
+  var whole_through = base
+  for seq in numbers {
+    if seq - whole_through > 1 { break }
+    whole_through = seq
+  }
+
+  :missing_writes(count, whole_through + 1)
+}
+
+fn unknown_start(branch: Branch, branches: [Branch]) -> Concern? {
+  leader = try branch.leader
+  if leader.base <= (try leader.held).seq { return none }
+  was_written = branches.any(other => {
+    other.tip >= leader.base and (other.leader is not some(writer) or writer.base < leader.base)
+  })
+
+  if was_written { none } else { :unknown_start(leader.base) }
+}
+
+// For each branch, the most by which a confirmation's time comes before that of what it confirms.
+fn confirmation_leads(logged: History) -> List<Duration> {
+  var leads = logged.branches.map(_ => 0s)
+  for confirmation in logged.confirmations {
+    id = confirmation.position.branch
+    promoted = logged.branches[id].leader?.tenure.start
+    if (logged.writes.get(confirmation.position)?.time else promoted) is some(made) {
+      leads[id] = max(leads[id], made - confirmation.time)
+    }
+  }
+
+  leads
+}

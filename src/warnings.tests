@@ -1,0 +1,34 @@
+import ./audit
+import ./samples { demote, history_of, promote, replicated, write }
+
+// Branch 0 is a/1, which starts after 100.
+fn concerns(lines: [Text], stated: BranchId? = none) -> List<Concern> {
+  logged = history_of([promote(0, "a", 1, 100), lines.join("")])
+  audit.examine(logged, samples.uncertainty, stated).warnings.map(warning => warning.concern)
+}
+
+test "numbers that are skipped, or confirmed but never logged, are missing" {
+  expect concerns([write(1, "a", 1, 101), write(2, "a", 1, 102)]) == []
+  expect concerns([write(1, "a", 1, 101), write(2, "a", 1, 104)]) == [:missing_writes(2, 102)]
+  expect concerns([replicated(1, "b", "a", 1, 101)]) == [:missing_writes(1, 101)]
+  expect concerns([write(1, "a", 1, Int.max_value())])
+    == [:missing_writes(Int.max_value() - 101, 101)]
+}
+
+test "a leader whose log wasn't given is noticed, by its name or by its writes" {
+  expect concerns([demote(1, "a", 1), replicated(9, "a", "b", 2, 105)]) == [:no_promotion]
+  expect concerns([demote(1, "a", 1), promote(9, "a", 3, 105)]) == [:unknown_start(105)]
+}
+
+test "a confirmation can't come before its write by more than the clocks differ" {
+  expect concerns([write(10, "a", 1, 101), replicated(8, "b", "a", 1, 101)]) == []
+  expect concerns([write(10, "a", 1, 101), replicated(7, "b", "a", 1, 101)])
+    == [:confirmed_early(3s)]
+  expect concerns([replicated(-5, "b", "a", 1, 100)]) == [:confirmed_early(5s)]
+}
+
+test "a stated survivor is compared with the logs" {
+  expect concerns([promote(9, "b", 2, 100)], stated: 1) == [:log_stops]
+  expect concerns([demote(5, "a", 1), promote(9, "b", 2, 100)], stated: 0)
+    == [:unlikely_survivor, :log_stops]
+}
