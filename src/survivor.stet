@@ -14,7 +14,7 @@ pub fn candidates(logged: History, uncertainty: Duration) -> List<BranchId> {
   for id, branch in logged.branches {
     outlived_them =
       open_until is not some(until) or branch.last_sign_of_life() - until > uncertainty
-    has_no_log = not logged.has_log_of(branch)
+    has_no_log = branch.leader is none
     if branch.is_open() or (held.has(id) and (outlived_them or has_no_log)) { found.push(id) }
   }
 

@@ -29,5 +29,6 @@ test "with no leader left, the candidates are what the servers hold" {
 test "a leader whose log is missing may still lead, if a server is left following it" {
   following = replicated(5, "c", "b", 2, 5) + write(30, "a", 1, 1)
   expect names([following]) == ["a/1", "b/2"]
+  expect names([following, replicated(1, "b", "a", 1, 0)]) == ["a/1", "b/2"]
   expect names([following, replicated(31, "c", "a", 1, 1)]) == ["a/1"]
 }
