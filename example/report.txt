@@ -16,7 +16,7 @@ PERIODS WITH TWO LEADERS OR NONE
 
 STRANDED: these departments must resend these writes
 Laboratory: 1 write
-  db-a/7 #104  2027-01-06T02:12:40.000Z  LAB-18
+  db-a/7 #104  2027-01-06T02:12:40.000Z  LAB-18  check first: the same reference survives as db-b/8 #104
 Pharmacy: 1 write
   db-a/7 #103  2027-01-06T02:11:05.000Z  RX-502
 

@@ -3,6 +3,7 @@ import ./ancestry
 import ./fates { Evidence, Fate }
 import ./history { BranchId, History, Position, Write }
 import ./periods { Incident }
+import ./rows { Sender }
 import ./survivor
 import ./warnings { Warning }
 
@@ -19,6 +20,7 @@ pub data Audit {
   warnings: List<Warning>,
   acknowledged: List<Entry>,
   unacknowledged: List<Entry>,
+  surviving_references: Map<Sender, Position>,
 }
 
 pub fn examine(take logged: History, uncertainty: Uncertainty, stated: BranchId? = none) -> Audit {
@@ -32,14 +34,20 @@ pub fn examine(take logged: History, uncertainty: Uncertainty, stated: BranchId?
   survivors: List<BranchId> = if stated is some(id) { [id] } else { candidates }
 
   evidence = Evidence { ancestries: ancestry.ancestries(logged, uncertainty), survivors }
+  acknowledged = entries(logged.writes, evidence, is_acknowledged: true)
+  unacknowledged = entries(logged.writes, evidence, is_acknowledged: false)
+  var surviving_references = Map<Sender, Position>()
+  add_surviving_references(edit surviving_references, unacknowledged)
+  add_surviving_references(edit surviving_references, acknowledged)
   Audit {
     uncertainty,
     survivors,
     is_survivor_stated: stated is not none,
     incidents: periods.incidents(logged.branches, uncertainty),
     warnings: warnings.find(logged, uncertainty, candidates, survivors),
-    acknowledged: entries(logged.writes, evidence, is_acknowledged: true),
-    unacknowledged: entries(logged.writes, evidence, is_acknowledged: false),
+    surviving_references,
+    acknowledged,
+    unacknowledged,
     history: logged,
   }
 }
@@ -48,6 +56,21 @@ pub fn Audit.needs_attention(self) -> Bool {
   not @warnings.is_empty()
     or @survivors.size > 1
     or @acknowledged.any(entry => entry.fate is not :surviving)
+}
+
+// A write that isn't known to survive may have been sent again during the night, and a third copy
+// could do harm. It keeps its own fate, since a department may use one reference for several
+// writes.
+pub fn Audit.possible_resend(self, entry: Entry) -> Position? {
+  if entry.fate is :surviving { none } else { @surviving_references.get(entry.write.sender) }
+}
+
+fn add_surviving_references(edit references: Map<Sender, Position>, judged: [Entry]) {
+  for entry in judged {
+    if entry.fate is :surviving and not entry.write.sender.reference.is_empty() {
+      references[entry.write.sender] = entry.position
+    }
+  }
 }
 
 fn entries(writes: Map<Position, Write>, evidence: Evidence, is_acknowledged: Bool) -> List<Entry> {

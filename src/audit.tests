@@ -1,5 +1,5 @@
 import ./cluster { Faults }
-import ./samples { history_of }
+import ./samples { acked_write, demote, history_of, promote }
 
 test "each write has one fate, which is never wrong, and is known if the logs are whole" {
   faults = Faults {
@@ -25,4 +25,20 @@ test "each write has one fate, which is never wrong, and is known if the logs ar
       }
     }
   }
+}
+
+test "a possible resend has the same department and reference, and the first stays stranded" {
+  (first, second, resend) = each<(Str, Str, Position?)>(
+    ("Lab,R1", "Lab,R1", Position { branch: 1, seq: 1 }),
+    ("Lab,R1", "Lab,R2", none),
+    ("Lab,R1", "Pharmacy,R1", none),
+    ("Lab,", "Lab,", none),
+  )
+  logged = history_of([
+    promote(0, "a", 1, 0) + acked_write(1, "a", 1, 1, first) + demote(2, "a", 1),
+    promote(9, "b", 2, 0) + acked_write(10, "b", 2, 1, second),
+  ])
+  found = examine(logged, samples.uncertainty)
+  expect found.acknowledged.map(entry => entry.fate) == [:stranded, :surviving]
+  expect found.acknowledged.map(entry => found.possible_resend(entry)) == [resend, none]
 }

@@ -162,10 +162,21 @@ fn by_department(found: Audit, entries: [Entry]) -> Text {
 
 fn write_row(found: Audit, entry: Entry) -> List<Text> {
   write = entry.write
-  [found.history.label(entry.position), "{write.time}", write.sender.reference, remark(entry)]
+  [
+    found.history.label(entry.position),
+    "{write.time}",
+    write.sender.reference,
+    remark(found, entry),
+  ]
 }
 
-fn remark(entry: Entry) -> Text {
-  if not entry.write.is_acknowledged { return status_of(entry.fate).name }
-  if entry.fate is :undetermined(reason) { explain(reason) } else { "" }
+fn remark(found: Audit, entry: Entry) -> Text {
+  var parts = List<Text>()
+  if not entry.write.is_acknowledged { parts.push(status_of(entry.fate).name) }
+  if entry.fate is :undetermined(reason) { parts.push(explain(reason)) }
+  if found.possible_resend(entry) is some(position) {
+    parts.push("check first: the same reference survives as {found.history.label(position)}")
+  }
+
+  parts.join("; ")
 }
