@@ -11,7 +11,8 @@ import ./report
 data Options {
   logs: Logs,
   clock_uncertainty: Uncertainty,  // the most by which two servers' clocks differ, as in 2s
-  survivor: Text?,                 // the branch that's in use now, if the logs can't tell
+  survivor: Text?,  // the branch that's in use now, if the logs can't tell
+  csv: Bool,  // print the acknowledged writes as CSV, and the totals on standard error
 }
 
 type Logs = List<cli.File> where it.size > 0
@@ -50,7 +51,9 @@ fn run(options: Options) -> u8 {
   logged = read_history(options)
   stated = stated_survivor(options, logged)
   found = audit.examine(logged, options.clock_uncertainty, stated)
-  io.with_stdout(add => add(report.text(found))) catch e {
+  if options.csv { io.print_error(report.overview(found).trim_end()) }
+  output = if options.csv { report.spreadsheet(found) } else { report.text(found) }
+  io.with_stdout(add => add(output)) catch e {
     return io.report(3, "failovers: the report is incomplete: {e}")
   }
 

@@ -1,7 +1,7 @@
 // These tests run the real main on a simulated machine.
 import server/scenarios { CommandResult, run_command, write_file }
 import ./cluster { Faults }
-import ./samples { acked_write, log_of, promote, replicated }
+import ./samples { acked_write, demote, log_of, promote, replicated, write }
 
 const log_a: Str = embed "../example/db-a.csv"
 const log_b: Str = embed "../example/db-b.csv"
@@ -35,6 +35,24 @@ test "a hole in a log gets a warning, and the exit code 1" with scenarios {
     ran = run_on([promote(0, "a", 1, 0), acked_write(1, "a", 1, 3)])
     expect ran.exit_code == 1
     expect ran.stdout.contains("WARNINGS\n  a/1: no row shows 2 of its writes, starting with #1\n")
+  })
+}
+
+test "--csv lists the acknowledged writes, and keeps the totals and warnings apart" with scenarios {
+  lines = [
+    promote(0, "a", 1, 0) + acked_write(1, "a", 1, 1, `"Lab, north",=1+1`),
+    write(2, "a", 1, 3) + demote(3, "a", 1),
+    promote(9, "b", 2, 0) + acked_write(10, "b", 2, 1, "Pharmacy,RX-1"),
+  ]
+  with_tool(() => {
+    ran = run_on(lines, "--csv")
+    expect ran.stdout.lines() == [
+      "status,department,reference,server,term,seq,time,note",
+      `"stranded","Lab, north","'=1+1","a","1","1","2027-01-06T02:00:01.000Z",""`,
+      "surviving,Pharmacy,RX-1,b,2,1,2027-01-06T02:00:10.000Z,",
+    ]
+    expect ran.exit_code == 1
+    expect ran.stderr.starts_with("Surviving branch: b/2\n") and ran.stderr.contains("WARNINGS")
   })
 }
 

@@ -1,4 +1,5 @@
-// Writes an audit for people to read.
+// Writes an audit as a report, or as a spreadsheet of its writes.
+import csv
 import unicode
 import ./audit { Audit, Entry }
 import ./fates { Fate, Reason }
@@ -6,13 +7,19 @@ import ./history { Branch, BranchId, History, Leader }
 import ./periods { Certainty, Incident }
 import ./warnings { Warning }
 
-pub fn text(found: Audit) -> Text {
+// The top of the report: the totals, and any warnings.
+pub fn overview(found: Audit) -> Text {
   var out = summary(found)
   if not found.warnings.is_empty() {
     lines = found.warnings.map(warning => "  {warning_text(found.history, warning)}\n")
     out += section("WARNINGS", lines.sorted().join(""))
   }
 
+  out
+}
+
+pub fn text(found: Audit) -> Text {
+  var out = overview(found)
   out += section("BRANCHES", branch_table(found))
   out += section("PERIODS WITH TWO LEADERS OR NONE", columns(found.incidents.map(incident_row)))
   for status in Status.all {
@@ -26,6 +33,27 @@ pub fn text(found: Audit) -> Text {
   }
 
   out
+}
+
+// Has a row for each acknowledged write, in order of sequence number.
+pub fn spreadsheet(found: Audit) -> Text {
+  var out = csv.Writer.for_people(',', line_ending: :lf)
+  out.write_row(["status", "department", "reference", "server", "term", "seq", "time", "note"])
+  for entry in found.acknowledged {
+    branch = found.history.branches[entry.position.branch].name
+    out.write_row([
+      status_of(entry.fate).name,
+      entry.write.sender.department,
+      entry.write.sender.reference,
+      branch.server,
+      "{branch.term}",
+      "{entry.position.seq}",
+      "{entry.write.time}",
+      remark(found, entry),
+    ])
+  }
+
+  out.take_text()
 }
 
 table Status   | heading: Str {
