@@ -1,0 +1,29 @@
+#!/bin/sh
+# Runs the built program on a very bad night: a million writes and 2,000 promotions. Each leader
+# makes 500 writes, and the next one takes over without the last 10 of them.
+set -eu
+
+awk -v terms=2000 -v writes=500 'BEGIN {
+  print "time,server,event,term,seq,source,department,reference"
+  base = 0
+  for (term = 1; term <= terms; term++) {
+    time = sprintf("2027-01-06T%02d:%02d:%02dZ", term / 3600, term / 60 % 60, term % 60)
+    start = time ",db-" term % 2
+    if (term > 1) print start ",replicated," term - 1 "," base ",db-" (term - 1) % 2 ",,"
+    print start ",promote," term "," base ",,,"
+    for (seq = base + 1; seq <= base + writes; seq++) {
+      print start ",write," term "," seq ",,Ward " seq % 20 ",R-" term "-" seq
+      print start ",ack," term "," seq ",,,"
+    }
+    print start ",demote," term ",,,,"
+    base += writes - 10
+  }
+}' > log.csv
+
+code=0
+"$PROGRAM" --clock-uncertainty 500ms --survivor db-0/2000 log.csv > out || code=$?
+test "$code" = 1
+grep -qxF 'Acknowledged writes: 1000000 (19990 stranded, 0 undetermined, 980010 surviving)' out
+grep -qxF 'Periods with no leader: 2000 certain, 0 possible' out
+test "$(grep -c ' R-' out)" -eq 1000000
+test "$(grep -o ' R-.*' out | sort -u | wc -l)" -eq 1000000
