@@ -48,6 +48,17 @@ pub fn Branch.last_sign_of_life(self) -> Moment {
   @last_confirmed else panic("a branch comes from a promotion or a confirmation")
 }
 
+// The number at which it was promoted, if its data grew to that and no log shows who wrote it.
+pub fn Branch.unknown_start(self, branches: [Branch]) -> Seq? {
+  leader = try @leader
+  if leader.base <= (try leader.held).seq { return none }
+  was_written = branches.any(other => {
+    other.tip >= leader.base and (other.leader is not some(writer) or writer.base < leader.base)
+  })
+
+  if was_written { none } else { leader.base }
+}
+
 pub fn Branch.parent(self) -> BranchId? {
   leader = try @leader
   leader.held?.branch

@@ -32,7 +32,8 @@ pub fn incidents(branches: [Branch], uncertainty: Duration) -> List<Incident> {
 
   reigns.sort_by(reign => (reign.tenure.start, reign.name.server[..], reign.name.term))
   var found = all_overlaps(reigns, uncertainty)
-  has_every_log = reigns.size == branches.size
+  has_every_log =
+    branches.all(branch => branch.leader is not none and branch.unknown_start(branches) is none)
   for period in gaps(reigns, uncertainty, has_every_log) {
     found.push(Incident { period, leaders: :nobody })
   }

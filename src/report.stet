@@ -77,7 +77,7 @@ table describe(certainty: Certainty) -> Str {
   :certain                  => "certain"
   :possible(:clocks)        => "possible: within the clock uncertainty"
   :possible(:silent_leader) => "possible: a leader was silent, and may have been down"
-  :possible(:missing_log)   => "possible: a leader's log is missing"
+  :possible(:missing_log)   => "possible: a leader's log is missing or incomplete"
 }
 
 fn section(heading: Str, body: Str) -> Text {
@@ -122,7 +122,7 @@ fn certainty_counts(incidents: [Incident]) -> Text {
 
 fn warning_text(logged: History, warning: Warning) -> Text {
   problem = match warning.concern {
-    :no_promotion => "its leader's log is missing, so its writes can't be listed"
+    :no_promotion => "its leader's log is missing, so its writes and overlaps can't be listed"
     :missing_writes(count, first) => "no row shows {count} of its writes, starting with #{first}"
     :unknown_start(seq) => "it starts after #{seq}, which no log shows being written"
     :log_stops => "its log stops while it's leading, so later writes may be missing"

@@ -27,7 +27,7 @@ pub fn find(
     var concerns = List<Concern>()
     if branch.leader is none { concerns.push(:no_promotion) }
     if missing_writes(branch, numbers[id]) is some(concern) { concerns.push(concern) }
-    if unknown_start(branch, logged.branches) is some(concern) { concerns.push(concern) }
+    if branch.unknown_start(logged.branches) is some(seq) { concerns.push(:unknown_start(seq)) }
     if branch.is_open() and not survivors.has(id) { concerns.push(:log_stops) }
     if leads[id] > uncertainty { concerns.push(:confirmed_early(leads[id])) }
     if survivors.has(id) and not candidates.has(id) { concerns.push(:unlikely_survivor) }
@@ -55,16 +55,6 @@ fn missing_writes(branch: Branch, numbers: [Seq]) -> Concern? {
   }
 
   :missing_writes(count, whole_through + 1)
-}
-
-fn unknown_start(branch: Branch, branches: [Branch]) -> Concern? {
-  leader = try branch.leader
-  if leader.base <= (try leader.held).seq { return none }
-  was_written = branches.any(other => {
-    other.tip >= leader.base and (other.leader is not some(writer) or writer.base < leader.base)
-  })
-
-  if was_written { none } else { :unknown_start(leader.base) }
 }
 
 // For each branch, the most by which a confirmation's time comes before that of what it confirms.
