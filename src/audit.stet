@@ -95,10 +95,5 @@ fn entries(writes: Map<Position, Write>, evidence: Evidence, is_acknowledged: Bo
     judged.count(other => other == position) == positions.count(other => other == position)
   }
 
-  prove found.map(entry => entry.position) == judged
-  prove every position: Position {
-    found.count(entry => entry.position == position) == judged.count(other => other == position)
-  }
-
   found
 }

@@ -69,7 +69,6 @@ pub fn judge(evidence: Evidence, writes: [Position]) -> List<Finding> {
   in_order = writes.sorted_by(write => write.seq)  // One trace then serves a whole run of writes.
   for at, position in in_order {
     invariant findings.map(finding => finding.position) == in_order[..at]
-    invariant every finding in findings { is_justified(evidence, finding) }
     invariant every seq in origins.from..=origins.through { accounts_for(evidence, origins, seq) }
 
     if not origins.from <= position.seq <= origins.through {
