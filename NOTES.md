@@ -17,3 +17,26 @@
 4. An overlap smaller than the stated clock uncertainty is only called possible.
 5. No time at which two servers may both have led is left out of the report.
 6. Logs that can't be read or can't be true are refused, and no row is silently skipped.
+
+## Other rules
+- An overlap or a gap that equals the clock uncertainty is only possible. A handover that's closer
+  than the uncertainty is reported both as a possible overlap and as a possible gap.
+- Overlaps are reported for each pair of leaders, so three at once make three periods.
+- A leader that logs no demotion led until its last row as leader, and possibly until its next role.
+- No gap is reported before the first promotion, or after the last row of a leader that's still leading.
+- Every gap is only possible while a leader's log is known to be missing, or a server was promoted at
+  a number that no log shows being written.
+- The survivor is the branch that's still led when the logs end. A branch that a server is left
+  holding is a candidate too if nobody leads, if it certainly outlived every such leader's last row, or
+  if its own log is missing. With several candidates, a fate is definite only where they all agree.
+- A server that's promoted at another number than its log last showed may have switched branch. What
+  it inherited is definite only where all the branches that could have supplied that number agree, and
+  not at all if there's none, or a named server's log is missing.
+- Sequence numbers rise by one. A skipped number gets a warning, and one that doesn't rise is refused.
+- A server's clock may step back by up to the uncertainty. A larger step is refused.
+- An `ack` may be repeated, or follow a demotion. A `write` outside its server's term is refused.
+- Writes with no `ack` are listed apart with their fates. They aren't in the totals or the CSV, and
+  don't change the exit code.
+- A write whose department and reference also appear on a surviving write keeps its fate, and is
+  marked "check first".
+- Names are compared exactly, after trimming spaces. Each department's writes are listed by number.
