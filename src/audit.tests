@@ -12,7 +12,8 @@ test "each write has one fate, which is never wrong, and is known if the logs ar
   for seed in 0..2000 {
     night = cluster.run_night(seed, faults)
     listed = examine(history_of(night.logs), samples.uncertainty).acknowledged
-    expect listed.map(entry => entry.write.sender.reference).sorted() == night.acknowledged.sorted()
+    expect listed.map(entry => entry.write.sender.reference).sorted()
+      == night.acknowledged.map(sent => sent.reference).sorted()
     for entry in listed {
       truth: Fate = if night.kept.has(entry.write.sender.reference) {
         :surviving

@@ -9,7 +9,16 @@ pub data Faults {
   lost_log: Bool,            // One server's log isn't given.
 }
 
-pub data Night { logs: List<Text>, acknowledged: List<Text>, kept: List<Text> }
+// No two writes have the same reference. `branch` is written as in "s0/1".
+pub data Sent { reference: Text, department: Text, branch: Text, seq: Int }
+
+pub data Night { logs: List<Text>, acknowledged: List<Sent>, kept: List<Text> }
+
+pub fn Night.has_kept_all(self, writes: [Sent]) -> Bool {
+  writes.all(sent => @kept.has(sent.reference))
+}
+
+const departments: List<Text> = ["Lab", "lab", "Lab, north", `Ward "B": 2`, "Röntgen"]
 
 data Node {
   name: Text,
@@ -19,7 +28,7 @@ data Node {
   term: Int = 0,  // Each server counts for itself, so terms often collide.
   is_leader: Bool = false,
   log: Text = "",
-  acknowledged: List<Text> = [],
+  acknowledged: List<Sent> = [],
 }
 
 fn Node.promote(edit self, now: Int) {
@@ -34,13 +43,14 @@ fn Node.demote(edit self, now: Int) {
   @is_leader = false
 }
 
-fn Node.write(edit self, now: Int, reference: Str, is_acknowledged: Bool) {
+fn Node.write(edit self, now: Int, department: Str, reference: Str, is_acknowledged: Bool) {
   @stored.push(reference)
   @logged_size = @stored.size
-  @log += samples.write(now + @skew, @name, @term, @stored.size, "Lab,{reference}")
+  sender = `"` + department.replace(`"`, `""`) + `",` + reference
+  @log += samples.write(now + @skew, @name, @term, @stored.size, sender)
   if is_acknowledged {
     @log += samples.ack(now + @skew, @name, @term, @stored.size)
-    @acknowledged.push(reference)
+    @acknowledged.push(Sent { reference, department, branch: "{@name}/{@term}", seq: @stored.size })
   }
 }
 
@@ -73,7 +83,9 @@ pub fn run_night(seed: Int, faults: Faults) -> Night {
     match rng.below(20) {
       0 => node.promote(now)
       1 => node.demote(now)
-      2..=11 => if node.is_leader { node.write(now, "w{step}", rng.chance(0.9)) }
+      2..=11 => if node.is_leader {
+        node.write(now, departments[rng.below(departments.size)], "w{step}", rng.chance(0.9))
+      }
       else => if other.is_leader
           and other.name != node.name
           and (not node.is_leader or rng.chance(0.2)) {
@@ -87,7 +99,7 @@ pub fn run_night(seed: Int, faults: Faults) -> Night {
   rng.shuffle(edit nodes)
   for at in 1..nodes.size { nodes[at].demote(now) }
   if not nodes[0].is_leader { nodes[0].promote(now) }
-  nodes[0].write(now, "last", true)
+  nodes[0].write(now, "Lab", "last", true)
 
   // Nobody could notice an unlogged rewind onto a server that no given log even names.
   lost = nodes.size - 1

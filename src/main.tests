@@ -1,7 +1,8 @@
 // These tests run the real main on a simulated machine.
+import csv
 import server/scenarios { CommandResult, run_command, write_file }
-import ./cluster { Faults }
-import ./samples { acked_write, demote, log_of, promote, replicated, write }
+import ./cluster { Faults, Night }
+import ./samples { acked_write, demote, history_of, log_of, promote, replicated, write }
 
 const log_a: Str = embed "../example/db-a.csv"
 const log_b: Str = embed "../example/db-b.csv"
@@ -73,24 +74,95 @@ test "--survivor decides between two leaders" with scenarios {
   })
 }
 
-// The references of the writes under one of the report's headings.
-fn listed_under(heading: Str, printed: Str) -> List<Text> {
-  section = printed.split_text("\n\n").first_where(part => part.starts_with(heading))
-    else panic("the report has every heading")
-  section.lines()[1..].filter_map(line => "{try line.words().get(3)}")
+// One write, as the output shows it. `label` is as in "s0/1 #3".
+data Listed { reference: Text, department: Text, label: Text, status: Text }
+
+fn listed_in_report(printed: Str) -> List<Listed> {
+  var listed = List<Listed>()
+  for status in ["stranded", "undetermined", "surviving"] {
+    section = printed.split_text("\n\n").first_where(part => part.starts_with(status.upper_ascii()))
+      else panic("the report has every heading")
+    var department = "", counts = Map<Text, Int>()
+    for line in section.lines()[1..] {
+      if line == "  none" { continue }
+      if line.starts_with("  ") {
+        [branch, seq, _, reference, ..] = line.words().list() else panic("a row has four cells")
+        listed.push(Listed { reference, department, label: "{branch} {seq}", status })
+        counts[department] -= 1
+      } else {
+        (name, some(count)) = line.cut_last(':') else panic("a department has a count")
+        expect not counts.has(name)
+        department = name
+        counts[name] = count.words().first()?.to_int() else panic("a count is a number")
+      }
+    }
+
+    expect counts.all((_, left) => left == 0)
+  }
+
+  listed.sorted_by(write => write.reference[..])
 }
 
-test "the printed report lists each acknowledged write once, and never wrongly" with scenarios {
+fn listed_in_csv(printed: Str) -> List<Listed> {
+  listed = csv.rows(printed, ',')[1..].map(cells => {
+    [status, department, reference, server, term, seq, _, _] = cells else panic("a row has 8 cells")
+    Listed { reference, department, label: "{server}/{term} #{seq}", status }
+  })
+
+  listed.sorted_by(write => write.reference[..])
+}
+
+// What was really sent, with the fate that the audit gave it.
+fn expected_listing(night: Night) -> List<Listed> {
+  entries = audit.examine(history_of(night.logs), samples.uncertainty).acknowledged
+  night.acknowledged.sorted_by(sent => sent.reference[..]).map(sent => {
+    entry = entries.first_where(it => it.write.sender.reference == sent.reference)
+      else panic("every acknowledged write has an entry")
+    status = match entry.fate {
+      :surviving => "surviving"
+      :stranded => "stranded"
+      :undetermined(_) => "undetermined"
+    }
+
+    label = "{sent.branch} #{sent.seq}"
+    Listed { reference: sent.reference, department: sent.department, label, status }
+  })
+}
+
+fn totals_line(listed: [Listed]) -> Text {
+  counts = ["stranded", "undetermined", "surviving"].map(status => {
+    "{listed.count(write => write.status == status)} {status}"
+  })
+
+  "Acknowledged writes: {listed.size} ({counts.join(", ")})"
+}
+
+test "both outputs list each write once, under its department, and never wrongly" with scenarios {
   faults = Faults { late_confirmations: true, unlogged_rewinds: true, lost_log: false }
   night = cluster.run_night(each(0..100), faults)
+  expected = expected_listing(night)
   with_tool(() => {
-    printed = run_on(night.logs).stdout
-    surviving = listed_under("SURVIVING", printed)
-    stranded = listed_under("STRANDED", printed)
-    undetermined = listed_under("UNDETERMINED", printed)
-    expect (surviving + stranded + undetermined).sorted() == night.acknowledged.sorted()
-    expect surviving.all(reference => night.kept.has(reference))
-    expect not stranded.any(reference => night.kept.has(reference))
+    printed = run_on(night.logs)
+    exported = run_on(night.logs, "--csv")
+    expect listed_in_report(printed.stdout) == expected
+    expect listed_in_csv(exported.stdout) == expected
+    expect printed.stdout.lines()[1] == totals_line(expected)
+    expect printed.stdout.starts_with(exported.stderr)
+    expect exported.stderr.lines()[1] == totals_line(expected)
+    expect exported.exit_code == printed.exit_code
+    if printed.exit_code == 0 { expect night.has_kept_all(night.acknowledged) }
+    for write in expected {
+      expect write.status != if night.kept.has(write.reference) { "stranded" } else { "surviving" }
+    }
+  })
+}
+
+test "with whole logs, the exit code is 0 just when nothing was lost" with scenarios {
+  faults = Faults { late_confirmations: false, unlogged_rewinds: false, lost_log: false }
+  night = cluster.run_night(each(0..100), faults)
+  with_tool(() => {
+    expect run_on(night.logs).exit_code
+      == if night.has_kept_all(night.acknowledged) { 0 } else { 1 }
   })
 }
 
