@@ -27,8 +27,9 @@
 - Every gap is only possible while a leader's log is known to be missing, or a server was promoted at
   a number that no log shows being written.
 - The survivor is the branch that's still led when the logs end. A branch that a server is left
-  holding is a candidate too if nobody leads, if it certainly outlived every such leader's last row, or
-  if its own log is missing. With several candidates, a fate is definite only where they all agree.
+  holding is a candidate too if nobody leads, if the clocks allow that it outlived every such leader's
+  last row, or if its own log is missing. With several candidates, a fate is definite only where they
+  all agree.
 - A server that's promoted at another number than its log last showed may have switched branch. What
   it inherited is definite only where all the branches that could have supplied that number agree, and
   not at all if there's none, or a named server's log is missing.

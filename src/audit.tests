@@ -1,29 +1,45 @@
-import ./cluster { Faults }
+import ./cluster { Faults, Night }
 import ./samples { acked_write, demote, history_of, promote }
 
-test "each write has one fate, which is never wrong, and is known if the logs are whole" {
-  faults = Faults {
+fn each_faults() -> Faults {
+  Faults {
     late_confirmations: each(false, true),
     unlogged_rewinds: each(false, true),
     lost_log: each(false, true),
+    unsettled: each(false, true),
+  }
+}
+
+// The seed is compared too, so that a failure shows it.
+fn expect_no_wrong_fate(found: Audit, night: Night, seed: Int, must_know: Bool) {
+  expect found.acknowledged.map(entry => entry.write.sender.reference).sorted()
+    == night.acknowledged.map(sent => sent.reference).sorted()
+  for entry in found.acknowledged + found.unacknowledged {
+    truth: Fate = if night.kept.has(entry.write.sender.reference) { :surviving } else { :stranded }
+    if must_know or entry.fate is not :undetermined(_) {
+      expect (seed, entry.fate) == (seed, truth)
+    }
   }
 
+  expect (seed, found.needs_attention() or night.has_kept_all(night.acknowledged)) == (seed, true)
+}
+
+test "each write has one fate, which is never wrong, and is known if the logs are whole" {
+  faults = each_faults()
   logs_are_whole = not (faults.late_confirmations or faults.unlogged_rewinds or faults.lost_log)
   for seed in 0..2000 {
     night = cluster.run_night(seed, faults)
-    listed = examine(history_of(night.logs), samples.uncertainty).acknowledged
-    expect listed.map(entry => entry.write.sender.reference).sorted()
-      == night.acknowledged.map(sent => sent.reference).sorted()
-    for entry in listed {
-      truth: Fate = if night.kept.has(entry.write.sender.reference) {
-        :surviving
-      } else {
-        :stranded
-      }
+    logged = history_of(night.logs)
+    survivor = logged.branches.find_where(branch => "{branch.name}" == night.survivor)
+      else panic("the logs name the survivor")
+    found = examine(logged, samples.uncertainty)
+    expect (seed, found.survivors.has(survivor)) == (seed, true)
+    expect_no_wrong_fate(found, night, seed, must_know: logs_are_whole and not faults.unsettled)
 
-      if logs_are_whole or entry.fate is not :undetermined(_) {
-        expect (seed, entry.fate) == (seed, truth)
-      }
+    told = examine(logged, samples.uncertainty, survivor)
+    expect_no_wrong_fate(told, night, seed, must_know: logs_are_whole)
+    if logs_are_whole {
+      expect told.warnings.all(warning => warning.concern is :log_stops)
     }
   }
 }

@@ -158,7 +158,7 @@ test "both outputs list each write once, under its department, and never wrongly
 }
 
 test "with whole logs, the exit code is 0 just when nothing was lost" with scenarios {
-  faults = Faults { late_confirmations: false, unlogged_rewinds: false, lost_log: false }
+  faults = Faults {}
   night = cluster.run_night(each(0..100), faults)
   with_tool(() => {
     expect run_on(night.logs).exit_code

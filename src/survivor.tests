@@ -6,7 +6,7 @@ fn names(lines: [Text]) -> List<Text> {
 }
 
 test "the branch that's still led survives, even if its term is the older one" {
-  expect names([demote(10, "a", 1), promote(9, "b", 2, 0)]) == ["b/2"]
+  expect names([demote(10, "a", 1), promote(9, "b", 2, 0), write(13, "b", 2, 1)]) == ["b/2"]
   expect names([promote(9, "b", 2, 0), demote(20, "b", 2), write(30, "a", 1, 1)]) == ["a/1"]
 }
 
@@ -18,6 +18,13 @@ test "two leaders that never step down are both candidates, until one follows th
 test "a leader that went silent doesn't win against a branch that outlived it" {
   expect names([promote(9, "b", 2, 0), demote(20, "b", 2)]) == ["a/1", "b/2"]
   expect names([replicated(20, "c", "b", 2, 5)]) == ["a/1", "b/2"]
+}
+
+test "nor does it win against one that the clocks allow to have outlived it" {
+  (demoted, expected) =
+    each<(Int, List<Text>)>((17, ["a/1"]), (18, ["a/1", "b/2"]), (22, ["a/1", "b/2"]))
+  expect names([write(20, "a", 1, 1), promote(9, "b", 2, 0), demote(demoted, "b", 2)]) == expected
+  expect names([demote(10, "a", 1), promote(9, "b", 2, 0)]) == ["a/1", "b/2"]
 }
 
 test "with no leader left, the candidates are what the servers hold" {
