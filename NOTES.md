@@ -7,7 +7,8 @@
 - **Is the clock uncertainty for one clock, or between two?** It's taken as the most by which any two
   clocks differ. If each is within 1s of true time, state 2s.
 - **Is a leader whose log just stops dead?** The logs can't say, so it isn't assumed. Its branch may
-  be the survivor until a `demote` row or `--survivor` says otherwise.
+  be the survivor until a `demote` row or `--survivor` says otherwise. The same goes for a leader whose
+  log is missing.
 
 ## Rules that must always hold
 1. Every acknowledged write is listed exactly once, as surviving, stranded or undetermined.
@@ -26,13 +27,15 @@
 - No gap is reported before the first promotion, or after the last row of a leader that's still leading.
 - Every gap is only possible while a leader's log is known to be missing, or a server was promoted at
   a number that no log shows being written.
-- The survivor is the branch that's still led when the logs end. A branch that a server is left
-  holding is a candidate too if nobody leads, if the clocks allow that it outlived every such leader's
-  last row, or if its own log is missing. With several candidates, a fate is definite only where they
-  all agree.
+- A branch is *cut off* if only confirmations name it, and its server's log is missing or doesn't go on
+  past the last of them by more than the uncertainty.
+- The survivor is the branch that's still led when the logs end, or one that's cut off. A branch that a
+  server is left holding is a candidate too if nobody leads, if the clocks allow that it outlived every
+  such leader's last row, or if its promotion is missing. With several candidates, a fate is definite
+  only where they all agree.
 - A server that's promoted at another number than its log last showed may have switched branch. What
   it inherited is definite only where all the branches that could have supplied that number agree, and
-  not at all if there's none, or a named server's log is missing.
+  not at all if there's none, or any branch is cut off.
 - Sequence numbers rise by one. A skipped number gets a warning, and one that doesn't rise is refused.
 - A server's clock may step back by up to the uncertainty. A larger step is refused.
 - An `ack` may be repeated, or follow a demotion. A `write` outside its server's term is refused.

@@ -1,11 +1,11 @@
-import ./cluster { Faults, Night }
+import ./cluster { Faults, Loss, Night }
 import ./samples { acked_write, demote, history_of, promote }
 
 fn each_faults() -> Faults {
   Faults {
     late_confirmations: each(false, true),
     unlogged_rewinds: each(false, true),
-    lost_log: each(false, true),
+    loss: each(Loss.all),
     unsettled: each(false, true),
   }
 }
@@ -21,12 +21,14 @@ fn expect_no_wrong_fate(found: Audit, night: Night, seed: Int, must_know: Bool) 
     }
   }
 
-  expect (seed, found.needs_attention() or night.has_kept_all(night.acknowledged)) == (seed, true)
+  expect (seed, found.needs_attention() or night.has_kept_all(night.on_named_branches))
+    == (seed, true)
 }
 
 test "each write has one fate, which is never wrong, and is known if the logs are whole" {
   faults = each_faults()
-  logs_are_whole = not (faults.late_confirmations or faults.unlogged_rewinds or faults.lost_log)
+  logs_are_whole =
+    not (faults.late_confirmations or faults.unlogged_rewinds) and faults.loss is :nothing
   for seed in 0..2000 {
     night = cluster.run_night(seed, faults)
     logged = history_of(night.logs)

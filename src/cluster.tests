@@ -3,18 +3,26 @@
 import random
 import ./samples
 
+// What's missing from one server's log.
+pub type Loss = nothing | whole_log | log_start | log_end
+
 pub data Faults {
   late_confirmations: Bool = false,  // A standby gets ahead of its log.
   unlogged_rewinds: Bool = false,    // A standby drops data, or changes leader, and doesn't log it.
-  lost_log: Bool = false,            // One server's log isn't given.
-  unsettled: Bool = false,           // Servers die for good, and nobody tidies up in the morning.
+  loss: Loss = :nothing,
+  unsettled: Bool = false,  // Servers die for good, and nobody tidies up in the morning.
 }
 
 // No two writes have the same reference. `branch` is written as in "s0/1".
 pub data Sent { reference: Text, department: Text, branch: Text, seq: Int }
 
-// `survivor` is the branch that's in use afterward, and `kept` has the references in its data.
-pub data Night { logs: List<Text>, acknowledged: List<Sent>, survivor: Text, kept: List<Text> }
+pub data Night {
+  logs: List<Text>,
+  acknowledged: List<Sent>,       // The writes whose acknowledgement is in those logs.
+  on_named_branches: List<Sent>,  // All that were acknowledged on a branch that those logs name.
+  survivor: Text,                 // The branch that's in use afterward.
+  kept: List<Text>,               // The references in its data.
+}
 
 pub fn Night.has_kept_all(self, writes: [Sent]) -> Bool {
   writes.all(sent => @kept.has(sent.reference))
@@ -22,31 +30,40 @@ pub fn Night.has_kept_all(self, writes: [Sent]) -> Bool {
 
 const departments: List<Text> = ["Lab", "lab", "Lab, north", `Ward "B": 2`, "Röntgen"]
 
+// What a row is about. A Text here is a branch, except in `write`, where it's a reference.
+type Subject = promotion(Text) | confirmation(Text) | write(Text) | ack(Sent) | demotion
+
+data Line { text: Text, subject: Subject }
+
 data Node {
   name: Text,
   skew: Int,
   stored: List<Text> = [],
-  logged_size: Int = 0,
-  term: Int = 0,  // Each server counts for itself, so terms often collide.
+  logged: List<Text> = [],  // What it stored when its log last placed its data.
+  term: Int = 0,            // Each server counts for itself, so terms often collide.
   is_leader: Bool = false,
   is_dead: Bool = false,
   led_until: Int? = none,  // When it was demoted or died, if it has taken no role since.
-  log: Text = "",
-  acknowledged: List<Sent> = [],
+  log: List<Line> = [],
+  switched_onto: List<Text> = [],  // Its last write, at each promotion after an unlogged switch.
 }
 
 fn Node.branch(self) -> Text { "{@name}/{@term}" }
 
+fn Node.record(edit self, text: Str, subject: Subject) { @log.push(Line { text, subject }) }
+
 fn Node.promote(edit self, now: Int) {
+  common = min(@stored.size, @logged.size)
+  if @stored[..common] != @logged[..common] { @switched_onto.extend(@stored.last_items(1)) }
   @term += 1
   @is_leader = true
-  @logged_size = @stored.size
-  @log += samples.promote(now + @skew, @name, @term, @stored.size)
+  @logged = @stored
+  @record(samples.promote(now + @skew, @name, @term, @stored.size), :promotion(@branch()))
 }
 
 fn Node.demote(edit self, now: Int) {
   if not @is_leader { return }
-  @log += samples.demote(now + @skew, @name, @term)
+  @record(samples.demote(now + @skew, @name, @term), :demotion)
   @is_leader = false
   @led_until = now
 }
@@ -59,12 +76,13 @@ fn Node.die(edit self, now: Int) {
 
 fn Node.write(edit self, now: Int, department: Str, reference: Str, is_acknowledged: Bool) {
   @stored.push(reference)
-  @logged_size = @stored.size
+  @logged.push(reference)
+  seq = @stored.size
   sender = `"` + department.replace(`"`, `""`) + `",` + reference
-  @log += samples.write(now + @skew, @name, @term, @stored.size, sender)
+  @record(samples.write(now + @skew, @name, @term, seq, sender), :write(reference))
   if is_acknowledged {
-    @log += samples.ack(now + @skew, @name, @term, @stored.size)
-    @acknowledged.push(Sent { reference, department, branch: @branch(), seq: @stored.size })
+    sent = Sent { reference, department, branch: @branch(), seq }
+    @record(samples.ack(now + @skew, @name, @term, seq), :ack(sent))
   }
 }
 
@@ -76,9 +94,10 @@ fn Node.copy_from(edit self, now: Int, leader: Node, size: Int, faults: Faults?)
     and if is_rewind { on.unlogged_rewinds } else { on.late_confirmations }
 
   // Nobody could notice an unlogged change that ends at the very number that was last logged.
-  if @is_leader or not is_unlogged or size == @logged_size {
-    @log += samples.replicated(now + @skew, @name, leader.name, leader.term, size)
-    @logged_size = size
+  if @is_leader or not is_unlogged or size == @logged.size {
+    row = samples.replicated(now + @skew, @name, leader.name, leader.term, size)
+    @record(row, :confirmation(leader.branch()))
+    @logged = copied
   }
 
   @stored = copied
@@ -99,7 +118,11 @@ pub fn run_night(seed: Int, faults: Faults) -> Night {
     if node.is_dead { continue }
     if rng.chance(0.1) { node.skew = rng.between(-1, 1) }  // Its clock is corrected, or drifts.
     match rng.below(21) {
-      0 => node.promote(now)
+      0 => {
+        // A leader that restarts may have lost its last write.
+        if node.is_leader and faults.unlogged_rewinds and rng.chance(0.5) { _ = node.stored.pop() }
+        node.promote(now)
+      }
       1 => node.demote(now)
       2..=11 => if node.is_leader {
         node.write(now, departments[rng.below(departments.size)], "w{step}", rng.chance(0.9))
@@ -121,19 +144,62 @@ pub fn run_night(seed: Int, faults: Faults) -> Night {
     settle(edit nodes, now)
   }
 
-  // Nobody could notice an unlogged rewind onto a server that no given log even names.
-  lost = nodes.size - 1
-  is_named = nodes[..lost].any(node => node.log.contains(nodes[lost].name))
-  if faults.lost_log and (is_named or not faults.unlogged_rewinds) { nodes.truncate(lost) }
   survivor = nodes[0].branch()
   kept = nodes[0].stored
   rng.shuffle(edit nodes)
+  var given = copy nodes
+  given[0].log = what_is_left(nodes[0].log, faults.loss, edit rng)
+  if is_misleading(given, survivor, faults.loss) { given = nodes }
+  rows = subjects(given)
   Night {
-    logs: nodes.map(node => node.log),
-    acknowledged: nodes.flat_map(node => node.acknowledged),
+    logs: given.map(node => node.log.map(line => line.text).join("")),
+    acknowledged: acknowledgements(rows),
+    on_named_branches: acknowledgements(subjects(nodes))
+      .filter(sent => is_named(sent.branch, rows)),
     survivor,
     kept,
   }
+}
+
+fn subjects(nodes: [Node]) -> List<Subject> {
+  nodes.flat_map(node => node.log.map(line => line.subject))
+}
+
+fn acknowledgements(rows: [Subject]) -> List<Sent> {
+  rows.filter_map(row => if row is :ack(sent) { sent } else { none })
+}
+
+fn is_named(branch: Str, rows: [Subject]) -> Bool {
+  rows.has(:promotion(branch)) or rows.has(:confirmation(branch))
+}
+
+fn what_is_left(log: [Line], loss: Loss, edit rng: random.Rng) -> List<Line> {
+  cut = rng.between(0, log.size)
+  match loss {
+    :nothing => log
+    :whole_log => []
+    :log_end => log[..cut]
+    :log_start => {
+      // A log that begins partway through a term is refused, so its user starts it at the next
+      // role.
+      rest = log[cut..]
+      rest[
+        (rest.find_where(line => line.subject is :promotion(_) | :confirmation(_)) else rest.size)..
+      ]
+    }
+  }
+}
+
+// Whether the loss is one of the two that README.md says can make the report wrong: no row names
+// the survivor, or a standby switched unlogged onto a write that no row shows. The second does no
+// harm if a confirmation shows that a promotion has gone with the end of a log, or with all of it.
+fn is_misleading(given: [Node], survivor: Str, loss: Loss) -> Bool {
+  rows = subjects(given)
+  is_loss_shown = loss is not :log_start
+    and rows.any(row => row is :confirmation(branch) and not rows.has(:promotion(branch)))
+  is_switch_hidden =
+    given.any(node => node.switched_onto.any(reference => not rows.has(:write(reference))))
+  not is_named(survivor, rows) or (is_switch_hidden and not is_loss_shown)
 }
 
 // Leaves the first server in charge. It writes once more, late enough for any clock to show that it

@@ -37,8 +37,13 @@ pub data History {
   servers: Map<Text, Server> = Map(),
 }
 
-// Whether the log of the server that led this branch was given.
-pub fn History.has_log_of(self, branch: Branch) -> Bool { @servers.has(branch.name.server) }
+// Whether only confirmations name this branch, and its server's log isn't given or may stop before
+// its promotion. A log that goes on past those confirmations has only lost its start.
+pub fn History.is_cut_off(self, branch: Branch, uncertainty: Duration) -> Bool {
+  if branch.leader is not none { return false }
+  server = @servers.get(branch.name.server) else return true
+  server.last_time - branch.last_sign_of_life() <= uncertainty
+}
 
 // Whether its server still led it when that server's log ended.
 pub fn Branch.is_open(self) -> Bool { @leader is some(leader) and leader.tenure.ended_by is none }

@@ -1,7 +1,7 @@
 // These tests run the real main on a simulated machine.
 import csv
 import server/scenarios { CommandResult, run_command, write_file }
-import ./cluster { Faults, Night }
+import ./cluster { Faults, Loss, Night }
 import ./samples { acked_write, demote, history_of, log_of, promote, replicated, write }
 
 const log_a: Str = embed "../example/db-a.csv"
@@ -138,7 +138,13 @@ fn totals_line(listed: [Listed]) -> Text {
 }
 
 test "both outputs list each write once, under its department, and never wrongly" with scenarios {
-  faults = Faults { late_confirmations: true, unlogged_rewinds: true, lost_log: false }
+  faults = Faults {
+    late_confirmations: true,
+    unlogged_rewinds: true,
+    loss: each(Loss.all),
+    unsettled: true,
+  }
+
   night = cluster.run_night(each(0..100), faults)
   expected = expected_listing(night)
   with_tool(() => {
@@ -150,7 +156,7 @@ test "both outputs list each write once, under its department, and never wrongly
     expect printed.stdout.starts_with(exported.stderr)
     expect exported.stderr.lines()[1] == totals_line(expected)
     expect exported.exit_code == printed.exit_code
-    if printed.exit_code == 0 { expect night.has_kept_all(night.acknowledged) }
+    if printed.exit_code == 0 { expect night.has_kept_all(night.on_named_branches) }
     for write in expected {
       expect write.status != if night.kept.has(write.reference) { "stranded" } else { "surviving" }
     }

@@ -1,9 +1,9 @@
 // Finds the branch that survived, or the branches between which the logs can't decide.
 import ./history { BranchId, History }
 
-// A branch that's still led when its log ends may have survived. So may one that a server is left
-// holding, if it may have outlived all of those, since their leaders may have died, or if its own
-// leader's log is missing.
+// A branch may have survived if no log shows that its leader stopped. So may one that a server is
+// left holding, if its promotion is missing, or if it may have outlived every leader that was still
+// leading when its log ended, since those may have died.
 pub fn candidates(logged: History, uncertainty: Duration) -> List<BranchId> {
   open_until = logged.branches
     .filter(branch => branch.is_open())
@@ -14,8 +14,8 @@ pub fn candidates(logged: History, uncertainty: Duration) -> List<BranchId> {
   for id, branch in logged.branches {
     may_have_outlived_them =
       open_until is not some(until) or until - branch.last_sign_of_life() <= uncertainty
-    has_no_log = branch.leader is none
-    if branch.is_open() or (held.has(id) and (may_have_outlived_them or has_no_log)) {
+    may_still_be_led = branch.is_open() or logged.is_cut_off(branch, uncertainty)
+    if may_still_be_led or (held.has(id) and (may_have_outlived_them or branch.leader is none)) {
       found.push(id)
     }
   }

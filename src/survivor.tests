@@ -37,5 +37,11 @@ test "a leader whose log is missing may still lead, if a server is left followin
   following = replicated(5, "c", "b", 2, 5) + write(30, "a", 1, 1)
   expect names([following]) == ["a/1", "b/2"]
   expect names([following, replicated(1, "b", "a", 1, 0)]) == ["a/1", "b/2"]
-  expect names([following, replicated(31, "c", "a", 1, 1)]) == ["a/1"]
+}
+
+test "with no follower left, it may still lead unless its own log goes on past that term" {
+  followed = replicated(5, "c", "b", 2, 5) + write(30, "a", 1, 1) + replicated(31, "c", "a", 1, 1)
+  expect names([followed]) == ["a/1", "b/2"]
+  expect names([followed, replicated(7, "b", "a", 1, 0)]) == ["a/1", "b/2"]
+  expect names([followed, replicated(8, "b", "a", 1, 0)]) == ["a/1"]
 }
