@@ -8,7 +8,7 @@ import ./rows { Seq }
 pub data Ancestry { base: Seq, confirmed: Seq, sources: List<BranchId> } where confirmed <= base
 
 pub fn ancestries(logged: History, uncertainty: Duration) -> List<Ancestry> {
-  has_every_log = not logged.branches.any(branch => logged.is_cut_off(branch, uncertainty))
+  has_every_log = logged.branches.all(branch => branch.leader is not none)
   logged.branches.map(branch => ancestry_of(branch, logged.branches, uncertainty, has_every_log))
 }
 
@@ -26,7 +26,7 @@ fn ancestry_of(
   }
 
   // The data moved after the log last placed it. It may even have been rewound onto another branch,
-  // and a server whose log is missing or cut off could have supplied anything.
+  // and a leader whose log is missing, even for just that term, could have supplied anything.
   if not has_every_log { return unknown_through(base) }
   var sources = suppliers(leader, branches, uncertainty)
   if sources.is_empty() and base > held.seq { return unknown_through(base) }

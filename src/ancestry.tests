@@ -33,11 +33,10 @@ test "data that moved unlogged is unknown while a server's log is missing" {
   expect ancestry_of_b([replicated(5, "c", "absent", 9, 1), b]).confirmed == confirmed
 }
 
-test "it's also unknown while a log stops before a promotion that a confirmation names" {
-  (last_row_of_d, confirmed) = each((7, 0), (8, 2))
-  d = replicated(last_row_of_d, "d", "a", 1, 1)
+test "it's also unknown if a log has lost a term that a confirmation names, at its end or start" {
+  d = replicated(each(1, 30), "d", "a", 1, 1)
   b = replicated(2, "b", "a", 1, 2) + promote(20, "b", 2, 3)
-  expect ancestry_of_b([d, replicated(5, "c", "d", 9, 2), b]).confirmed == confirmed
+  expect ancestry_of_b([d, replicated(5, "c", "d", 9, 2), b]).confirmed == 0
 }
 
 test "a number that no log shows can be from a crashed leader, but not from a demoted one" {

@@ -149,7 +149,7 @@ pub fn run_night(seed: Int, faults: Faults) -> Night {
   rng.shuffle(edit nodes)
   var given = copy nodes
   given[0].log = what_is_left(nodes[0].log, faults.loss, edit rng)
-  if is_misleading(given, survivor, faults.loss) { given = nodes }
+  if is_misleading(given, survivor) { given = nodes }
   rows = subjects(given)
   Night {
     logs: given.map(node => node.log.map(line => line.text).join("")),
@@ -192,11 +192,10 @@ fn what_is_left(log: [Line], loss: Loss, edit rng: random.Rng) -> List<Line> {
 
 // Whether the loss is one of the two that README.md says can make the report wrong: no row names
 // the survivor, or a standby switched unlogged onto a write that no row shows. The second does no
-// harm if a confirmation shows that a promotion has gone with the end of a log, or with all of it.
-fn is_misleading(given: [Node], survivor: Str, loss: Loss) -> Bool {
+// harm if a confirmation shows that a promotion is missing.
+fn is_misleading(given: [Node], survivor: Str) -> Bool {
   rows = subjects(given)
-  is_loss_shown = loss is not :log_start
-    and rows.any(row => row is :confirmation(branch) and not rows.has(:promotion(branch)))
+  is_loss_shown = rows.any(row => row is :confirmation(branch) and not rows.has(:promotion(branch)))
   is_switch_hidden =
     given.any(node => node.switched_onto.any(reference => not rows.has(:write(reference))))
   not is_named(survivor, rows) or (is_switch_hidden and not is_loss_shown)
