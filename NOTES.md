@@ -25,6 +25,7 @@
 - Overlaps are reported for each pair of leaders, so three at once make three periods.
 - A leader that logs no demotion led until its last row as leader, and possibly until its next role.
 - No gap is reported before the first promotion, or after the last row of a leader that's still leading.
+  Nor is one between two terms of the same server, if by its own clock no time passed.
 - Every gap is only possible while a leader's log is known to be missing, or a server was promoted at
   a number that no log shows being written.
 - A branch is *cut off* if only confirmations name it, and its server's log is missing or doesn't go on

@@ -1,4 +1,5 @@
 import ./samples { at, demote, history_of, promote, replicated, write }
+import ./timeline { Seconds, Step, Term, Timeline }
 
 // Each incident as "two 10..20 certain", with the samples' uncertainty of two seconds.
 fn found_in(lines: [Text]) -> List<Text> {
@@ -74,6 +75,14 @@ test "with perfect clocks, a second leader is reported even if it lasted no time
     == [Period { start: at(5), end: at(5), certainty: :possible(:clocks) }]
 }
 
+test "an uncertainty below a second is kept exactly" {
+  (uncertainty, certainty) =
+    each<(Duration, Certainty)>((999ms, :certain), (1s, :possible(:clocks)))
+  lines = [promote(0, "a", 1, 0), demote(10, "a", 1), promote(9, "b", 2, 0), write(30, "b", 2, 1)]
+  expect incidents(history_of(lines, uncertainty).branches, uncertainty).map(it => it.period)
+    == [Period { start: at(9), end: at(10), certainty }]
+}
+
 type Node = a | b | c
 type Pause = Int where 1 <= it <= 5
 type Skew = Int where -1 <= it <= 1
@@ -119,4 +128,88 @@ test "the periods agree with what really happened" (steps: List<(Node, Pause)>, 
 
 fn Period.has(self, moment: Moment, margin: Duration) -> Bool {
   @start - margin < moment and (@end is not some(end) or moment < end + margin)
+}
+
+test "the periods are right despite crashes, silence and clocks that step" (
+  steps: List<Step>,
+  skews: [Seconds; 3],
+  doubt: Seconds,
+) {
+  played = timeline.play(steps, skews, doubt)
+  if played.terms.is_empty() { return }
+  uncertainty = Duration.from_seconds(doubt)
+  found = incidents(history_of(played.lines, uncertainty).branches, uncertainty)
+  for at, first in played.terms {
+    for second in played.terms[at + 1..] {
+      pair: [Leaders; 2] = [:two(first.name, second.name), :two(second.name, first.name)]
+      listed = found.filter(incident => pair.has(incident.leaders)).map(incident => incident.period)
+      expect_overlaps(listed, first, second, played.now, doubt)
+    }
+  }
+
+  expect_gaps(found.filter(it => it.leaders is :nobody).map(it => it.period), played, doubt)
+  for incident in found {
+    if incident.period.certainty is :certain and incident.period.end is some(end) {
+      expect end - incident.period.start > uncertainty
+    }
+  }
+}
+
+// Clocks here are only ever ahead, so a time that's printed is up to `doubt` after the true one.
+fn Period.may_hold(self, second: Int, doubt: Int) -> Bool {
+  @start <= at(second + doubt) and (@end is not some(end) or at(second + 1) <= end)
+}
+
+fn Period.must_hold(self, second: Int, doubt: Int) -> Bool {
+  @certainty is :certain and @may_hold(second + doubt, -doubt)
+}
+
+// `first` began no later than `second`.
+fn expect_overlaps(listed: [Period], first: Term, second: Term, until: Int, doubt: Int) {
+  for now in 0..=until + doubt {
+    if first.leads_in(now) and second.leads_in(now) {
+      expect listed.any(period => period.may_hold(now, doubt))
+    } else {
+      expect not listed.any(period => period.must_hold(now, doubt))
+    }
+  }
+
+  // The report is no vaguer than the clocks make it.
+  if min(first.last_row, second.last_row) - second.start > 2 * doubt {
+    expect listed.any(period => period.certainty is :certain)
+  }
+
+  if first.name.server == second.name.server { expect listed == [] }
+  if first.end_logged is some(end) and second.start - end > 2 * doubt { expect listed == [] }
+}
+
+fn expect_gaps(listed: [Period], played: Timeline, doubt: Int) {
+  terms = played.terms
+  last_row = terms.map(term => term.last_row).max() else panic("somebody led")
+  for now in terms[0].start..=played.now + 2 * doubt {
+    if terms.any(term => term.leads_in(now)) {
+      expect not listed.any(period => period.must_hold(now, doubt))
+    } else {
+      // NOTES.md gives these three as times at which no gap is reported.
+      is_before_first = now < terms[0].start + doubt
+      is_after_last = terms.any(term => {
+        term.end_logged is none and term.last_row <= now and last_row <= term.last_row + doubt
+      })
+
+      if not (is_before_first or is_after_last or played.hidden.has(now)) {
+        expect listed.any(period => period.may_hold(now, doubt))
+      }
+    }
+
+    // The report is no vaguer than the clocks make it.
+    if terms.all(
+      term => (term.end_logged else now + 1) + doubt <= now or now + doubt < term.start
+    ) {
+      expect listed.any(period => period.certainty is :certain and period.may_hold(now, doubt))
+    }
+
+    if terms.any(term => term.start + 2 * doubt <= now < term.last_row - 2 * doubt) {
+      expect not listed.any(period => period.may_hold(now, doubt))
+    }
+  }
 }

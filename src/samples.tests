@@ -34,8 +34,8 @@ pub fn log_of(lines: [Text]) -> Text {
   "time,server,event,term,seq,source,department,reference\n{lines.join("")}"
 }
 
-pub fn history_of(lines: [Text]) -> History {
-  var rebuilder = Rebuilder(uncertainty)
+pub fn history_of(lines: [Text], clock_uncertainty: Duration = uncertainty) -> History {
+  var rebuilder = Rebuilder(clock_uncertainty)
   rebuilder.add_log(log_of(lines))
   rebuilder.finish()
 }
