@@ -7,7 +7,86 @@ import ./rows { Seq }
 // one of the `sources`, and the logs don't say where the rest came from.
 pub data Ancestry { base: Seq, confirmed: Seq, sources: List<BranchId> } where confirmed <= base
 
+// Whether this branch began in time, and low enough, to have written the number at which the leader
+// was promoted.
+spec fn began_before(branch: Branch, promoted: Leader, uncertainty: Duration) -> Bool {
+  branch.leader is not some(leader)
+    or (leader.base < promoted.base and leader.tenure.start - promoted.tenure.start <= uncertainty)
+}
+
+// Whether the logs show that it reached that number. If they show that of no branch, any whose log
+// may have been cut short counts.
+spec fn may_supply(
+  branches: [Branch],
+  branch: Branch,
+  promoted: Leader,
+  uncertainty: Duration,
+) -> Bool {
+  is_shown = any other in branches {
+    began_before(other, promoted, uncertainty) and other.tip >= promoted.base
+  }
+
+  began_before(branch, promoted, uncertainty)
+    and if is_shown { branch.tip >= promoted.base } else { not branch.was_demoted }
+}
+
+// Whether the data with which `heir` was promoted may be the history of the branch `source`.
+pub spec fn may_inherit(
+  branches: [Branch],
+  heir: Branch,
+  source: Int,
+  uncertainty: Duration,
+) -> Bool {
+  leader = heir.leader else return false
+  held = leader.held else return false
+  source == held.branch
+    or (held.seq != leader.base
+      and branches.get(source) is some(branch)
+      and may_supply(branches, branch, leader, uncertainty))
+}
+
+// Whether the logs say where `heir` got its write at `seq`: its server had logged holding that
+// number, and its data either stayed put, or moved in a way that the logs can account for.
+pub spec fn is_traceable(
+  branches: [Branch],
+  heir: Branch,
+  seq: Int,
+  uncertainty: Duration,
+) -> Bool {
+  leader = heir.leader else return false
+  held = leader.held else return false
+  is_explained = (every branch in branches { branch.leader is not none })
+    and (leader.base < held.seq
+      or any branch in branches { may_supply(branches, branch, leader, uncertainty) })
+
+  seq <= held.seq and seq <= leader.base and (held.seq == leader.base or is_explained)
+}
+
+pub spec fn describes(
+  ancestry: Ancestry,
+  heir: Branch,
+  branches: [Branch],
+  uncertainty: Duration,
+) -> Bool {
+  ancestry.base == (heir.leader?.base else Int.max_value())
+    and (every seq: Seq {
+      if seq > 0 {
+        (seq <= ancestry.confirmed) == is_traceable(branches, heir, seq, uncertainty)
+      }
+    })
+    and if ancestry.confirmed > 0 {
+      every source: BranchId {
+        ancestry.sources.has(source) == may_inherit(branches, heir, source, uncertainty)
+      }
+    }
+}
+
 pub fn ancestries(logged: History, uncertainty: Duration) -> List<Ancestry> {
+  claim result.size == logged.branches.size
+  claim every id, branch in logged.branches {
+    describes(result[id], branch, logged.branches, uncertainty)
+  }
+
   has_every_log = logged.branches.all(branch => branch.leader is not none)
   logged.branches.map(branch => ancestry_of(branch, logged.branches, uncertainty, has_every_log))
 }
@@ -18,6 +97,10 @@ fn ancestry_of(
   uncertainty: Duration,
   has_every_log: Bool,
 ) -> Ancestry {
+  claim if has_every_log == (every other in branches { other.leader is not none }) {
+    describes(result, branch, branches, uncertainty)
+  }
+
   leader = branch.leader else return unknown_through(Int.max_value())
   held = leader.held else return unknown_through(leader.base)
   base = leader.base
@@ -39,8 +122,28 @@ fn unknown_through(base: Seq) -> Ancestry { Ancestry { base, confirmed: 0, sourc
 // The branches that may have written the number at which this leader was promoted. If no log shows
 // that number, they're the ones whose last rows may have been lost in a crash.
 fn suppliers(promoted: Leader, branches: [Branch], uncertainty: Duration) -> List<BranchId> {
+  claim every id: BranchId {
+    result.has(id)
+      == (branches.get(id) is some(branch) and may_supply(branches, branch, promoted, uncertainty))
+  }
+
   var shown = List<BranchId>(), cut_short = List<BranchId>()
   for id, branch in branches {
+    invariant every other: BranchId {
+      shown.has(other)
+        == (other < id
+          and began_before(branches[other], promoted, uncertainty)
+          and branches[other].tip >= promoted.base)
+    }
+
+    invariant every other: BranchId {
+      cut_short.has(other)
+        == (other < id
+          and began_before(branches[other], promoted, uncertainty)
+          and branches[other].tip < promoted.base
+          and not branches[other].was_demoted)
+    }
+
     if branch.leader is some(leader) {
       began_later = leader.tenure.start - promoted.tenure.start > uncertainty
       if began_later or leader.base >= promoted.base { continue }
