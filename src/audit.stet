@@ -1,6 +1,8 @@
 // Puts together all that the report says about a history.
+part proofs/audit
+
 import ./ancestry
-import ./fates { Evidence, Fate }
+import ./fates { Evidence, Fate, Finding }
 import ./history { BranchId, History, Position, Write }
 import ./periods { Incident }
 import ./rows { Sender }
@@ -23,11 +25,66 @@ pub data Audit {
   surviving_references: Map<Sender, Position>,
 }
 
+spec fn may_be_in_use(logged: History, uncertainty: Duration, stated: BranchId?, id: Int) -> Bool {
+  if stated is some(named) {
+    id == named
+  } else {
+    survivor.may_have_survived(logged, uncertainty, id)
+  }
+}
+
+// A way in which the survivor may have come by its write at `seq`. The route starts at a branch
+// that may be in use, and each branch on it may have inherited that number from the next.
+spec fn is_route(audit: Audit, seq: Int, route: [BranchId]) -> Bool {
+  last = route.last() else return false
+  if route.size == 1 { return audit.survivors.has(last) }
+  heir = audit.history.branches.get(route[route.size - 2]) else return false
+  is_route(audit, seq, route[..route.size - 1])
+    and heir.leader is some(leader)
+    and seq <= leader.base
+    and ancestry.may_inherit(audit.history.branches, heir, last, audit.uncertainty)
+}
+
+// If this branch wrote the entry's number itself, the entry survives just if it's this branch's.
+// Otherwise the logs have to say where the branch got that number.
+spec fn bears_out(audit: Audit, entry: Entry, id: Int) -> Bool {
+  branch = audit.history.branches.get(id) else return true
+  if branch.leader is some(leader) and entry.position.seq > leader.base {
+    (entry.fate is :surviving) == (id == entry.position.branch)
+  } else {
+    ancestry.is_traceable(audit.history.branches, branch, entry.position.seq, audit.uncertainty)
+  }
+}
+
+// A write is only called surviving or stranded if every route bears that out. No write is
+// numbered 0.
+spec fn is_safe(audit: Audit, entry: Entry) -> Bool {
+  entry.fate is :undetermined(_) or entry.position.seq == 0 or every route: List<BranchId> {
+    if is_route(audit, entry.position.seq, route) and route.last() is some(id) {
+      bears_out(audit, entry, id)
+    }
+  }
+}
+
+spec fn is_judged(evidence: Evidence, entry: Entry) -> Bool {
+  fates.is_justified(evidence, Finding { position: entry.position, fate: entry.fate })
+}
+
 pub fn examine(take logged: History, uncertainty: Uncertainty, stated: BranchId? = none) -> Audit {
   // Every acknowledged write has exactly one entry, and nothing else has one.
   claim every position: Position {
     result.acknowledged.count(entry => entry.position == position)
       == if (old logged).writes.get(position)?.is_acknowledged == true { 1 } else { 0 }
+  }
+
+  claim identical(result.history, old logged) and result.uncertainty == uncertainty
+  claim every id: BranchId {
+    result.survivors.has(id) == may_be_in_use(old logged, uncertainty, stated, id)
+  }
+
+  // Each entry has its own write's department and reference, and a fate that the logs justify.
+  claim every entry in result.acknowledged + result.unacknowledged {
+    (old logged).writes.get(entry.position) == entry.write and is_safe(result, entry)
   }
 
   candidates = survivor.candidates(logged, uncertainty)
@@ -39,7 +96,7 @@ pub fn examine(take logged: History, uncertainty: Uncertainty, stated: BranchId?
   var surviving_references = Map<Sender, Position>()
   add_surviving_references(edit surviving_references, unacknowledged)
   add_surviving_references(edit surviving_references, acknowledged)
-  Audit {
+  found = Audit {
     uncertainty,
     survivors,
     is_survivor_stated: stated is not none,
@@ -50,6 +107,17 @@ pub fn examine(take logged: History, uncertainty: Uncertainty, stated: BranchId?
     unacknowledged,
     history: logged,
   }
+
+  prove is_evidence_for(evidence, found)
+  prove every entry in found.acknowledged { is_safe(found, entry) } by {
+    judged_is_safe(evidence, found, entry)
+  }
+
+  prove every entry in found.unacknowledged { is_safe(found, entry) } by {
+    judged_is_safe(evidence, found, entry)
+  }
+
+  found
 }
 
 pub fn Audit.needs_attention(self) -> Bool {
@@ -77,6 +145,10 @@ fn entries(writes: Map<Position, Write>, evidence: Evidence, is_acknowledged: Bo
   claim every position: Position {
     result.count(entry => entry.position == position)
       == if writes.get(position)?.is_acknowledged == is_acknowledged { 1 } else { 0 }
+  }
+
+  claim every entry in result {
+    writes.get(entry.position) == entry.write and is_judged(evidence, entry)
   }
 
   positions = writes.keys().filter(position => writes[position].is_acknowledged == is_acknowledged)

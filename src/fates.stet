@@ -18,7 +18,7 @@ pub data Evidence { ancestries: List<Ancestry>, survivors: List<BranchId> }
 data Origins { from: Seq, through: Seq, authors: List<BranchId>, is_confirmed: Bool }
 
 // The set has the survivors, and every branch that one of its members may have copied `seq` from.
-spec fn is_closed(evidence: Evidence, seq: Int, set: Set<BranchId>) -> Bool {
+pub spec fn is_closed(evidence: Evidence, seq: Int, set: Set<BranchId>) -> Bool {
   (every id in evidence.survivors { set.has(id) }) and every id, ancestry in evidence.ancestries {
     if set.has(id) and seq <= ancestry.base {
       every source in ancestry.sources { set.has(source) }
@@ -27,7 +27,7 @@ spec fn is_closed(evidence: Evidence, seq: Int, set: Set<BranchId>) -> Bool {
 }
 
 // Whether the survivor's write at `seq` may have come by way of this branch.
-spec fn may_pass_on(evidence: Evidence, seq: Int, id: BranchId) -> Bool {
+pub spec fn may_pass_on(evidence: Evidence, seq: Int, id: BranchId) -> Bool {
   every set: Set<BranchId> {
     if is_closed(evidence, seq, set) { set.has(id) }
   }
@@ -35,7 +35,7 @@ spec fn may_pass_on(evidence: Evidence, seq: Int, id: BranchId) -> Bool {
 
 // A definite fate needs every route back from the survivor to be confirmed at each step. They all
 // have to end on the write's own branch if it's surviving, and none may if it's stranded.
-spec fn is_justified(evidence: Evidence, finding: Finding) -> Bool {
+pub spec fn is_justified(evidence: Evidence, finding: Finding) -> Bool {
   seq = finding.position.seq
   finding.fate is :undetermined(_) or every id, ancestry in evidence.ancestries {
     if may_pass_on(evidence, seq, id) {
