@@ -120,7 +120,15 @@ pub fn examine(take logged: History, uncertainty: Uncertainty, stated: BranchId?
   found
 }
 
+pub spec fn is_all_clear(audit: Audit) -> Bool {
+  audit.warnings.size == 0
+    and audit.survivors.size <= 1
+    and every entry in audit.acknowledged { entry.fate is :surviving }
+}
+
 pub fn Audit.needs_attention(self) -> Bool {
+  claim result == not is_all_clear(self)
+
   not @warnings.is_empty()
     or @survivors.size > 1
     or @acknowledged.any(entry => entry.fate is not :surviving)

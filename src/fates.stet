@@ -60,16 +60,44 @@ spec fn accounts_for(evidence: Evidence, origins: Origins, seq: Int) -> Bool {
   }
 }
 
+// The converse of `accounts_for`: each doubt and each author comes from a route.
+spec fn adds_nothing(evidence: Evidence, origins: Origins, seq: Int) -> Bool {
+  (every author in origins.authors {
+    may_pass_on(evidence, seq, author)
+      and evidence.ancestries.get(author) is some(ancestry)
+      and seq > ancestry.base
+  })
+    and (origins.is_confirmed or any id, ancestry in evidence.ancestries {
+      may_pass_on(evidence, seq, id) and ancestry.confirmed < seq <= ancestry.base
+    })
+}
+
+// Whether each of these branches that inherited `seq` also inherited `number`.
+spec fn inherit_through(evidence: Evidence, set: Set<BranchId>, seq: Int, number: Int) -> Bool {
+  every id, ancestry in evidence.ancestries {
+    if set.has(id) and seq <= ancestry.base { number <= ancestry.base }
+  }
+}
+
 // Returns a finding for each write, in order of sequence number.
 pub fn judge(evidence: Evidence, writes: [Position]) -> List<Finding> {
   claim is_permutation(result.map(finding => finding.position), writes)
   claim every finding in result { is_justified(evidence, finding) }
+
+  // A write is only left undetermined if neither answer would be justified.
+  claim every finding in result {
+    if finding.fate is :undetermined(_) {
+      not is_justified(evidence, Finding { ..finding, fate: :surviving })
+        and not is_justified(evidence, Finding { ..finding, fate: :stranded })
+    }
+  }
 
   var findings = List<Finding>(), origins = trace_back(evidence, 0)
   in_order = writes.sorted_by(write => write.seq)  // One trace then serves a whole run of writes.
   for at, position in in_order {
     invariant findings.map(finding => finding.position) == in_order[..at]
     invariant every seq in origins.from..=origins.through { accounts_for(evidence, origins, seq) }
+    invariant every seq in origins.from..=origins.through { adds_nothing(evidence, origins, seq) }
 
     if not origins.from <= position.seq <= origins.through {
       origins = trace_back(evidence, position.seq)
@@ -90,10 +118,25 @@ fn Origins.fate(self, branch: BranchId) -> Fate {
 fn trace_back(evidence: Evidence, seq: Seq) -> Origins {
   claim result.from == seq <= result.through
   claim every number in seq..=result.through { accounts_for(evidence, result, number) }
+  claim every number in seq..=result.through { adds_nothing(evidence, result, number) }
 
   var origins = Origins { from: seq, through: Int.max_value(), authors: [], is_confirmed: true }
   reached = carriers(evidence, seq)
   for id, ancestry in evidence.ancestries {
+    invariant every earlier, inherited in evidence.ancestries {
+      if earlier < id and reached.has(earlier) and seq <= inherited.base {
+        origins.through <= inherited.base
+      }
+    }
+
+    invariant every author in origins.authors {
+      reached.has(author) and author < id and seq > evidence.ancestries[author].base
+    }
+
+    invariant origins.is_confirmed or any earlier, inherited in evidence.ancestries {
+      earlier < id and reached.has(earlier) and inherited.confirmed < seq <= inherited.base
+    }
+
     if not reached.has(id) { continue }
     if seq > ancestry.base {
       origins.authors.push(id)
@@ -111,6 +154,11 @@ fn trace_back(evidence: Evidence, seq: Seq) -> Origins {
 // The branches by way of which the survivor's write at `seq` may have come.
 fn carriers(evidence: Evidence, seq: Seq) -> Set<BranchId> {
   claim is_closed(evidence, seq, result)
+  claim every number: Seq {
+    if inherit_through(evidence, result, seq, number) {
+      every id in result { may_pass_on(evidence, number, id) }
+    }
+  }
 
   var reached = Set<BranchId>(), pending = copy evidence.survivors
   while pending.pop() is some(id) {
@@ -121,6 +169,14 @@ fn carriers(evidence: Evidence, seq: Seq) -> Set<BranchId> {
     invariant every heir, inherited in evidence.ancestries {
       if reached.has(heir) and seq <= inherited.base {
         every source in inherited.sources { reached.has(source) or pending.has(source) }
+      }
+    }
+
+    invariant every number: Seq {
+      if inherit_through(evidence, reached, seq, number) {
+        every other: BranchId {
+          if reached.has(other) or pending.has(other) { may_pass_on(evidence, number, other) }
+        }
       }
     }
 

@@ -48,6 +48,11 @@ fn stated_survivor(options: Options, logged: History) -> BranchId? {
 }
 
 fn run(options: Options) -> u8 {
+  // The exit code is only 0 if the audit found nothing amiss, and its report was written in full.
+  claim if succeeds and result == 0 {
+    (last audit.examine returned found and audit.is_all_clear(found)) and io.with_stdout returned _
+  }
+
   logged = read_history(options)
   stated = stated_survivor(options, logged)
   found = audit.examine(logged, options.clock_uncertainty, stated)
