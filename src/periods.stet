@@ -18,6 +18,66 @@ pub data Incident { period: Period, leaders: Leaders }
 
 data Reign { name: BranchName, tenure: Tenure }
 
+// Whether the server may have been leading when its own clock showed `time`.
+spec fn may_lead(tenure: Tenure, time: Moment) -> Bool {
+  tenure.start <= time and (tenure.ended_by is not some(end) or time < end)
+}
+
+// Whether two servers may both have led at an instant when their clocks showed these times.
+spec fn may_both_lead(
+  a: Tenure,
+  b: Tenure,
+  a_time: Moment,
+  b_time: Moment,
+  uncertainty: Duration,
+) -> Bool {
+  may_lead(a, a_time)
+    and may_lead(b, b_time)
+    and a_time - b_time <= uncertainty
+    and b_time - a_time <= uncertainty
+}
+
+// Whether the period has one of the two times, or a time between them.
+spec fn touches(period: Period, a_time: Moment, b_time: Moment) -> Bool {
+  period.start <= max(a_time, b_time)
+    and (period.end is not some(end) or min(a_time, b_time) <= end)
+}
+
+spec fn names_both(incident: Incident, a: BranchName, b: BranchName) -> Bool {
+  incident.leaders is :two(first, second)
+    and ((first == a and second == b) or (first == b and second == a))
+}
+
+spec fn lists_overlaps(found: [Incident], a: Reign, b: Reign, uncertainty: Duration) -> Bool {
+  a.name.server == b.name.server or every a_time: Moment, b_time: Moment {
+    if may_both_lead(a.tenure, b.tenure, a_time, b_time, uncertainty) {
+      any incident in found {
+        names_both(incident, a.name, b.name) and touches(incident.period, a_time, b_time)
+      }
+    }
+  }
+}
+
+// Every instant at which two servers may both have led is in a period that names them.
+pub spec fn misses_no_overlap(
+  found: [Incident],
+  branches: [Branch],
+  uncertainty: Duration,
+) -> Bool {
+  every a in branches {
+    every b in branches {
+      if a.leader is some(first) and b.leader is some(second) {
+        lists_overlaps(
+          found,
+          Reign { name: a.name, tenure: first.tenure },
+          Reign { name: b.name, tenure: second.tenure },
+          uncertainty,
+        )
+      }
+    }
+  }
+}
+
 pub fn incidents(branches: [Branch], uncertainty: Duration) -> List<Incident> {
   require uncertainty >= 0s
 
@@ -26,20 +86,43 @@ pub fn incidents(branches: [Branch], uncertainty: Duration) -> List<Incident> {
     if incident.leaders is :two(_, _) { is_cautious(incident.period, uncertainty) }
   }
 
+  claim misses_no_overlap(result, branches, uncertainty)
+
   var reigns = branches.filter_map(branch => {
     Reign { name: branch.name, tenure: (try branch.leader).tenure }
   })
 
   reigns.sort_by(reign => (reign.tenure.start, reign.name.server[..], reign.name.term))
   var found = all_overlaps(reigns, uncertainty)
+  prove every a in reigns {
+    every b in reigns { lists_overlaps(found, a, b, uncertainty) }
+  } by {
+    either_order(found, a, b, uncertainty)
+  }
+
+  prove every branch in branches {
+    if branch.leader is some(leader) {
+      reigns.has(Reign { name: branch.name, tenure: leader.tenure })
+    }
+  }
+
+  prove misses_no_overlap(found, branches, uncertainty)
+  spec overlapping = found
   has_every_log =
     branches.all(branch => branch.leader is not none and branch.unknown_start(branches) is none)
   for period in gaps(reigns, uncertainty, has_every_log) {
+    invariant every incident in overlapping { found.has(incident) }
+
     found.push(Incident { period, leaders: :nobody })
   }
 
   found.sort_by(incident => incident.period.start)
+  prove every incident in overlapping { found.has(incident) }
   found
+}
+
+proof fn either_order(found: [Incident], a: Reign, b: Reign, uncertainty: Duration) {
+  claim if lists_overlaps(found, b, a, uncertainty) { lists_overlaps(found, a, b, uncertainty) }
 }
 
 spec fn is_cautious(period: Period, uncertainty: Duration) -> Bool {
@@ -49,11 +132,38 @@ spec fn is_cautious(period: Period, uncertainty: Duration) -> Bool {
 // The reigns are in order of their start.
 fn all_overlaps(reigns: [Reign], uncertainty: Duration) -> List<Incident> {
   require uncertainty >= 0s
+  proved require every i, first in reigns {
+    every j, second in reigns {
+      if i < j { first.tenure.start <= second.tenure.start }
+    }
+  }
+
   claim every incident in result { is_cautious(incident.period, uncertainty) }
+  claim every i, first in reigns {
+    every j, second in reigns {
+      if i < j { lists_overlaps(result, first, second, uncertainty) }
+    }
+  }
 
   var found = List<Incident>()
   for at, first in reigns {
-    for second in reigns[at + 1..] {
+    invariant every i, a in reigns {
+      every j, b in reigns {
+        if i < j and i < at { lists_overlaps(found, a, b, uncertainty) }
+      }
+    }
+
+    for done, second in reigns[at + 1..] {
+      invariant every i, a in reigns {
+        every j, b in reigns {
+          if i < j and i < at { lists_overlaps(found, a, b, uncertainty) }
+        }
+      }
+
+      invariant every j, b in reigns {
+        if at < j <= at + done { lists_overlaps(found, first, b, uncertainty) }
+      }
+
       if is_surely_before(first.tenure, second.tenure, uncertainty) { break }
       if first.name.server == second.name.server { continue }
       for period in overlaps(first.tenure, second.tenure, uncertainty) {
@@ -90,6 +200,12 @@ fn overlaps(a: Tenure, b: Tenure, uncertainty: Duration) -> List<Period> {
 
   claim every skew in -uncertainty.micros()..=uncertainty.micros() {
     if really_overlap((a.start, a.ended_by), (b.start, b.ended_by), skew) { not result.is_empty() }
+  }
+
+  claim every a_time: Moment, b_time: Moment {
+    if may_both_lead(a, b, a_time, b_time, uncertainty) {
+      any period in result { touches(period, a_time, b_time) }
+    }
   }
 
   if is_surely_before(a, b, uncertainty) or is_surely_before(b, a, uncertainty) { return [] }
