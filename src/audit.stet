@@ -87,6 +87,11 @@ pub fn examine(take logged: History, uncertainty: Uncertainty, stated: BranchId?
     (old logged).writes.get(entry.position) == entry.write and is_safe(result, entry)
   }
 
+  claim periods.misses_no_overlap(result.incidents, (old logged).branches, uncertainty)
+  claim every incident in result.incidents {
+    periods.is_founded(incident, (old logged).branches, uncertainty)
+  }
+
   candidates = survivor.candidates(logged, uncertainty)
   survivors: List<BranchId> = if stated is some(id) { [id] } else { candidates }
 

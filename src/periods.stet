@@ -1,4 +1,6 @@
 // Finds the periods with two leaders or none. `uncertainty` is the most by which two clocks differ.
+part proofs/periods
+
 import ./history { Branch, Tenure }
 import ./rows { BranchName }
 
@@ -78,6 +80,41 @@ pub spec fn misses_no_overlap(
   }
 }
 
+// Whether the server's own log shows it leading from one end of the period to the other.
+spec fn led_throughout(tenure: Tenure, period: Period) -> Bool {
+  tenure.start <= period.start and period.end is some(end) and end <= tenure.last_seen
+}
+
+// Whether the server's own log shows that this term had ended before the period, or began after it.
+spec fn is_outside(tenure: Tenure, period: Period) -> Bool {
+  (tenure.ended_by is some(ended) and ended <= period.start)
+    or (period.end is some(end) and end <= tenure.start)
+}
+
+spec fn was_led_throughout(branches: [Branch], name: BranchName, period: Period) -> Bool {
+  any branch in branches {
+    branch.name == name and branch.leader is some(leader) and led_throughout(leader.tenure, period)
+  }
+}
+
+// A period is only certain if the logs show it, for longer than the clocks could account for.
+pub spec fn is_founded(incident: Incident, branches: [Branch], uncertainty: Duration) -> Bool {
+  period = incident.period
+  period.certainty is :possible(_) or match incident.leaders {
+    :two(a, b) => a.server != b.server
+      and is_cautious(period, uncertainty)
+      and was_led_throughout(branches, a, period)
+      and was_led_throughout(branches, b, period)
+    :nobody => is_long(period, uncertainty) and every branch in branches {
+      branch.leader is some(leader) and is_outside(leader.tenure, period)
+    }
+  }
+}
+
+spec fn is_long(period: Period, uncertainty: Duration) -> Bool {
+  period.end is not some(end) or end - period.start > uncertainty
+}
+
 pub fn incidents(branches: [Branch], uncertainty: Duration) -> List<Incident> {
   require uncertainty >= 0s
 
@@ -86,6 +123,7 @@ pub fn incidents(branches: [Branch], uncertainty: Duration) -> List<Incident> {
     if incident.leaders is :two(_, _) { is_cautious(incident.period, uncertainty) }
   }
 
+  claim every incident in result { is_founded(incident, branches, uncertainty) }
   claim misses_no_overlap(result, branches, uncertainty)
 
   var reigns = branches.filter_map(branch => {
@@ -106,11 +144,19 @@ pub fn incidents(branches: [Branch], uncertainty: Duration) -> List<Incident> {
     }
   }
 
+  prove every reign in reigns {
+    any branch in branches {
+      branch.name == reign.name and branch.leader is some(leader) and leader.tenure == reign.tenure
+    }
+  }
+
+  prove every incident in found { is_founded(incident, branches, uncertainty) }
   prove misses_no_overlap(found, branches, uncertainty)
   spec overlapping = found
   has_every_log =
     branches.all(branch => branch.leader is not none and branch.unknown_start(branches) is none)
   for period in gaps(reigns, uncertainty, has_every_log) {
+    invariant every incident in found { is_founded(incident, branches, uncertainty) }
     invariant every incident in overlapping { found.has(incident) }
 
     found.push(Incident { period, leaders: :nobody })
@@ -121,24 +167,15 @@ pub fn incidents(branches: [Branch], uncertainty: Duration) -> List<Incident> {
   found
 }
 
-proof fn either_order(found: [Incident], a: Reign, b: Reign, uncertainty: Duration) {
-  claim if lists_overlaps(found, b, a, uncertainty) { lists_overlaps(found, a, b, uncertainty) }
-}
-
 spec fn is_cautious(period: Period, uncertainty: Duration) -> Bool {
   period.certainty is :possible(_) or (period.end is some(end) and end - period.start > uncertainty)
 }
 
-// The reigns are in order of their start.
 fn all_overlaps(reigns: [Reign], uncertainty: Duration) -> List<Incident> {
   require uncertainty >= 0s
-  proved require every i, first in reigns {
-    every j, second in reigns {
-      if i < j { first.tenure.start <= second.tenure.start }
-    }
-  }
-
+  proved require is_in_order(reigns)
   claim every incident in result { is_cautious(incident.period, uncertainty) }
+  claim every incident in result { is_shared(incident, reigns) }
   claim every i, first in reigns {
     every j, second in reigns {
       if i < j { lists_overlaps(result, first, second, uncertainty) }
@@ -186,6 +223,10 @@ fn overlaps(a: Tenure, b: Tenure, uncertainty: Duration) -> List<Period> {
   require uncertainty >= 0s
   claim every period in result { is_cautious(period, uncertainty) }
 
+  claim every period in result {
+    if period.certainty is :certain { led_throughout(a, period) and led_throughout(b, period) }
+  }
+
   // A longer overlap is called certain.
   claim if min(a.last_seen, b.last_seen) - max(a.start, b.start) > uncertainty {
     result.any(period => period.certainty is :certain)
@@ -221,12 +262,26 @@ fn overlaps(a: Tenure, b: Tenure, uncertainty: Duration) -> List<Period> {
   [if end > max(start, last_seen) { while_silent(start, end) } else { too_close(start, end) }]
 }
 
-// The reigns are in order of their start.
 fn gaps(reigns: [Reign], uncertainty: Duration, has_every_log: Bool) -> List<Period> {
+  proved require is_in_order(reigns)
+  claim every period in result {
+    if period.certainty is :certain { has_every_log and is_vacant(period, reigns, uncertainty) }
+  }
+
   var found = List<Period>()
   var seen_last = reigns.first() else return found
   var all_ended_by = seen_last.tenure.ended_by
-  for next in reigns[1..] {
+  for done, next in reigns[1..] {
+    invariant every period in found {
+      if period.certainty is :certain { has_every_log and is_vacant(period, reigns, uncertainty) }
+    }
+
+    invariant if all_ended_by is some(latest) {
+      every at, reign in reigns {
+        if at <= done { reign.tenure.ended_by is some(ended) and ended <= latest }
+      }
+    }
+
     start = seen_last.tenure.last_seen
     end = next.tenure.start
     if start < end {
