@@ -39,6 +39,26 @@ test "a hole in a log gets a warning, and the exit code 1" with scenarios {
   })
 }
 
+test "a missing log leaves the survivor open, and every warning is printed" with scenarios {
+  lines = [
+    promote(0, "a", 1, 0) + acked_write(9, "a", 1, 1) + demote(10, "a", 1),
+    replicated(5, "c", "a", 1, 1) + replicated(30, "c", "b", 2, 5) + promote(50, "c", 3, 7),
+  ]
+  with_tool(() => {
+    expect run_on(lines).stdout.starts_with("Surviving branch: undetermined, b/2 or c/3 ")
+    printed = run_on(lines, "--survivor a/1").stdout
+    expect printed.contains("possible: a leader's log is missing or incomplete")
+    expect printed.split_text("\n\n").get(1) == """
+      WARNINGS
+        a/1: a confirmation is 4s early, so the clocks differ more than stated
+        a/1: it's the stated survivor, but the logs point to another branch
+        b/2: its leader's log is missing, so its writes and overlaps can't be listed
+        c/3: it starts after #7, which no log shows being written
+        c/3: its log stops while it's leading, so later writes may be missing
+      """
+  })
+}
+
 test "--csv lists the acknowledged writes, and keeps the totals and warnings apart" with scenarios {
   lines = [
     promote(0, "a", 1, 0) + acked_write(1, "a", 1, 1, `"Lab, north",=1+1`),
@@ -181,6 +201,20 @@ test "a refusal prints its reason and no report" with scenarios {
   with_tool(() => {
     expect run_command("--clock-uncertainty 2s {arguments}")
       == CommandResult { exit_code: 2, stderr: "failovers: {message}\n" }
+  })
+}
+
+test "logs with no rows, or that contradict each other, are refused" with scenarios {
+  circular = replicated(0, "a", "b", 2, 5)
+    + promote(1, "a", 1, 5)
+    + replicated(0, "b", "a", 1, 5)
+    + promote(1, "b", 2, 5)
+  (lines, message) = each<(Text, Str)>(
+    ("", "the logs have no rows"),
+    (circular, "the logs contradict each other: b/2 descends from itself"),
+  )
+  with_tool(() => {
+    expect run_on([lines]) == CommandResult { exit_code: 2, stderr: "failovers: {message}\n" }
   })
 }
 

@@ -1,3 +1,5 @@
+import ./audit
+import ./report
 import ./samples { ack, acked_write, at, demote, history_of, promote, replicated, write }
 
 test "a promotion branches from what the server held, whichever log is read first" {
@@ -81,4 +83,88 @@ test "empty logs, and branches that descend from each other, are refused" {
     replicated(0, "b", "a", 1, 5),
     promote(1, "b", 2, 5),
   ]) fails BadHistory.own_ancestor(_)
+}
+
+type Name = a | b
+type Small = Int where 0 <= it <= 3
+type Verb = promote | demote | write | ack | replicated(source: Name)
+data Drawn { second: Small, server: Name, verb: Verb, is_late: Bool, term: Small, seq: Small }
+
+fn Drawn.time(self, count: Int) -> Int {
+  count - if @is_late { @second } else { 0 }
+}
+
+fn Drawn.text(self, count: Int) -> Text {
+  (time, server) = (@time(count), @server.name)
+  match @verb {
+    :promote => promote(time, server, @term, @seq)
+    :demote => demote(time, server, @term)
+    :write => write(time, server, @term, @seq, "Lab,r{count}")
+    :ack => ack(time, server, @term, @seq)
+    :replicated(source) => replicated(time, server, source.name, @term, @seq)
+  }
+}
+
+// The rules of README.md and NOTES.md for one more row, by looking back over all the earlier ones.
+fn can_follow(row: Drawn, earlier: [Drawn]) -> Bool {
+  for count, other in earlier {
+    if other.server == row.server and other.time(count) - row.time(earlier.size) > 2 {
+      return false
+    }
+  }
+
+  own = earlier.filter(other => other.server == row.server)
+  latest = own.last_where(other => other.verb is not :ack)
+  is_leading = latest is some(last) and last.verb is :promote | :write and last.term == row.term
+  match row.verb {
+    :promote => not own.any(other => other.verb is :promote and other.term == row.term)
+    :demote => is_leading
+    :write => is_leading and latest is some(last) and last.seq < row.seq
+    :ack => own.any(other => other.verb is :write and other.is_about_same_write(row))
+    :replicated(source) => source != row.server
+  }
+}
+
+fn Drawn.is_about_same_write(self, other: Drawn) -> Bool {
+  (@server, @term, @seq) == (other.server, other.term, other.seq)
+}
+
+// Each row is a file of its own, since a server may have several.
+fn read_files(drawn: [Drawn]) -> Rebuilder {
+  var rebuilder = Rebuilder(samples.uncertainty)
+  for count, row in drawn { rebuilder.add_log(samples.log_of([row.text(count)])) }
+  rebuilder
+}
+
+test "a row is refused just if it can't be true, and no other is skipped" (drawn: List<Drawn>) {
+  var taken = List<Drawn>()
+  for row in drawn {
+    if can_follow(row, taken) {
+      taken.push(row)
+    } else {
+      expect read_files(taken + [row]) fails BadRow { line: 2, .. }
+    }
+  }
+
+  var expected = List<(Text, Text, Bool)>()
+  for count, row in taken {
+    if row.verb is :write {
+      is_acknowledged = taken.any(other => other.verb is :ack and other.is_about_same_write(row))
+      expected.push(("{row.server.name}/{row.term} #{row.seq}", "r{count}", is_acknowledged))
+    }
+  }
+
+  rebuilder = read_files(taken)
+  stored = rebuilder.history.writes.map((position, saved) => {
+    (rebuilder.history.label(position), saved.sender.reference, saved.is_acknowledged)
+  })
+
+  expect stored == expected
+
+  // However odd the night, its report names a survivor and shows each write once.
+  logged = rebuilder.finish() catch _ { return }
+  found = audit.examine(logged, samples.uncertainty)
+  expect not found.survivors.is_empty()
+  words = report.text(found).words().map(word => "{word}")
+  expect expected.all(((_, reference, _)) => words.count(word => word == reference) == 1)
 }

@@ -54,6 +54,12 @@ test "a time with no zone, and a row that's cut short, are refused" {
   expect read_all("{header}2027-01-06T02:10:00Z,a,ack,1,1") fails BadRow { line: 2, .. }
 }
 
+test "a stray quote can't swallow the rows after it" {
+  (opened, ack) = (`2027-01-06T02:10:00Z,a,write,1,1,,Lab,"R1`, "2027-01-06T02:10:00Z,a,ack,1,1,,,")
+  expect read_all("{header}{opened}\n{ack}{each("", `"`)}\n") fails BadRow { .. }
+  expect read_all(`"` + header) fails BadRow { line: 1, .. }
+}
+
 test "a missing header, a missing column and an extra column are refused" {
   text = each("", "time,server\n", "patient,{header}")
   expect read_all(text) fails BadRow { line: 1, .. }

@@ -8,5 +8,13 @@ code=0
 test "$code" = 1
 diff "$example/report.txt" out
 
+# A report that can't be written mustn't pass for one that was.
+if [ -c /dev/full ]; then
+  code=0
+  "$PROGRAM" --clock-uncertainty 2s "$example/db-a.csv" > /dev/full 2> err || code=$?
+  test "$code" = 3
+  grep -q 'the report is incomplete' err
+fi
+
 "$PROGRAM" --help > out
 grep -q usage out
