@@ -1,5 +1,5 @@
 import ./cluster { Faults, Loss, Night }
-import ./samples { acked_write, demote, history_of, promote }
+import ./samples { acked_write, demote, history_of, promote, write }
 
 fn each_faults() -> Faults {
   Faults {
@@ -60,4 +60,13 @@ test "a possible resend has the same department and reference, and the first sta
   found = examine(logged, samples.uncertainty)
   expect found.acknowledged.map(entry => entry.fate) == [:stranded, :surviving]
   expect found.acknowledged.map(entry => found.possible_resend(entry)) == [resend, none]
+}
+
+test "a resend counts even if it was never acknowledged" {
+  logged = history_of([
+    promote(0, "a", 1, 0) + acked_write(1, "a", 1, 1, "Lab,R1") + demote(2, "a", 1),
+    promote(9, "b", 2, 0) + write(10, "b", 2, 1, "Lab,R1"),
+  ])
+  found = examine(logged, samples.uncertainty)
+  expect found.possible_resend(found.acknowledged[0]) == Position { branch: 1, seq: 1 }
 }

@@ -2,6 +2,8 @@
 import csv
 import server/scenarios { CommandResult, run_command, write_file }
 import ./cluster { Faults, Loss, Night }
+import ./periods
+import ./timeline
 import ./samples { acked_write, demote, history_of, log_of, promote, replicated, write }
 
 const log_a: Str = embed "../example/db-a.csv"
@@ -94,17 +96,20 @@ test "--survivor decides between two leaders" with scenarios {
   })
 }
 
+fn lines_under(heading: Str, printed: Str) -> List<Text> {
+  section = printed.split_text("\n\n").first_where(part => part.starts_with(heading))
+    else panic("the report has every heading")
+  section.lines()[1..].filter(line => line != "  none").map(line => "{line}")
+}
+
 // One write, as the output shows it. `label` is as in "s0/1 #3".
 data Listed { reference: Text, department: Text, label: Text, status: Text }
 
 fn listed_in_report(printed: Str) -> List<Listed> {
   var listed = List<Listed>()
   for status in ["stranded", "undetermined", "surviving"] {
-    section = printed.split_text("\n\n").first_where(part => part.starts_with(status.upper_ascii()))
-      else panic("the report has every heading")
     var department = "", counts = Map<Text, Int>()
-    for line in section.lines()[1..] {
-      if line == "  none" { continue }
+    for line in lines_under(status.upper_ascii(), printed) {
       if line.starts_with("  ") {
         [branch, seq, _, reference, ..] = line.words().list() else panic("a row has four cells")
         listed.push(Listed { reference, department, label: "{branch} {seq}", status })
@@ -189,6 +194,34 @@ test "with whole logs, the exit code is 0 just when nothing was lost" with scena
   with_tool(() => {
     expect run_on(night.logs).exit_code
       == if night.has_kept_all(night.acknowledged) { 0 } else { 1 }
+  })
+}
+
+test "each period is printed as it was found, under the stated uncertainty" with scenarios {
+  seconds = each(0, 1, 5)
+  uncertainty = Duration.from_seconds(seconds)
+  lines = timeline.draw(each(0..60), seconds).lines
+  found = periods.incidents(history_of(lines, uncertainty).branches, uncertainty)
+  with_tool(() => {
+    write_file("log.csv", log_of(lines))
+    printed = run_command("--clock-uncertainty {seconds}s log.csv").stdout
+    rows = lines_under("PERIODS", printed)
+    expect rows.size == found.size
+    for at, incident in found {
+      period = incident.period
+      until = if period.end is some(end) { "{end}" } else { "the end of the logs" }
+      who = if incident.leaders is :two(a, b) { "two leaders, {a} and {b}" } else { "no leader" }
+      expect rows[at].starts_with("  {period.start} to {until} ") and rows[at].contains(" {who} ")
+      expect rows[at].ends_with(" certain") == (period.certainty is :certain)
+      expect rows[at].contains(" possible: ") == (period.certainty is :possible(_))
+    }
+
+    for (heading, is_gap) in [("two leaders", false), ("no leader", true)] {
+      kind = found.filter(incident => (incident.leaders is :nobody) == is_gap)
+      certain = kind.count(incident => incident.period.certainty is :certain)
+      possible = kind.count(incident => incident.period.certainty is :possible(_))
+      expect printed.contains("Periods with {heading}: {certain} certain, {possible} possible\n")
+    }
   })
 }
 

@@ -135,7 +135,15 @@ test "the periods are right despite crashes, silence and clocks that step" (
   skews: [Seconds; 3],
   doubt: Seconds,
 ) {
-  played = timeline.play(steps, skews, doubt)
+  expect_true_periods(timeline.play(steps, skews, doubt), doubt)
+}
+
+test "they're right on many short nights too" {
+  doubt = each(0..=5)
+  for seed in 0..1000 { expect_true_periods(timeline.draw(seed, doubt), doubt) }
+}
+
+fn expect_true_periods(played: Timeline, doubt: Seconds) {
   if played.terms.is_empty() { return }
   uncertainty = Duration.from_seconds(doubt)
   found = incidents(history_of(played.lines, uncertainty).branches, uncertainty)

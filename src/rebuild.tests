@@ -50,6 +50,22 @@ test "a clock may step back within the uncertainty" {
   expect branches[0].leader?.tenure == Tenure { start: at(10), last_seen: at(10), ended_by: at(10) }
 }
 
+test "a write keeps the time that was logged, even after a step back" {
+  writes = history_of([promote(10, "a", 1, 0), write(9, "a", 1, 1)]).writes
+  expect writes.values().map(found => found.time) == [at(9)]
+}
+
+test "an acknowledgement shows that its server still leads, unless it was demoted" {
+  (before_ack, last_seen) = each<(Text, Int)>(("", 9), (demote(5, "a", 1), 5))
+  lines = [promote(0, "a", 1, 0), write(1, "a", 1, 1), before_ack, ack(9, "a", 1, 1)]
+  expect history_of(lines).branches[0].leader?.tenure.last_seen == at(last_seen)
+}
+
+test "a branch's last confirmation is the latest, whichever log is read first" {
+  (b, c) = (replicated(9, "b", "a", 1, 1), replicated(5, "c", "a", 1, 1))
+  expect history_of([each(b + c, c + b)]).branches[0].last_confirmed == at(9)
+}
+
 test "a row that can't follow the rows before it is refused" {
   last_row = each(
     write(7, "a", 1, 7),  // The clock steps back too far.

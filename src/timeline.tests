@@ -1,5 +1,6 @@
 // Plays out who really led when, and writes the logs that the servers would have left. Times are in
 // true seconds. Each clock is ahead by between nothing and the uncertainty, and may jump about.
+import random
 import ./rows { BranchName }
 import ./samples
 
@@ -48,6 +49,26 @@ pub fn play(steps: [Step], skews: [Seconds; 3], uncertainty: Seconds) -> Timelin
   }
 
   played
+}
+
+// A short night, in which one slip isn't covered up by all that follows it.
+pub fn draw(seed: Int, uncertainty: Seconds) -> Timeline {
+  var rng = random.new(seed), steps = List<Step>()
+  for count in 0..rng.between(1, 20) {
+    actions: [Action; 7] = [
+      :promote,
+      :lead_or_write,
+      :lead_or_write,
+      :demote,
+      :crash,
+      :follow,
+      :set_clock(rng.below(6)),
+    ]
+    action = actions[if count == 0 { 0 } else { rng.below(actions.size) }]
+    steps.push(Step { node: Node.all[rng.below(3)], action, pause: rng.below(6) })
+  }
+
+  play(steps, [rng.below(6), rng.below(6), rng.below(6)], uncertainty)
 }
 
 fn Timeline.act(edit self, server: Str, action: Action, edit clock: ServerClock) {

@@ -27,6 +27,11 @@ test "a confirmation can't come before its write by more than the clocks differ"
   expect concerns([replicated(-5, "b", "a", 1, 100)]) == [:confirmed_early(5s)]
 }
 
+test "that limit is the stated uncertainty" {
+  logged = history_of([promote(10, "a", 1, 0), replicated(7, "b", "a", 1, 0)])
+  expect audit.examine(logged, 3s).warnings == []
+}
+
 test "a stated survivor is compared with the logs" {
   expect concerns([promote(9, "b", 2, 100)], stated: 1) == [:log_stops]
   expect concerns([demote(5, "a", 1), promote(9, "b", 2, 100)], stated: 0)
