@@ -225,6 +225,14 @@ test "each period is printed as it was found, under the stated uncertainty" with
   })
 }
 
+test "a clock may step back by as much as the stated uncertainty" with scenarios {
+  (uncertainty, exit_code) = each(("4s", 2), ("5s", 0))
+  with_tool(() => {
+    write_file("log.csv", log_of([promote(10, "a", 1, 0), acked_write(5, "a", 1, 1)]))
+    expect run_command("--clock-uncertainty {uncertainty} log.csv").exit_code == exit_code
+  })
+}
+
 test "a refusal prints its reason and no report" with scenarios {
   (arguments, message) = each(
     ("a.csv x", `"x": no such file or folder`),
