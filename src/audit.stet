@@ -118,6 +118,7 @@ pub fn examine(take logged: History, uncertainty: Uncertainty, stated: BranchId?
     judged_is_safe(evidence, found, entry)
   }
 
+  // The same goes for the writes that were never acknowledged.
   prove every entry in found.unacknowledged { is_safe(found, entry) } by {
     judged_is_safe(evidence, found, entry)
   }

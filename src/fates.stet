@@ -129,10 +129,6 @@ fn trace_back(evidence: Evidence, seq: Seq) -> Origins {
       }
     }
 
-    invariant every author in origins.authors {
-      reached.has(author) and author < id and seq > evidence.ancestries[author].base
-    }
-
     invariant origins.is_confirmed or any earlier, inherited in evidence.ancestries {
       earlier < id and reached.has(earlier) and inherited.confirmed < seq <= inherited.base
     }

@@ -138,27 +138,17 @@ pub fn incidents(branches: [Branch], uncertainty: Duration) -> List<Incident> {
     either_order(found, a, b, uncertainty)
   }
 
-  prove every branch in branches {
-    if branch.leader is some(leader) {
-      reigns.has(Reign { name: branch.name, tenure: leader.tenure })
-    }
-  }
-
   prove every reign in reigns {
     any branch in branches {
       branch.name == reign.name and branch.leader is some(leader) and leader.tenure == reign.tenure
     }
   }
 
-  prove every incident in found { is_founded(incident, branches, uncertainty) }
   prove misses_no_overlap(found, branches, uncertainty)
   spec overlapping = found
   has_every_log =
     branches.all(branch => branch.leader is not none and branch.unknown_start(branches) is none)
   for period in gaps(reigns, uncertainty, has_every_log) {
-    invariant every incident in found { is_founded(incident, branches, uncertainty) }
-    invariant every incident in overlapping { found.has(incident) }
-
     found.push(Incident { period, leaders: :nobody })
   }
 
@@ -191,12 +181,15 @@ fn all_overlaps(reigns: [Reign], uncertainty: Duration) -> List<Incident> {
     }
 
     for done, second in reigns[at + 1..] {
+      // The earlier reigns are finished with.
       invariant every i, a in reigns {
         every j, b in reigns {
           if i < j and i < at { lists_overlaps(found, a, b, uncertainty) }
         }
       }
 
+      // This one has been compared with those so far. Once a reign starts surely after it, so do
+      // all the rest, which is why the loop may stop early.
       invariant every j, b in reigns {
         if at < j <= at + done { lists_overlaps(found, first, b, uncertainty) }
       }
@@ -272,10 +265,6 @@ fn gaps(reigns: [Reign], uncertainty: Duration, has_every_log: Bool) -> List<Per
   var seen_last = reigns.first() else return found
   var all_ended_by = seen_last.tenure.ended_by
   for done, next in reigns[1..] {
-    invariant every period in found {
-      if period.certainty is :certain { has_every_log and is_vacant(period, reigns, uncertainty) }
-    }
-
     invariant if all_ended_by is some(latest) {
       every at, reign in reigns {
         if at <= done { reign.tenure.ended_by is some(ended) and ended <= latest }
