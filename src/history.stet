@@ -56,12 +56,25 @@ pub fn Branch.last_sign_of_life(self) -> Moment {
 // The number at which it was promoted, if its data grew to that and no log shows who wrote it.
 pub fn Branch.unknown_start(self, branches: [Branch]) -> Seq? {
   leader = try @leader
-  if leader.base <= (try leader.held).seq { return none }
+  if leader.base <= try (leader.held?.seq else highest_base_before(leader, branches)) {
+    return none
+  }
+
   was_written = branches.any(other => {
     other.tip >= leader.base and (other.leader is not some(writer) or writer.base < leader.base)
   })
 
   if was_written { none } else { leader.base }
+}
+
+// What a server whose log begins with its promotion may have held without anyone logging the
+// writes.
+fn highest_base_before(leader: Leader, branches: [Branch]) -> Seq? {
+  branches
+    .filter_map(branch => branch.leader)
+    .filter(other => other.tenure.start < leader.tenure.start)
+    .map(other => other.base)
+    .max()
 }
 
 pub fn Branch.parent(self) -> BranchId? {

@@ -65,7 +65,7 @@ test "a gap is only possible if a leader's log is missing" {
     replicated(30, "a", "b", 2, 5),
     promote(50, "a", 3, 5),
   ]) == ["none 10..50 missing_log"]
-  expect found_in([promote(0, "a", 1, 0), demote(10, "a", 1), promote(50, "a", 3, 5)])
+  expect found_in([promote(0, "a", 1, 0), demote(10, "a", 1), promote(50, each("a", "c"), 3, 5)])
     == ["none 10..50 missing_log"]
 }
 

@@ -20,6 +20,12 @@ test "a leader whose log wasn't given is noticed, by its name or by its writes" 
   expect concerns([demote(1, "a", 1), promote(9, "a", 3, 105)]) == [:unknown_start(105)]
 }
 
+test "so is one that wrote before a later leader's log begins" {
+  (base, expected) = each<(Int, List<Concern>)>((99, []), (101, []), (102, [:unknown_start(102)]))
+  lines = [write(1, "a", 1, 101), demote(2, "a", 1), promote(9, "b", 3, base)]
+  expect concerns(lines) == expected
+}
+
 test "a confirmation can't come before its write by more than the clocks differ" {
   expect concerns([write(10, "a", 1, 101), replicated(8, "b", "a", 1, 101)]) == []
   expect concerns([write(10, "a", 1, 101), replicated(7, "b", "a", 1, 101)])
