@@ -5,10 +5,13 @@
   needs each promotion's term (a timeline or an epoch), and each confirmation to name the server and
   term that it copied. Can the hospital's export supply those?
 - **Is the clock uncertainty for one clock, or between two?** It's taken as the most by which any two
-  clocks differ. If each is within 1s of true time, state 2s.
+  clocks differ. If each is within 1s of true time, state 2s. Clocks may step, but aren't
+  expected to drift together by more than that during the night.
 - **Is a leader whose log just stops dead?** The logs can't say, so it isn't assumed. Its branch may
   be the survivor until a `demote` row or `--survivor` says otherwise. The same goes for a leader whose
   log is missing.
+- **Is a warning enough for rule 5 when a leader's promotion is missing?** Its times aren't known, so
+  its overlaps aren't listed. The report says so, and the exit code is 1.
 
 ## Rules that must always hold
 1. Every acknowledged write is listed exactly once, as surviving, stranded or undetermined.
@@ -27,7 +30,8 @@
 - No gap is reported before the first promotion, or after the last row of a leader that's still leading.
   Nor is one between two terms of the same server, if by its own clock no time passed.
 - Every gap is only possible while a leader's log is known to be missing, or a server was promoted at
-  a number that no log shows being written.
+  a number that no log shows being written. That leaves out a number that it had logged holding or,
+  if its log begins there, one that's no higher than an earlier leader started with.
 - A branch is *cut off* if only confirmations name it, and its server's log is missing or doesn't go on
   past the last of them by more than the uncertainty.
 - The survivor is the branch that's still led when the logs end, or one that's cut off. A branch that a
