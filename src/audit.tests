@@ -70,3 +70,20 @@ test "a resend counts even if it was never acknowledged" {
   found = examine(logged, samples.uncertainty)
   expect found.possible_resend(found.acknowledged[0]) == Position { branch: 1, seq: 1 }
 }
+
+// The fate of each acknowledged write, by its name in the report.
+fn fates_in(lines: [Text]) -> Map<Text, Fate> {
+  found = examine(history_of(lines), samples.uncertainty)
+  Map.of(found.acknowledged, entry => (found.history.label(entry.position), entry.fate))
+}
+
+test "a server may have been restored to data from before the logs began" {
+  // b/2 forks below a/1's start. b then comes back at 100, which may be a's number or its own.
+  fates = fates_in([
+    promote(0, "a", 1, 100) + demote(50, "a", 1),
+    promote(10, "b", 2, 99) + acked_write(11, "b", 2, 100) + acked_write(12, "b", 2, 101),
+    demote(20, "b", 2) + promote(60, "b", 3, 100),
+  ])
+  expect fates["b/2 #100"] == :undetermined(:unconfirmed)
+  expect fates["b/2 #101"] == :stranded
+}
