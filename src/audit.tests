@@ -7,6 +7,7 @@ fn each_faults() -> Faults {
     unlogged_rewinds: each(false, true),
     loss: each(Loss.all),
     unsettled: each(false, true),
+    old_writes: each(0, 6),
   }
 }
 
@@ -16,7 +17,8 @@ fn expect_no_wrong_fate(found: Audit, night: Night, seed: Int, must_know: Bool) 
     == night.acknowledged.map(sent => sent.reference).sorted()
   for entry in found.acknowledged + found.unacknowledged {
     truth: Fate = if night.kept.has(entry.write.sender.reference) { :surviving } else { :stranded }
-    if must_know or entry.fate is not :undetermined(_) {
+    is_past_old_writes = entry.position.seq > night.old_writes
+    if (must_know and is_past_old_writes) or entry.fate is not :undetermined(_) {
       expect (seed, entry.fate) == (seed, truth)
     }
   }

@@ -11,6 +11,7 @@ pub data Faults {
   unlogged_rewinds: Bool = false,    // A standby drops data, or changes leader, and doesn't log it.
   loss: Loss = :nothing,
   unsettled: Bool = false,  // Servers die for good, and nobody tidies up in the morning.
+  old_writes: Size = 0,  // The first leader starts with this many, and a standby with any part.
 }
 
 // No two writes have the same reference. `branch` is written as in "s0/1".
@@ -22,6 +23,7 @@ pub data Night {
   on_named_branches: List<Sent>,  // All that were acknowledged on a branch that those logs name.
   survivor: Text,                 // The branch that's in use afterward.
   kept: List<Text>,               // The references in its data.
+  old_writes: Size,               // How many writes were made before the logs begin.
 }
 
 pub fn Night.has_kept_all(self, writes: [Sent]) -> Bool {
@@ -109,7 +111,15 @@ pub fn run_night(seed: Int, faults: Faults) -> Night {
   var rng = random.new(seed), now = 0
   var nodes =
     List.filled_by(rng.between(2, 4), n => Node { name: "s{n}", skew: rng.between(-1, 1) })
+  if faults.old_writes > 0 {
+    for at in 0..nodes.size {
+      size = if at == 0 { faults.old_writes } else { rng.between(0, faults.old_writes) }
+      nodes[at].stored = List.filled_by(size, n => "old{n}")
+    }
+  }
+
   nodes[0].promote(now)
+  if faults.old_writes > 0 { now += 5 }  // It had been leading for a while.
   for step in 0..rng.below(120) {
     now += rng.below(3)
     other = copy nodes[rng.below(nodes.size)]
@@ -158,6 +168,7 @@ pub fn run_night(seed: Int, faults: Faults) -> Night {
       .filter(sent => is_named(sent.branch, rows)),
     survivor,
     kept,
+    old_writes: faults.old_writes,
   }
 }
 
