@@ -40,7 +40,8 @@
   only where they all agree.
 - A server that's promoted at another number than its log last showed may have switched branch. What
   it inherited is definite only where all the branches that could have supplied that number agree, and
-  not at all if there's none, or a confirmation names a branch whose promotion is missing.
+  not at all if there's none, if a confirmation names a branch whose promotion is missing, or if an
+  earlier leader's log begins with a promotion at that number or above.
 - Sequence numbers rise by one. A skipped number gets a warning, and one that doesn't rise is refused.
 - A server's clock may step back by up to the uncertainty. A larger step is refused.
 - An `ack` may be repeated, or follow a demotion. A `write` outside its server's term is refused.

@@ -30,6 +30,15 @@ spec fn may_supply(
     and if is_shown { branch.tip >= promoted.base } else { not branch.was_demoted }
 }
 
+// Whether this branch's log begins in time, and with data that already had the number at which the
+// leader was promoted. No log says who wrote that data.
+spec fn began_with(branch: Branch, promoted: Leader, uncertainty: Duration) -> Bool {
+  branch.leader is some(leader)
+    and leader.held is none
+    and leader.base >= promoted.base
+    and leader.tenure.start - promoted.tenure.start <= uncertainty
+}
+
 // Whether the data with which `heir` was promoted may be the history of the branch `source`.
 pub spec fn may_inherit(
   branches: [Branch],
@@ -56,6 +65,7 @@ pub spec fn is_traceable(
   leader = heir.leader else return false
   held = leader.held else return false
   is_explained = (every branch in branches { branch.leader is not none })
+    and (every branch in branches { not began_with(branch, leader, uncertainty) })
     and (leader.base < held.seq
       or any branch in branches { may_supply(branches, branch, leader, uncertainty) })
 
@@ -110,7 +120,10 @@ fn ancestry_of(
 
   // The data moved after the log last placed it. It may even have been rewound onto another branch,
   // and a leader whose log is missing, even for just that term, could have supplied anything.
-  if not has_every_log { return unknown_through(base) }
+  if not has_every_log or may_predate_logs(leader, branches, uncertainty) {
+    return unknown_through(base)
+  }
+
   var sources = suppliers(leader, branches, uncertainty)
   if sources.is_empty() and base > held.seq { return unknown_through(base) }
   sources.push_unique(held.branch)
@@ -118,6 +131,18 @@ fn ancestry_of(
 }
 
 fn unknown_through(base: Seq) -> Ancestry { Ancestry { base, confirmed: 0, sources: [] } }
+
+// Whether this leader's data may be what some server already had when its log began.
+fn may_predate_logs(promoted: Leader, branches: [Branch], uncertainty: Duration) -> Bool {
+  claim result == any branch in branches { began_with(branch, promoted, uncertainty) }
+
+  branches.any(branch => {
+    branch.leader is some(first)
+      and first.held is none
+      and first.base >= promoted.base
+      and first.tenure.start - promoted.tenure.start <= uncertainty
+  })
+}
 
 // The branches that may have written the number at which this leader was promoted. If no log shows
 // that number, they're the ones whose last rows may have been lost in a crash.

@@ -11,7 +11,7 @@ pub data Faults {
   unlogged_rewinds: Bool = false,    // A standby drops data, or changes leader, and doesn't log it.
   loss: Loss = :nothing,
   unsettled: Bool = false,  // Servers die for good, and nobody tidies up in the morning.
-  old_writes: Size = 0,  // The first leader starts with this many, and a standby with any part.
+  old_writes: Size = 0,     // The first leader starts with this many, and a standby with any part.
 }
 
 // No two writes have the same reference. `branch` is written as in "s0/1".
