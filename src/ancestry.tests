@@ -27,6 +27,12 @@ test "data that moved unlogged may be from any earlier branch that reached its n
     == sources
 }
 
+test "it can't be from a branch that only reached that number afterward" {
+  (written, confirmed) = each((22, 2), (23, 0))
+  b = replicated(2, "b", "a", 1, 2) + promote(20, "b", 2, 4)
+  expect ancestry_of_b([write(written, "a", 1, 4), b]).confirmed == confirmed
+}
+
 test "data that moved unlogged is unknown while a server's log is missing" {
   (base, confirmed) = each((2, 2), (3, 0))
   b = replicated(2, "b", "a", 1, 2) + promote(20, "b", 2, base)

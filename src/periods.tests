@@ -69,6 +69,14 @@ test "a gap is only possible if a leader's log is missing" {
     == ["none 10..50 missing_log"]
 }
 
+test "that's so even if another branch reaches the missing leader's number later" {
+  expect found_in([
+    promote(0, "a", 1, 0) + demote(10, "a", 1),
+    promote(50, "c", 3, 1) + demote(60, "c", 3),
+    promote(70, "a", 4, 0) + write(80, "a", 4, 1),
+  ]) == ["none 10..50 missing_log", "none 60..70 missing_log"]
+}
+
 test "with perfect clocks, a second leader is reported even if it lasted no time" {
   lines = [promote(0, "a", 1, 0), write(9, "a", 1, 1), promote(5, "b", 2, 0), demote(5, "b", 2)]
   expect incidents(history_of(lines).branches, 0s).map(incident => incident.period)

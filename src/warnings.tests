@@ -26,6 +26,12 @@ test "so is one that wrote before a later leader's log begins" {
   expect concerns(lines) == expected
 }
 
+test "a write that's made after a promotion doesn't explain the number at which that began" {
+  (written, expected) = each<(Int, List<Concern>)>((22, []), (23, [:unknown_start(101)]))
+  b = replicated(1, "b", "a", 1, 100) + promote(20, "b", 2, 101) + demote(21, "b", 2)
+  expect concerns([b, write(written, "a", 1, 101)]) == expected
+}
+
 test "a confirmation can't come before its write by more than the clocks differ" {
   expect concerns([write(10, "a", 1, 101), replicated(8, "b", "a", 1, 101)]) == []
   expect concerns([write(10, "a", 1, 101), replicated(7, "b", "a", 1, 101)])
