@@ -1,4 +1,6 @@
+import time
 import ./audit
+import ./cluster { Faults }
 import ./samples { demote, history_of, promote, replicated, write }
 
 // Branch 0 is a/1, which starts after 100.
@@ -48,4 +50,43 @@ test "a stated survivor is compared with the logs" {
   expect concerns([promote(9, "b", 2, 100)], stated: 1) == [:log_stops]
   expect concerns([demote(5, "a", 1), promote(9, "b", 2, 100)], stated: 0)
     == [:unlikely_survivor, :log_stops]
+}
+
+// The log as it would have been if it had been taken at that time, by its server's clock.
+fn taken_at(log: Str, moment: Moment) -> Text {
+  var taken = ""
+  for line in log.lines() {
+    if (time.parse(line.cut(',').0) else panic("a row begins with its time")) > moment { break }
+    taken.add("{line}\n")
+  }
+
+  taken
+}
+
+test "what's missing before a promotion isn't made up for by anything that happens after it" {
+  faults = Faults {
+    late_confirmations: true,
+    unlogged_rewinds: each(false, true),
+    loss: each(:whole_log, :log_start, :log_end),
+  }
+
+  for seed in 0..500 {
+    logs = cluster.run_night(seed, faults).logs
+    whole = audit.examine(history_of(logs), samples.uncertainty)
+    if not whole.warnings.is_empty() { continue }
+    for branch in whole.history.branches {
+      leader = branch.leader else panic("a missing promotion gets a warning")
+
+      // By then, every clock has passed the promotion, even one that steps back.
+      just_after = leader.tenure.start + samples.uncertainty * 2
+      early =
+        audit.examine(history_of(logs.map(log => taken_at(log, just_after))), samples.uncertainty)
+      doubts = early.warnings.filter(warning => {
+        early.history.branches[warning.branch].name == branch.name
+          and warning.concern is :unknown_start(_)
+      })
+
+      expect (seed, doubts) == (seed, [])
+    }
+  }
 }
