@@ -30,8 +30,8 @@
 - No gap is reported before the first promotion, or after the last row of a leader that's still leading.
   Nor is one between two terms of the same server, if by its own clock no time passed.
 - Every gap is only possible while a leader's log is known to be missing, or a server was promoted at
-  a number that no log shows being written. That leaves out a number that it had logged holding or,
-  if its log begins there, one that's no higher than an earlier leader started with.
+  a number that no log shows being written by then. That leaves out a number that it had logged
+  holding or, if its log begins there, one that's no higher than an earlier leader started with.
 - A branch is *cut off* if only confirmations name it, and its server's log is missing or doesn't go on
   past the last of them by more than the uncertainty.
 - The survivor is the branch that's still led when the logs end, or one that's cut off. A branch that a
@@ -41,7 +41,8 @@
 - A server that's promoted at another number than its log last showed may have switched branch. What
   it inherited is definite only where all the branches that could have supplied that number agree, and
   not at all if there's none, if a confirmation names a branch whose promotion is missing, or if an
-  earlier leader's log begins with a promotion at that number or above.
+  earlier leader's log begins with a promotion at that number or above. A branch can't have supplied
+  a number that it wrote more than the uncertainty after the promotion.
 - Sequence numbers rise by one. A skipped number gets a warning, and one that doesn't rise is refused.
 - A server's clock may step back by up to the uncertainty. A larger step is refused.
 - An `ack` may be repeated, or follow a demotion. A `write` outside its server's term is refused.

@@ -1,32 +1,37 @@
 // Works out where each branch's data may have come from. Usually that's just the parent that its
 // server's log names, but a log can lag behind the data.
-import ./history { Branch, BranchId, History, Leader }
+import ./history { Branch, BranchId, History, Leader, Position }
 import ./rows { Seq }
 
 // The numbers above `base` are the branch's own writes. Those through `confirmed` were copied from
 // one of the `sources`, and the logs don't say where the rest came from.
 pub data Ancestry { base: Seq, confirmed: Seq, sources: List<BranchId> } where confirmed <= base
 
-// Whether this branch began in time, and low enough, to have written the number at which the leader
-// was promoted.
-spec fn began_before(branch: Branch, promoted: Leader, uncertainty: Duration) -> Bool {
-  branch.leader is not some(leader)
-    or (leader.base < promoted.base and leader.tenure.start - promoted.tenure.start <= uncertainty)
+// Whether the branch `id` began low enough to write the number at which the leader was promoted,
+// and neither began too late nor logged that write too late.
+spec fn may_precede(
+  logged: History,
+  id: BranchId,
+  promoted: Leader,
+  uncertainty: Duration,
+) -> Bool {
+  branch = logged.branches.get(id) else return false
+  leader = branch.leader else return true
+  written = logged.writes.get(Position { branch: id, seq: promoted.base })
+  leader.base < promoted.base
+    and leader.tenure.start - promoted.tenure.start <= uncertainty
+    and if written is some(write) { write.time - promoted.tenure.start <= uncertainty }
 }
 
 // Whether the logs show that it reached that number. If they show that of no branch, any whose log
 // may have been cut short counts.
-spec fn may_supply(
-  branches: [Branch],
-  branch: Branch,
-  promoted: Leader,
-  uncertainty: Duration,
-) -> Bool {
-  is_shown = any other in branches {
-    began_before(other, promoted, uncertainty) and other.tip >= promoted.base
+spec fn may_supply(logged: History, id: BranchId, promoted: Leader, uncertainty: Duration) -> Bool {
+  branch = logged.branches.get(id) else return false
+  is_shown = any at, other in logged.branches {
+    may_precede(logged, at, promoted, uncertainty) and other.tip >= promoted.base
   }
 
-  began_before(branch, promoted, uncertainty)
+  may_precede(logged, id, promoted, uncertainty)
     and if is_shown { branch.tip >= promoted.base } else { not branch.was_demoted }
 }
 
@@ -41,33 +46,26 @@ spec fn began_with(branch: Branch, promoted: Leader, uncertainty: Duration) -> B
 
 // Whether the data with which `heir` was promoted may be the history of the branch `source`.
 pub spec fn may_inherit(
-  branches: [Branch],
+  logged: History,
   heir: Branch,
-  source: Int,
+  source: BranchId,
   uncertainty: Duration,
 ) -> Bool {
   leader = heir.leader else return false
   held = leader.held else return false
   source == held.branch
-    or (held.seq != leader.base
-      and branches.get(source) is some(branch)
-      and may_supply(branches, branch, leader, uncertainty))
+    or (held.seq != leader.base and may_supply(logged, source, leader, uncertainty))
 }
 
 // Whether the logs say where `heir` got its write at `seq`: its server had logged holding that
 // number, and its data either stayed put, or moved in a way that the logs can account for.
-pub spec fn is_traceable(
-  branches: [Branch],
-  heir: Branch,
-  seq: Int,
-  uncertainty: Duration,
-) -> Bool {
+pub spec fn is_traceable(logged: History, heir: Branch, seq: Int, uncertainty: Duration) -> Bool {
   leader = heir.leader else return false
   held = leader.held else return false
-  is_explained = (every branch in branches { branch.leader is not none })
-    and (every branch in branches { not began_with(branch, leader, uncertainty) })
+  is_explained = (every branch in logged.branches { branch.leader is not none })
+    and (every branch in logged.branches { not began_with(branch, leader, uncertainty) })
     and (leader.base < held.seq
-      or any branch in branches { may_supply(branches, branch, leader, uncertainty) })
+      or any id, _ in logged.branches { may_supply(logged, id, leader, uncertainty) })
 
   seq <= held.seq and seq <= leader.base and (held.seq == leader.base or is_explained)
 }
@@ -75,40 +73,38 @@ pub spec fn is_traceable(
 pub spec fn describes(
   ancestry: Ancestry,
   heir: Branch,
-  branches: [Branch],
+  logged: History,
   uncertainty: Duration,
 ) -> Bool {
   ancestry.base == (heir.leader?.base else Int.max_value())
     and (every seq: Seq {
       if seq > 0 {
-        (seq <= ancestry.confirmed) == is_traceable(branches, heir, seq, uncertainty)
+        (seq <= ancestry.confirmed) == is_traceable(logged, heir, seq, uncertainty)
       }
     })
     and if ancestry.confirmed > 0 {
       every source: BranchId {
-        ancestry.sources.has(source) == may_inherit(branches, heir, source, uncertainty)
+        ancestry.sources.has(source) == may_inherit(logged, heir, source, uncertainty)
       }
     }
 }
 
 pub fn ancestries(logged: History, uncertainty: Duration) -> List<Ancestry> {
   claim result.size == logged.branches.size
-  claim every id, branch in logged.branches {
-    describes(result[id], branch, logged.branches, uncertainty)
-  }
+  claim every id, branch in logged.branches { describes(result[id], branch, logged, uncertainty) }
 
   has_every_log = logged.branches.all(branch => branch.leader is not none)
-  logged.branches.map(branch => ancestry_of(branch, logged.branches, uncertainty, has_every_log))
+  logged.branches.map(branch => ancestry_of(branch, logged, uncertainty, has_every_log))
 }
 
 fn ancestry_of(
   branch: Branch,
-  branches: [Branch],
+  logged: History,
   uncertainty: Duration,
   has_every_log: Bool,
 ) -> Ancestry {
-  claim if has_every_log == (every other in branches { other.leader is not none }) {
-    describes(result, branch, branches, uncertainty)
+  claim if has_every_log == (every other in logged.branches { other.leader is not none }) {
+    describes(result, branch, logged, uncertainty)
   }
 
   leader = branch.leader else return unknown_through(Int.max_value())
@@ -120,11 +116,11 @@ fn ancestry_of(
 
   // The data moved after the log last placed it. It may even have been rewound onto another branch,
   // and a leader whose log is missing, even for just that term, could have supplied anything.
-  if not has_every_log or may_predate_logs(leader, branches, uncertainty) {
+  if not has_every_log or may_predate_logs(leader, logged.branches, uncertainty) {
     return unknown_through(base)
   }
 
-  var sources = suppliers(leader, branches, uncertainty)
+  var sources = suppliers(leader, logged, uncertainty)
   if sources.is_empty() and base > held.seq { return unknown_through(base) }
   sources.push_unique(held.branch)
   Ancestry { base, confirmed: min(held.seq, base), sources }
@@ -146,34 +142,30 @@ fn may_predate_logs(promoted: Leader, branches: [Branch], uncertainty: Duration)
 
 // The branches that may have written the number at which this leader was promoted. If no log shows
 // that number, they're the ones whose last rows may have been lost in a crash.
-fn suppliers(promoted: Leader, branches: [Branch], uncertainty: Duration) -> List<BranchId> {
+fn suppliers(promoted: Leader, logged: History, uncertainty: Duration) -> List<BranchId> {
   claim every id: BranchId {
-    result.has(id)
-      == (branches.get(id) is some(branch) and may_supply(branches, branch, promoted, uncertainty))
+    result.has(id) == may_supply(logged, id, promoted, uncertainty)
   }
 
+  branches = logged.branches
   var shown = List<BranchId>(), cut_short = List<BranchId>()
   for id, branch in branches {
     invariant every other: BranchId {
       shown.has(other)
         == (other < id
-          and began_before(branches[other], promoted, uncertainty)
+          and may_precede(logged, other, promoted, uncertainty)
           and branches[other].tip >= promoted.base)
     }
 
     invariant every other: BranchId {
       cut_short.has(other)
         == (other < id
-          and began_before(branches[other], promoted, uncertainty)
+          and may_precede(logged, other, promoted, uncertainty)
           and branches[other].tip < promoted.base
           and not branches[other].was_demoted)
     }
 
-    if branch.leader is some(leader) {
-      began_later = leader.tenure.start - promoted.tenure.start > uncertainty
-      if began_later or leader.base >= promoted.base { continue }
-    }
-
+    if not logged.was_in_time(id, promoted, uncertainty) { continue }
     if branch.tip >= promoted.base {
       shown.push(id)
     } else if not branch.was_demoted {

@@ -42,7 +42,7 @@ spec fn is_route(audit: Audit, seq: Int, route: [BranchId]) -> Bool {
   is_route(audit, seq, route[..route.size - 1])
     and heir.leader is some(leader)
     and seq <= leader.base
-    and ancestry.may_inherit(audit.history.branches, heir, last, audit.uncertainty)
+    and ancestry.may_inherit(audit.history, heir, last, audit.uncertainty)
 }
 
 // If this branch wrote the entry's number itself, the entry survives just if it's this branch's.
@@ -52,7 +52,7 @@ spec fn bears_out(audit: Audit, entry: Entry, id: Int) -> Bool {
   if branch.leader is some(leader) and entry.position.seq > leader.base {
     (entry.fate is :surviving) == (id == entry.position.branch)
   } else {
-    ancestry.is_traceable(audit.history.branches, branch, entry.position.seq, audit.uncertainty)
+    ancestry.is_traceable(audit.history, branch, entry.position.seq, audit.uncertainty)
   }
 }
 
@@ -105,7 +105,7 @@ pub fn examine(take logged: History, uncertainty: Uncertainty, stated: BranchId?
     uncertainty,
     survivors,
     is_survivor_stated: stated is not none,
-    incidents: periods.incidents(logged.branches, uncertainty),
+    incidents: periods.incidents(logged, uncertainty),
     warnings: warnings.find(logged, uncertainty, candidates, survivors),
     surviving_references,
     acknowledged,

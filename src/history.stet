@@ -53,18 +53,29 @@ pub fn Branch.last_sign_of_life(self) -> Moment {
   @last_confirmed else panic("a branch comes from a promotion or a confirmation")
 }
 
-// The number at which it was promoted, if its data grew to that and no log shows who wrote it.
-pub fn Branch.unknown_start(self, branches: [Branch]) -> Seq? {
-  leader = try @leader
-  if leader.base <= try (leader.held?.seq else highest_base_before(leader, branches)) {
+// Whether this branch began low enough to write the number at which the leader was promoted, and no
+// row shows that it was too late. The same number at a later time is another write.
+pub fn History.was_in_time(self, id: BranchId, promoted: Leader, uncertainty: Duration) -> Bool {
+  writer = @branches[id].leader else return true
+  writer.base < promoted.base
+    and writer.tenure.start - promoted.tenure.start <= uncertainty
+    and (@writes.get(Position { branch: id, seq: promoted.base }) is not some(write)
+      or write.time - promoted.tenure.start <= uncertainty)
+}
+
+// The number at which a branch was promoted, if its data grew to that and no log shows who had
+// written it by then.
+pub fn History.unknown_start(self, branch: Branch, uncertainty: Duration) -> Seq? {
+  leader = try branch.leader
+  if leader.base <= try (leader.held?.seq else highest_base_before(leader, @branches)) {
     return none
   }
 
-  was_written = branches.any(other => {
-    other.tip >= leader.base and (other.leader is not some(writer) or writer.base < leader.base)
-  })
+  for id, other in @branches {
+    if other.tip >= leader.base and @was_in_time(id, leader, uncertainty) { return none }
+  }
 
-  if was_written { none } else { leader.base }
+  leader.base
 }
 
 // What a server whose log begins with its promotion may have held without anyone logging the

@@ -55,7 +55,7 @@ test "a missing log leaves the survivor open, and every warning is printed" with
         a/1: a confirmation is 4s early, so the clocks differ more than stated
         a/1: it's the stated survivor, but the logs point to another branch
         b/2: its leader's log is missing, so its writes and overlaps can't be listed
-        c/3: it starts after #7, which no log shows being written
+        c/3: it starts after #7, which no log shows being written by then
         c/3: its log stops while it's leading, so later writes may be missing
       """
   })
@@ -201,7 +201,7 @@ test "each period is printed as it was found, under the stated uncertainty" with
   seconds = each(0, 1, 5)
   uncertainty = Duration.from_seconds(seconds)
   lines = timeline.draw(each(0..60), seconds).lines
-  found = periods.incidents(history_of(lines, uncertainty).branches, uncertainty)
+  found = periods.incidents(history_of(lines, uncertainty), uncertainty)
   with_tool(() => {
     write_file("log.csv", log_of(lines))
     printed = run_command("--clock-uncertainty {seconds}s log.csv").stdout

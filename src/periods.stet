@@ -1,7 +1,7 @@
 // Finds the periods with two leaders or none. `uncertainty` is the most by which two clocks differ.
 part proofs/periods
 
-import ./history { Branch, Tenure }
+import ./history { Branch, History, Tenure }
 import ./rows { BranchName }
 
 pub type Doubt =
@@ -115,7 +115,7 @@ spec fn is_long(period: Period, uncertainty: Duration) -> Bool {
   period.end is not some(end) or end - period.start > uncertainty
 }
 
-pub fn incidents(branches: [Branch], uncertainty: Duration) -> List<Incident> {
+pub fn incidents(logged: History, uncertainty: Duration) -> List<Incident> {
   require uncertainty >= 0s
 
   // Two leaders are only certain if they overlap by more than the clock uncertainty.
@@ -123,9 +123,10 @@ pub fn incidents(branches: [Branch], uncertainty: Duration) -> List<Incident> {
     if incident.leaders is :two(_, _) { is_cautious(incident.period, uncertainty) }
   }
 
-  claim every incident in result { is_founded(incident, branches, uncertainty) }
-  claim misses_no_overlap(result, branches, uncertainty)
+  claim every incident in result { is_founded(incident, logged.branches, uncertainty) }
+  claim misses_no_overlap(result, logged.branches, uncertainty)
 
+  branches = logged.branches
   var reigns = branches.filter_map(branch => {
     Reign { name: branch.name, tenure: (try branch.leader).tenure }
   })
@@ -146,8 +147,10 @@ pub fn incidents(branches: [Branch], uncertainty: Duration) -> List<Incident> {
 
   prove misses_no_overlap(found, branches, uncertainty)
   spec overlapping = found
-  has_every_log =
-    branches.all(branch => branch.leader is not none and branch.unknown_start(branches) is none)
+  has_every_log = branches.all(branch => {
+    branch.leader is not none and logged.unknown_start(branch, uncertainty) is none
+  })
+
   for period in gaps(reigns, uncertainty, has_every_log) {
     found.push(Incident { period, leaders: :nobody })
   }

@@ -3,7 +3,7 @@ import ./timeline { Seconds, Step, Term, Timeline }
 
 // Each incident as "two 10..20 certain", with the samples' uncertainty of two seconds.
 fn found_in(lines: [Text]) -> List<Text> {
-  incidents(history_of(lines).branches, samples.uncertainty).map(incident => {
+  incidents(history_of(lines), samples.uncertainty).map(incident => {
     period = incident.period
     kind = if incident.leaders is :nobody { "none" } else { "two" }
     end = if period.end is some(until) { "{(until - at(0)).seconds()}" } else { "" }
@@ -79,7 +79,7 @@ test "that's so even if another branch reaches the missing leader's number later
 
 test "with perfect clocks, a second leader is reported even if it lasted no time" {
   lines = [promote(0, "a", 1, 0), write(9, "a", 1, 1), promote(5, "b", 2, 0), demote(5, "b", 2)]
-  expect incidents(history_of(lines).branches, 0s).map(incident => incident.period)
+  expect incidents(history_of(lines), 0s).map(incident => incident.period)
     == [Period { start: at(5), end: at(5), certainty: :possible(:clocks) }]
 }
 
@@ -87,7 +87,7 @@ test "an uncertainty below a second is kept exactly" {
   (uncertainty, certainty) =
     each<(Duration, Certainty)>((999ms, :certain), (1s, :possible(:clocks)))
   lines = [promote(0, "a", 1, 0), demote(10, "a", 1), promote(9, "b", 2, 0), write(30, "b", 2, 1)]
-  expect incidents(history_of(lines, uncertainty).branches, uncertainty).map(it => it.period)
+  expect incidents(history_of(lines, uncertainty), uncertainty).map(it => it.period)
     == [Period { start: at(9), end: at(10), certainty }]
 }
 
@@ -117,7 +117,7 @@ test "the periods agree with what really happened" (steps: List<(Node, Pause)>, 
   }
 
   leader_counts.grow_by(3, 0)
-  found = incidents(history_of(lines).branches, samples.uncertainty)
+  found = incidents(history_of(lines), samples.uncertainty)
   for second, count in leader_counts {
     now = at(second) + 500ms
     if count != 1 {
@@ -154,7 +154,7 @@ test "they're right on many short nights too" {
 fn expect_true_periods(played: Timeline, doubt: Seconds) {
   if played.terms.is_empty() { return }
   uncertainty = Duration.from_seconds(doubt)
-  found = incidents(history_of(played.lines, uncertainty).branches, uncertainty)
+  found = incidents(history_of(played.lines, uncertainty), uncertainty)
   for at, first in played.terms {
     for second in played.terms[at + 1..] {
       pair: [Leaders; 2] = [:two(first.name, second.name), :two(second.name, first.name)]

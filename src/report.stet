@@ -124,7 +124,7 @@ fn warning_text(logged: History, warning: Warning) -> Text {
   problem = match warning.concern {
     :no_promotion => "its leader's log is missing, so its writes and overlaps can't be listed"
     :missing_writes(count, first) => "no row shows {count} of its writes, starting with #{first}"
-    :unknown_start(seq) => "it starts after #{seq}, which no log shows being written"
+    :unknown_start(seq) => "it starts after #{seq}, which no log shows being written by then"
     :log_stops => "its log stops while it's leading, so later writes may be missing"
     :confirmed_early(lead) =>
       "a confirmation is {lead} early, so the clocks differ more than stated"

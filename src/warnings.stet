@@ -6,7 +6,7 @@ import ./rows { Seq }
 pub type Concern =
   | no_promotion  // Only confirmations name the branch.
   | missing_writes(count: Int, first: Seq)
-  | unknown_start(Seq)         // It was promoted at a number that nobody logged writing.
+  | unknown_start(Seq)         // It was promoted at a number that nobody had logged writing.
   | log_stops                  // Its leader may have gone on writing.
   | confirmed_early(Duration)  // A write was confirmed this long before it was made.
   | unlikely_survivor
@@ -27,7 +27,7 @@ pub fn find(
     var concerns = List<Concern>()
     if branch.leader is none { concerns.push(:no_promotion) }
     if missing_writes(branch, numbers[id]) is some(concern) { concerns.push(concern) }
-    if branch.unknown_start(logged.branches) is some(seq) { concerns.push(:unknown_start(seq)) }
+    if logged.unknown_start(branch, uncertainty) is some(seq) { concerns.push(:unknown_start(seq)) }
     if branch.is_open() and not survivors.has(id) { concerns.push(:log_stops) }
     if leads[id] > uncertainty { concerns.push(:confirmed_early(leads[id])) }
     if survivors.has(id) and not candidates.has(id) { concerns.push(:unlikely_survivor) }

@@ -6,7 +6,7 @@ spec fn is_evidence_for(evidence: Evidence, audit: Audit) -> Bool {
   evidence.survivors == audit.survivors
     and evidence.ancestries.size == branches.size
     and every id, branch in branches {
-      ancestry.describes(evidence.ancestries[id], branch, branches, audit.uncertainty)
+      ancestry.describes(evidence.ancestries[id], branch, audit.history, audit.uncertainty)
     }
 }
 
