@@ -1,5 +1,5 @@
 import ./cluster { Faults, Loss, Night }
-import ./samples { acked_write, demote, history_of, promote, write }
+import ./samples { acked_write, demote, history_of, promote, replicated, write }
 
 fn each_faults() -> Faults {
   Faults {
@@ -88,4 +88,18 @@ test "a server may have been restored to data from before the logs began" {
   ])
   expect fates["b/2 #100"] == :undetermined(:unconfirmed)
   expect fates["b/2 #101"] == :stranded
+}
+
+test "a write that every server has dropped or never had isn't called surviving" {
+  // Only c is left holding a/1, and as far as its log shows, it never got #2.
+  logged = history_of([
+    promote(0, "a", 1, 0) + acked_write(1, "a", 1, 1) + acked_write(3, "a", 1, 2),
+    demote(4, "a", 1) + replicated(20, "a", "b", 2, 1),
+    replicated(2, "b", "a", 1, 1) + promote(10, "b", 2, 1) + demote(30, "b", 2),
+    replicated(2, "c", "a", 1, 1),
+  ])
+  found = examine(logged, samples.uncertainty, stated: 0)
+  expect found.acknowledged[0].fate == :surviving
+  expect found.acknowledged[1].fate is :undetermined(_)
+  expect found.needs_attention()
 }
