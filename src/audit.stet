@@ -66,6 +66,13 @@ spec fn is_safe(audit: Audit, entry: Entry) -> Bool {
   }
 }
 
+// Whether some server's log ends with it holding a possible survivor, at least as far as `seq`.
+spec fn is_still_held(audit: Audit, seq: Int) -> Bool {
+  any _, server in audit.history.servers {
+    server.holds is some(held) and audit.survivors.has(held.branch) and seq <= held.seq
+  }
+}
+
 spec fn is_judged(evidence: Evidence, entry: Entry) -> Bool {
   fates.is_justified(evidence, Finding { position: entry.position, fate: entry.fate })
 }
@@ -85,6 +92,11 @@ pub fn examine(take logged: History, uncertainty: Uncertainty, stated: BranchId?
   // Each entry has its own write's department and reference, and a fate that the logs justify.
   claim every entry in result.acknowledged + result.unacknowledged {
     (old logged).writes.get(entry.position) == entry.write and is_safe(result, entry)
+  }
+
+  // Whatever the routes say, a write can't have survived unless some server is left with it.
+  claim every entry in result.acknowledged + result.unacknowledged {
+    if entry.fate is :surviving { is_still_held(result, entry.position.seq) }
   }
 
   claim periods.misses_no_overlap(result.incidents, (old logged).branches, uncertainty)
