@@ -38,6 +38,8 @@
   server is left holding is a candidate too if nobody leads, if the clocks allow that it outlived every
   such leader's last row, or if its promotion is missing. With several candidates, a fate is definite
   only where they all agree.
+- A write isn't called surviving unless some server's log ends with it holding a possible survivor
+  that far, even if the survivor is stated.
 - A server that's promoted at another number than its log last showed may have switched branch. What
   it inherited is definite only where all the branches that could have supplied that number agree, and
   not at all if there's none, if a confirmation names a branch whose promotion is missing, or if an

@@ -107,7 +107,12 @@ pub fn examine(take logged: History, uncertainty: Uncertainty, stated: BranchId?
   candidates = survivor.candidates(logged, uncertainty)
   survivors: List<BranchId> = if stated is some(id) { [id] } else { candidates }
 
-  evidence = Evidence { ancestries: ancestry.ancestries(logged, uncertainty), survivors }
+  evidence = Evidence {
+    ancestries: ancestry.ancestries(logged, uncertainty),
+    survivors,
+    held_through: survivor.held_through(logged, survivors),
+  }
+
   acknowledged = entries(logged.writes, evidence, is_acknowledged: true)
   unacknowledged = entries(logged.writes, evidence, is_acknowledged: false)
   var surviving_references = Map<Sender, Position>()

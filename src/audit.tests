@@ -99,7 +99,6 @@ test "a write that every server has dropped or never had isn't called surviving"
     replicated(2, "c", "a", 1, 1),
   ])
   found = examine(logged, samples.uncertainty, stated: 0)
-  expect found.acknowledged[0].fate == :surviving
-  expect found.acknowledged[1].fate is :undetermined(_)
+  expect found.acknowledged.map(entry => entry.fate) == [:surviving, :undetermined(:not_held)]
   expect found.needs_attention()
 }

@@ -4,15 +4,17 @@ import ./history { BranchId, Position }
 import ./rows { Seq }
 
 pub type Reason =
-  | unconfirmed     // The logs don't show where the survivor's write at this number came from.
+  | unconfirmed  // The logs don't show where the survivor's write at this number came from.
   | rival_branches  // The survivor may hold either this branch's history or another's here.
+  | not_held  // It's in the survivor's history, but no server is known to hold that much of it.
 
 pub type Fate = surviving | stranded | undetermined(Reason)
 
 pub data Finding { position: Position, fate: Fate }
 
 // `ancestries` has an item for each branch. One of the `survivors` is the branch that survived.
-pub data Evidence { ancestries: List<Ancestry>, survivors: List<BranchId> }
+// `held_through` is the furthest that any server is left holding one of those.
+pub data Evidence { ancestries: List<Ancestry>, survivors: List<BranchId>, held_through: Seq? }
 
 // The branches whose write the survivor may hold, at each number in `from..=through`.
 data Origins { from: Seq, through: Seq, authors: List<BranchId>, is_confirmed: Bool }
@@ -34,9 +36,12 @@ pub spec fn may_pass_on(evidence: Evidence, seq: Int, id: BranchId) -> Bool {
 }
 
 // A definite fate needs every route back from the survivor to be confirmed at each step. They all
-// have to end on the write's own branch if it's surviving, and none may if it's stranded.
+// have to end on the write's own branch if it's surviving, and none may if it's stranded. A
+// surviving write also has to be held.
 pub spec fn is_justified(evidence: Evidence, finding: Finding) -> Bool {
   seq = finding.position.seq
+  is_held = evidence.held_through is some(through) and seq <= through
+  if finding.fate is :surviving and not is_held { return false }
   finding.fate is :undetermined(_) or every id, ancestry in evidence.ancestries {
     if may_pass_on(evidence, seq, id) {
       if seq > ancestry.base {
@@ -103,16 +108,18 @@ pub fn judge(evidence: Evidence, writes: [Position]) -> List<Finding> {
       origins = trace_back(evidence, position.seq)
     }
 
-    findings.push(Finding { position, fate: origins.fate(position.branch) })
+    findings.push(Finding { position, fate: origins.fate(position, evidence.held_through) })
   }
 
   findings
 }
 
-fn Origins.fate(self, branch: BranchId) -> Fate {
+fn Origins.fate(self, write: Position, held_through: Seq?) -> Fate {
   if not @is_confirmed { return :undetermined(:unconfirmed) }
-  if not @authors.has(branch) { return :stranded }
-  if @authors.all(author => author == branch) { :surviving } else { :undetermined(:rival_branches) }
+  if not @authors.has(write.branch) { return :stranded }
+  if @authors.any(author => author != write.branch) { return :undetermined(:rival_branches) }
+  is_held = held_through is some(through) and write.seq <= through
+  if is_held { :surviving } else { :undetermined(:not_held) }
 }
 
 fn trace_back(evidence: Evidence, seq: Seq) -> Origins {

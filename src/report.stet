@@ -71,6 +71,7 @@ table status_of(fate: Fate) -> Status {
 table explain(reason: Reason) -> Str {
   :unconfirmed    => "no confirmation shows whose write the survivor holds at this number"
   :rival_branches => "the survivor may hold this branch or another at this number"
+  :not_held       => "no server is known to still hold the surviving branch as far as this number"
 }
 
 table describe(certainty: Certainty) -> Str {

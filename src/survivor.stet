@@ -1,5 +1,6 @@
 // Finds the branch that survived, or the branches between which the logs can't decide.
 import ./history { Branch, BranchId, History }
+import ./rows { Seq }
 
 spec fn is_held(logged: History, id: Int) -> Bool {
   any _, server in logged.servers { server.holds is some(position) and position.branch == id }
@@ -68,4 +69,20 @@ pub fn candidates(logged: History, uncertainty: Duration) -> List<BranchId> {
   }
 
   found
+}
+
+// The furthest that any server is left holding one of these branches. That's short of a branch's
+// last write if its leader has moved on, and only standbys still have it.
+pub fn held_through(logged: History, survivors: [BranchId]) -> Seq? {
+  claim every seq: Seq {
+    (result is some(through) and seq <= through) == any _, server in logged.servers {
+      server.holds is some(held) and survivors.has(held.branch) and seq <= held.seq
+    }
+  }
+
+  logged.servers
+    .filter_map((_, server) => server.holds)
+    .filter(held => survivors.has(held.branch))
+    .map(held => held.seq)
+    .max()
 }
