@@ -102,3 +102,12 @@ test "a write that every server has dropped or never had isn't called surviving"
   expect found.acknowledged.map(entry => entry.fate) == [:surviving, :undetermined(:not_held)]
   expect found.needs_attention()
 }
+
+test "a former leader may be restored from a standby that holds its own term" {
+  restored = [
+    promote(0, "a", 1, 0) + acked_write(1, "a", 1, 1) + acked_write(3, "a", 1, 2),
+    replicated(2, "b", "a", 1, 1) + replicated(20, "a", "a", 1, 1),
+  ].join("")
+  expect fates_in([restored]).values() == [:surviving, :undetermined(:not_held)]
+  expect fates_in([restored, promote(30, "a", 2, 1)]).values() == [:surviving, :stranded]
+}
