@@ -1,6 +1,7 @@
 // A simulated cluster whose servers really hold data, and log only some of what they do. It knows
 // nothing about branches: a write survived if its reference is in the last leader's data.
 import random
+import ./rows { BranchName }
 import ./samples
 
 // What's missing from one server's log.
@@ -41,8 +42,9 @@ data Node {
   name: Text,
   skew: Int,
   stored: List<Text> = [],
-  logged: List<Text> = [],  // What it stored when its log last placed its data.
-  term: Int = 0,            // Each server counts for itself, so terms often collide.
+  logged: List<Text> = [],     // What it stored when its log last placed its data.
+  term: Int = 0,               // Each server counts for itself, so terms often collide.
+  source: BranchName? = none,  // The term whose history it stores.
   is_leader: Bool = false,
   is_dead: Bool = false,
   led_until: Int? = none,  // When it was demoted or died, if it has taken no role since.
@@ -58,6 +60,7 @@ fn Node.promote(edit self, now: Int) {
   common = min(@stored.size, @logged.size)
   if @stored[..common] != @logged[..common] { @switched_onto.extend(@stored.last_items(1)) }
   @term += 1
+  @source = BranchName { server: @name, term: @term }
   @is_leader = true
   @logged = @stored
   @record(samples.promote(now + @skew, @name, @term, @stored.size), :promotion(@branch()))
@@ -88,21 +91,24 @@ fn Node.write(edit self, now: Int, department: Str, reference: Str, is_acknowled
   }
 }
 
-// A leader that does this has crashed, and come back as a standby.
-fn Node.copy_from(edit self, now: Int, leader: Node, size: Int, faults: Faults?) {
-  copied = copy leader.stored[..size]
+// A leader that does this has crashed, and come back as a standby. The other server may be a
+// standby too, and may even hold a term that this one led.
+fn Node.copy_from(edit self, now: Int, other: Node, size: Int, faults: Faults?) {
+  source = other.source else return
+  copied = copy other.stored[..size]
   is_rewind = copied.first_items(@stored.size) != @stored
   is_unlogged = faults is some(on)
     and if is_rewind { on.unlogged_rewinds } else { on.late_confirmations }
 
   // Nobody could notice an unlogged change that ends at the very number that was last logged.
   if @is_leader or not is_unlogged or size == @logged.size {
-    row = samples.replicated(now + @skew, @name, leader.name, leader.term, size)
-    @record(row, :confirmation(leader.branch()))
+    row = samples.replicated(now + @skew, @name, source.server, source.term, size)
+    @record(row, :confirmation("{source}"))
     @logged = copied
   }
 
   @stored = copied
+  @source = source
   @led_until = none
   @is_leader = false
 }
@@ -138,7 +144,7 @@ pub fn run_night(seed: Int, faults: Faults) -> Night {
         node.write(now, departments[rng.below(departments.size)], "w{step}", rng.chance(0.9))
       }
       12 => if faults.unsettled and not is_last_alive and rng.chance(0.3) { node.die(now) }
-      else => if other.is_leader
+      else => if (other.is_leader or (not other.is_dead and rng.chance(0.3)))
           and other.name != node.name
           and (not node.is_leader or rng.chance(0.2)) {
         size = max(other.stored.size - rng.below(3), 0)
