@@ -47,7 +47,8 @@ data Node {
   source: BranchName? = none,  // The term whose history it stores.
   is_leader: Bool = false,
   is_dead: Bool = false,
-  led_until: Int? = none,  // When it was demoted or died, if it has taken no role since.
+  led_until: Int? = none,    // When it last stopped leading.
+  is_standby: Bool = false,  // It has copied from another server since it last led.
   log: List<Line> = [],
   switched_onto: List<Text> = [],  // Its last write, at each promotion after an unlogged switch.
 }
@@ -62,6 +63,7 @@ fn Node.promote(edit self, now: Int) {
   @term += 1
   @source = BranchName { server: @name, term: @term }
   @is_leader = true
+  @is_standby = false
   @logged = @stored
   @record(samples.promote(now + @skew, @name, @term, @stored.size), :promotion(@branch()))
 }
@@ -109,7 +111,8 @@ fn Node.copy_from(edit self, now: Int, other: Node, size: Int, faults: Faults?) 
 
   @stored = copied
   @source = source
-  @led_until = none
+  if @is_leader { @led_until = now }
+  @is_standby = true
   @is_leader = false
 }
 
@@ -227,7 +230,8 @@ fn settle(edit nodes: [Node], now: Int) {
 }
 
 // Each leader carries on, is demoted or dies. The server that's in use afterward is put first: any
-// that still leads, or else the last to have led, or else one that has to be promoted.
+// that still leads, or else the last to have led if it has kept its data, or else one that has to
+// be promoted.
 fn leave_unsettled(edit nodes: [Node], edit rng: random.Rng, start: Int) {
   var now = start
   for at in 0..nodes.size {
@@ -241,7 +245,9 @@ fn leave_unsettled(edit nodes: [Node], edit rng: random.Rng, start: Int) {
 
   last_led = nodes.filter_map(node => node.led_until).max()
   in_use = nodes.find_where(node => node.is_leader) else nodes.find_where(
-    node => not node.is_dead and last_led is not none and node.led_until == last_led
+    node => not (node.is_dead or node.is_standby)
+      and last_led is not none
+      and node.led_until == last_led
   )
   nodes.swap(0, in_use else nodes.find_where(node => not node.is_dead) else panic("one is alive"))
   if in_use is none { nodes[0].promote(now) }

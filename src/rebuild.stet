@@ -5,12 +5,17 @@ import ./history {
 }
 import ./rows { BadRow, BranchName, Row, Sender, Seq }
 
-pub type Rebuilder { uncertainty: Duration, history: History, ids: Map<BranchName, BranchId> }
+pub type Rebuilder {
+  uncertainty: Duration,
+  history: History,
+  ids: Map<BranchName, BranchId>,
+  used: Set<BranchId>,  // The terms that their own server has named so far.
+}
 
 pub type BadHistory = no_rows | own_ancestor(BranchName)
 
 pub fn Rebuilder.new(uncertainty: Duration) -> Rebuilder {
-  Rebuilder { uncertainty, history: History {}, ids: Map() }
+  Rebuilder { uncertainty, history: History {}, ids: Map(), used: Set() }
 }
 
 pub fn Rebuilder.add_log(edit self, text: Str) { rows.each_row(text, row => @add_row(row)) }
@@ -66,10 +71,8 @@ fn Rebuilder.add_row(edit self, row: Row) {
       write.is_acknowledged = true
     }
     :replicated(seq) => {
-      if row.branch.server == row.server {
-        fail contradiction(row, "source must be another server")
-      }
-
+      // A former leader names itself if it's rewound, or restored from a standby.
+      if row.branch.server == row.server { _ = @used.add(id) }
       @stop_leading(row.server, server)
       position = Position { branch: id, seq }
       @confirm(position, now)
@@ -93,7 +96,7 @@ fn Rebuilder.id_of(edit self, name: BranchName) -> BranchId {
 }
 
 fn Rebuilder.promote(edit self, row: Row, id: BranchId, base: Seq, server: Server) {
-  if @history.branches[id].leader is not none {
+  if not @used.add(id) {
     fail contradiction(row, "{row.server} was already promoted in term {row.branch.term}")
   }
 

@@ -76,7 +76,6 @@ test "a row that can't follow the rows before it is refused" {
     ack(11, "b", 1, 6),
     demote(11, "b", 1),
     promote(11, "a", 1, 6),
-    replicated(11, "a", "a", 1, 6),
   )
   expect history_of([promote(0, "a", 1, 5), write(10, "a", 1, 6), last_row]) fails BadRow {
     line: 4,
@@ -84,11 +83,17 @@ test "a row that can't follow the rows before it is refused" {
   }
 }
 
-test "a write after a demotion is refused" {
-  expect history_of([promote(0, "a", 1, 0), demote(1, "a", 1), write(2, "a", 1, 1)]) fails BadRow {
+test "a write after a demotion, or after the leader was restored, is refused" {
+  stopped = each(demote(1, "a", 1), replicated(1, "a", "a", 1, 0))
+  expect history_of([promote(0, "a", 1, 0), stopped, write(2, "a", 1, 1)]) fails BadRow {
     line: 4,
     ..,
   }
+}
+
+test "a server can't be promoted in a term that it has already copied as its own" {
+  copied = replicated(0, "a", "a", 1, 0) + replicated(1, "a", "b", 2, 0)
+  expect history_of([copied, promote(2, "a", 1, 0)]) fails BadRow { line: 4, .. }
 }
 
 test "empty logs, and branches that descend from each other, are refused" {
@@ -133,13 +138,15 @@ fn can_follow(row: Drawn, earlier: [Drawn]) -> Bool {
   latest = own.last_where(other => other.verb is not :ack)
   is_leading = latest is some(last) and last.verb is :promote | :write and last.term == row.term
   match row.verb {
-    :promote => not own.any(other => other.verb is :promote and other.term == row.term)
+    :promote => not own.any(other => other.names_own_term() and other.term == row.term)
     :demote => is_leading
     :write => is_leading and latest is some(last) and last.seq < row.seq
     :ack => own.any(other => other.verb is :write and other.is_about_same_write(row))
-    :replicated(source) => source != row.server
+    :replicated(_) => true
   }
 }
+
+fn Drawn.names_own_term(self) -> Bool { @verb is not :replicated(source) or source == @server }
 
 fn Drawn.is_about_same_write(self, other: Drawn) -> Bool {
   (@server, @term, @seq) == (other.server, other.term, other.seq)
