@@ -79,6 +79,20 @@ test "--csv lists the acknowledged writes, and keeps the totals and warnings apa
   })
 }
 
+test "--csv keeps a spreadsheet from changing a name, a reference or a number" with scenarios {
+  lines = [
+    promote(0, "01", 1, 400_638_133_392),
+    acked_write(1, "01", 1, 400_638_133_393, "Röntgen,007"),
+    acked_write(1, "01", 1, 400_638_133_394, "3-4,1234567890123456"),
+  ]
+  with_tool(() => {
+    printed = run_on(lines, "--csv").stdout
+    expect printed.starts_with("\u{feff}status,")  // Without this mark, Excel garbles the ö.
+    expect csv.rows(printed, ',')[1..].map(cells => cells[1..6].join(" "))
+      == ["Röntgen '007 '01 1 '400638133393", "'3-4 '1234567890123456 '01 1 '400638133394"]
+  })
+}
+
 test "--survivor decides between two leaders" with scenarios {
   lines = [
     promote(0, "a", 1, 0) + acked_write(1, "a", 1, 1) + acked_write(20, "a", 1, 2),
