@@ -52,4 +52,6 @@
   don't change the exit code.
 - A write whose department and reference also appear on a surviving write keeps its fate, and is
   marked "check first".
+- The CSV begins with a byte-order mark. A `'` goes before a cell that a spreadsheet would run as a
+  formula or change as a number, such as `007`. A code such as `MAR12` may still be shown as a date.
 - Names are compared exactly, after trimming spaces. Each department's writes are listed by number.

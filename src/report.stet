@@ -37,8 +37,8 @@ pub fn text(found: Audit) -> Text {
 
 // Has a row for each acknowledged write, in order of sequence number.
 pub fn spreadsheet(found: Audit) -> Text {
-  var out = csv.Writer.for_people(',', line_ending: :lf)
-  out.write_row(["status", "department", "reference", "server", "term", "seq", "time", "note"])
+  var out = csv.Writer.for_people(',', Column.all.map(column => column.format), line_ending: :lf)
+  out.write_row(Column.all.map(column => column.name))
   for entry in found.acknowledged {
     branch = found.history.branches[entry.position.branch].name
     out.write_row([
@@ -53,7 +53,19 @@ pub fn spreadsheet(found: Audit) -> Text {
     ])
   }
 
-  out.take_text()
+  "\u{feff}{out.take_text()}"  // Excel needs this mark to read UTF-8.
+}
+
+// A cell of :words is marked if a spreadsheet would change it, as it would 007.
+table Column | format: csv.ColumnFormat {
+  status     | :general
+  department | :words
+  reference  | :words
+  server     | :words
+  term       | :words
+  seq        | :words
+  time       | :general
+  note       | :general
 }
 
 table Status   | heading: Str {
