@@ -12,6 +12,18 @@
   log is missing.
 - **Is a warning enough for rule 5 when a leader's promotion is missing?** Its times aren't known, so
   its overlaps aren't listed. The report says so, and the exit code is 1.
+- **Does every standby log it when it switches branch?** That's assumed if it's promoted at the very
+  number that it last logged. If it didn't, its old writes are called surviving and the other branch's
+  stranded, against rules 2 and 3. Doubting it would leave many ordinary failbacks undetermined.
+- **Should a crash, or a night that ends with no leader, make the exit code 1?** Neither does now. But
+  a crash can lose the last `write` or `ack` rows, and a last leader that's dead may hold the only copy
+  of writes that are called surviving. A warning would flag every night with a crash.
+- **Should a log whose last row has no line end be refused?** It's accepted, since rows get added by
+  hand. But a promotion at 101 that's cut to 10 makes surviving writes look stranded.
+- **Should a reference that's stranded twice be marked?** Both writes are listed to resend, since a
+  department may use one reference for several. If the second was itself a resend, that doubles it.
+- **Does an `ack` show that its server still leads?** It does unless a demotion or a new role came
+  first. So a crashed leader that repeats an `ack` on restarting makes a certain overlap of its downtime.
 
 ## Rules that must always hold
 1. Every acknowledged write is listed exactly once, as surviving, stranded or undetermined.
