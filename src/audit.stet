@@ -137,7 +137,7 @@ pub fn examine(take logged: History, uncertainty: Uncertainty, stated: BranchId?
 
   // The same goes for the writes that were never acknowledged.
   prove every entry in found.unacknowledged { is_safe(found, entry) } by {
-    judged_is_safe(evidence, found, entry)
+    judged_is_safe(evidence, found, entry)  // Both lists were judged on the same evidence.
   }
 
   found

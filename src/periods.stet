@@ -177,6 +177,7 @@ fn all_overlaps(reigns: [Reign], uncertainty: Duration) -> List<Incident> {
 
   var found = List<Incident>()
   for at, first in reigns {
+    // Each reign before this one has been compared with all that follow it.
     invariant every i, a in reigns {
       every j, b in reigns {
         if i < j and i < at { lists_overlaps(found, a, b, uncertainty) }
