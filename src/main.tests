@@ -277,3 +277,34 @@ test "a log and a clock uncertainty that isn't negative are required" with scena
   arguments = each("a.csv", "--clock-uncertainty 2s", "--clock-uncertainty=-1s a.csv")
   with_tool(() => { expect run_command(arguments).exit_code == 2 })
 }
+
+test "a night that ends with nobody in charge gets a warning, unless the survivor is stated"
+    with scenarios {
+  rows = """
+    2027-01-06T01:00:00Z,a,promote,1,100,,,
+    2027-01-06T01:01:00Z,a,write,1,101,,Pharmacy,RX-1
+    2027-01-06T01:01:00Z,a,ack,1,101,,,
+    2027-01-06T01:01:01Z,b,replicated,1,101,a,,
+    2027-01-06T01:02:00Z,a,write,1,102,,Pharmacy,RX-2
+    2027-01-06T01:02:00Z,a,ack,1,102,,,
+    2027-01-06T01:03:00Z,a,demote,1,,,,
+
+    """
+  with_tool(() => {
+    ran = run_on([rows])
+    expect ran.exit_code == 1
+    expect lines_under("WARNINGS", ran.stdout)
+      == ["  a/1: nobody leads when the logs end, so its writes may yet be lost"]
+
+    write_file("log.csv", log_of([rows]).replace("\n", "\r\n"))
+    told = run_command("--clock-uncertainty 2s --survivor a/1 log.csv")
+    expect told.exit_code == 0 and not told.stdout.contains("WARNINGS")
+    for printed in [ran.stdout, told.stdout] {
+      expect lines_under("SURVIVING", printed) == [
+        "Pharmacy: 2 writes",
+        "  a/1 #101  2027-01-06T01:01:00.000Z  RX-1",
+        "  a/1 #102  2027-01-06T01:02:00.000Z  RX-2",
+      ]
+    }
+  })
+}
