@@ -99,6 +99,14 @@ pub fn examine(take logged: History, uncertainty: Uncertainty, stated: BranchId?
     if entry.fate is :surviving { is_still_held(result, entry.position.seq) }
   }
 
+  // With nobody in charge, a standby that's behind may be promoted next, so only the user can say
+  // that all is well.
+  claim if is_all_clear(result) and stated is none {
+    any branch in result.history.branches {
+      survivor.may_be_in_charge(result.history, uncertainty, branch)
+    }
+  }
+
   claim periods.misses_no_overlap(result.incidents, (old logged).branches, uncertainty)
   claim every incident in result.incidents {
     periods.is_founded(incident, (old logged).branches, uncertainty)
@@ -145,7 +153,7 @@ pub fn examine(take logged: History, uncertainty: Uncertainty, stated: BranchId?
 
 pub spec fn is_all_clear(audit: Audit) -> Bool {
   audit.warnings.size == 0
-    and audit.survivors.size <= 1
+    and audit.survivors.size == 1
     and every entry in audit.acknowledged { entry.fate is :surviving }
 }
 
@@ -153,7 +161,7 @@ pub fn Audit.needs_attention(self) -> Bool {
   claim result == not is_all_clear(self)
 
   not @warnings.is_empty()
-    or @survivors.size > 1
+    or @survivors.size != 1
     or @acknowledged.any(entry => entry.fate is not :surviving)
 }
 

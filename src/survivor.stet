@@ -23,6 +23,13 @@ pub spec fn may_have_survived(logged: History, uncertainty: Duration, id: Int) -
     or (branch.last_confirmed is some(confirmed) and server.last_time - confirmed <= uncertainty)
 }
 
+// Whether no log shows that this branch's leader has stopped. It shares no helper with the code.
+pub spec fn may_be_in_charge(logged: History, uncertainty: Duration, branch: Branch) -> Bool {
+  if branch.leader is some(leader) { return leader.tenure.ended_by is none }
+  server = logged.servers.get(branch.name.server) else return true
+  branch.last_confirmed is some(confirmed) and server.last_time - confirmed <= uncertainty
+}
+
 // Whether `later` logged a row as leader after `earlier` had logged its last, once its own
 // clock is corrected by `skew` microseconds.
 spec fn really_led_after(later: Branch, earlier: Branch, skew: Int) -> Bool {
