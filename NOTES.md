@@ -15,9 +15,7 @@
 - **Does every standby log it when it switches branch?** That's assumed if it's promoted at the very
   number that it last logged. If it didn't, its old writes are called surviving and the other branch's
   stranded, against rules 2 and 3. Doubting it would leave many ordinary failbacks undetermined.
-- **Should a crash, or a night that ends with no leader, make the exit code 1?** Neither does now. But
-  a crash can lose the last `write` or `ack` rows, and a last leader that's dead may hold the only copy
-  of writes that are called surviving. A warning would flag every night with a crash.
+- **Should a crash make the exit code 1?** It doesn't now, but it can lose the last `write` or `ack` rows.
 - **Should a log whose last row has no line end be refused?** It's accepted, since rows get added by
   hand. But a promotion at 101 that's cut to 10 makes surviving writes look stranded.
 - **Should a reference that's stranded twice be marked?** Both writes are listed to resend, since a
@@ -33,6 +31,8 @@
 4. An overlap smaller than the stated clock uncertainty is only called possible.
 5. No time at which two servers may both have led is left out of the report.
 6. Logs that can't be read or can't be true are refused, and no row is silently skipped.
+7. If the logs end with no branch still led and none cut off, and `--survivor` isn't given, each
+   possible survivor gets a warning, and the run never exits with 0.
 
 ## Other rules
 - An overlap or a gap that equals the clock uncertainty is only possible. A handover that's closer

@@ -126,18 +126,20 @@ pub fn examine(take logged: History, uncertainty: Uncertainty, stated: BranchId?
   var surviving_references = Map<Sender, Position>()
   add_surviving_references(edit surviving_references, unacknowledged)
   add_surviving_references(edit surviving_references, acknowledged)
+  is_survivor_stated = stated is not none
   found = Audit {
     uncertainty,
     survivors,
-    is_survivor_stated: stated is not none,
+    is_survivor_stated,
     incidents: periods.incidents(logged, uncertainty),
-    warnings: warnings.find(logged, uncertainty, candidates, survivors),
+    warnings: warnings.find(logged, uncertainty, candidates, survivors, is_survivor_stated),
     surviving_references,
     acknowledged,
     unacknowledged,
     history: logged,
   }
 
+  prove every id in candidates { id < found.history.branches.size }
   prove is_evidence_for(evidence, found)
   prove every entry in found.acknowledged { is_safe(found, entry) } by {
     judged_is_safe(evidence, found, entry)

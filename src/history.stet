@@ -45,6 +45,10 @@ pub fn History.is_cut_off(self, branch: Branch, uncertainty: Duration) -> Bool {
   server.last_time - branch.last_sign_of_life() <= uncertainty
 }
 
+pub fn History.may_still_be_led(self, branch: Branch, uncertainty: Duration) -> Bool {
+  branch.is_open() or @is_cut_off(branch, uncertainty)
+}
+
 // Whether its server still led it when that server's log ended.
 pub fn Branch.is_open(self) -> Bool { @leader is some(leader) and leader.tenure.ended_by is none }
 

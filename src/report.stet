@@ -142,6 +142,7 @@ fn warning_text(logged: History, warning: Warning) -> Text {
     :confirmed_early(lead) =>
       "a confirmation is {lead} early, so the clocks differ more than stated"
     :unlikely_survivor => "it's the stated survivor, but the logs point to another branch"
+    :nobody_leads => "nobody leads when the logs end, so its writes may yet be lost"
   }
 
   "{logged.branches[warning.branch].name}: {problem}"

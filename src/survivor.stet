@@ -69,7 +69,7 @@ pub fn candidates(logged: History, uncertainty: Duration) -> List<BranchId> {
 
     may_have_outlived_them =
       open_until is not some(until) or until - branch.last_sign_of_life() <= uncertainty
-    may_still_be_led = branch.is_open() or logged.is_cut_off(branch, uncertainty)
+    may_still_be_led = logged.may_still_be_led(branch, uncertainty)
     if may_still_be_led or (held.has(id) and (may_have_outlived_them or branch.leader is none)) {
       found.push(id)
     }

@@ -2,6 +2,7 @@
 // log shows can't be listed, so without these a report could look cleaner than the night was.
 import ./history { Branch, BranchId, History }
 import ./rows { Seq }
+import ./survivor
 
 pub type Concern =
   | no_promotion  // Only confirmations name the branch.
@@ -10,6 +11,7 @@ pub type Concern =
   | log_stops                  // Its leader may have gone on writing.
   | confirmed_early(Duration)  // A write was confirmed this long before it was made.
   | unlikely_survivor
+  | nobody_leads  // A standby that's behind may be promoted next.
 
 pub data Warning { branch: BranchId, concern: Concern }
 
@@ -19,11 +21,28 @@ pub fn find(
   uncertainty: Duration,
   candidates: [BranchId],
   survivors: [BranchId],
+  is_survivor_stated: Bool,
 ) -> List<Warning> {
+  spec is_leaderless = not is_survivor_stated and every branch in logged.branches {
+    not survivor.may_be_in_charge(logged, uncertainty, branch)
+  }
+
+  claim every id, _ in logged.branches {
+    result.has(Warning { branch: id, concern: :nobody_leads })
+      == (is_leaderless and survivors.has(id))
+  }
+
   numbers = written_numbers(logged)
   leads = confirmation_leads(logged)
+  has_leader = is_survivor_stated
+    or logged.branches.any(branch => logged.may_still_be_led(branch, uncertainty))
   var found = List<Warning>()
   for id, branch in logged.branches {
+    invariant every other: BranchId {
+      found.has(Warning { branch: other, concern: :nobody_leads })
+        == (other < id and is_leaderless and survivors.has(other))
+    }
+
     var concerns = List<Concern>()
     if branch.leader is none { concerns.push(:no_promotion) }
     if missing_writes(branch, numbers[id]) is some(concern) { concerns.push(concern) }
@@ -31,7 +50,8 @@ pub fn find(
     if branch.is_open() and not survivors.has(id) { concerns.push(:log_stops) }
     if leads[id] > uncertainty { concerns.push(:confirmed_early(leads[id])) }
     if survivors.has(id) and not candidates.has(id) { concerns.push(:unlikely_survivor) }
-    for concern in concerns { found.push(Warning { branch: id, concern }) }
+    if survivors.has(id) and not has_leader { concerns.push(:nobody_leads) }
+    found += concerns.map(concern => Warning { branch: id, concern })
   }
 
   found

@@ -52,6 +52,31 @@ test "a stated survivor is compared with the logs" {
     == [:unlikely_survivor, :log_stops]
 }
 
+test "if nobody leads at the end, each possible survivor gets a warning, unless one is stated" {
+  (last_row, warned) = each<(Text, List<BranchId>)>(
+    ("", [0, 1]),
+    (replicated(30, "a", "b", 2, 100), [1]),
+    (promote(30, "a", 3, 100), []),
+  )
+  logged = history_of([
+    promote(0, "a", 1, 100) + demote(5, "a", 1),
+    promote(9, "b", 2, 100) + demote(20, "b", 2),
+    last_row,
+  ])
+  expect audit.examine(logged, samples.uncertainty).warnings
+    == warned.map(branch => Warning { branch, concern: :nobody_leads })
+  expect audit.examine(logged, samples.uncertainty, each(0, 1)).warnings
+    .all(warning => warning.concern is not :nobody_leads)
+}
+
+test "a leader that came back as a standby doesn't lead, but one that's cut off may" {
+  expect concerns([replicated(9, "a", "a", 1, 100)]) == [:nobody_leads]
+  followed = demote(1, "a", 1) + replicated(9, "a", "b", 2, 105)
+  expect concerns([followed, replicated(11, "b", "a", 1, 100)]) == [:no_promotion]
+  expect concerns([followed, replicated(12, "b", "a", 1, 100)])
+    == [:nobody_leads, :no_promotion, :nobody_leads]
+}
+
 // The log as it would have been if it had been taken at that time, by its server's clock.
 fn taken_at(log: Str, moment: Moment) -> Text {
   var taken = ""
@@ -73,7 +98,7 @@ test "what's missing before a promotion isn't made up for by anything that happe
   for seed in 0..500 {
     logs = cluster.run_night(seed, faults).logs
     whole = audit.examine(history_of(logs), samples.uncertainty)
-    if not whole.warnings.is_empty() { continue }
+    if whole.warnings.any(warning => warning.concern is not :nobody_leads) { continue }
     for branch in whole.history.branches {
       leader = branch.leader else panic("a missing promotion gets a warning")
 
