@@ -308,3 +308,41 @@ test "a night that ends with nobody in charge gets a warning, unless the survivo
     }
   })
 }
+
+test "a crash may have lost an ack, which matters if the write didn't survive" with scenarios {
+  until_crash = """
+    2027-01-06T01:00:00Z,a,promote,1,100,,,
+    2027-01-06T01:01:00Z,a,write,1,101,,Pharmacy,RX-1
+    2027-01-06T01:01:00Z,a,ack,1,101,,,
+    2027-01-06T01:01:01Z,b,replicated,1,101,a,,
+    2027-01-06T01:02:00Z,a,write,1,102,,Pharmacy,RX-2
+
+    """
+  with_tool(() => {
+    lost = run_on([
+      until_crash,
+      "2027-01-06T01:04:00Z,b,promote,2,101,,,\n",
+      "2027-01-06T01:10:00Z,a,replicated,2,101,b,,\n",
+    ])
+    expect lost.exit_code == 1
+    expect lines_under("WARNINGS", lost.stdout) == [
+      "  a/1: it logged no demotion, so a crash may have lost the ack for 1 write not known to survive",
+    ]
+    expect lines_under("NOT ACKNOWLEDGED", lost.stdout)
+      == ["Pharmacy: 1 write", "  a/1 #102  2027-01-06T01:02:00.000Z  RX-2  stranded"]
+
+    exported = run_command("--clock-uncertainty 2s --csv log.csv")
+    expect exported.exit_code == 1
+    expect lines_under("WARNINGS", exported.stderr) == lines_under("WARNINGS", lost.stdout)
+
+    kept = run_on([
+      until_crash,
+      "2027-01-06T01:02:01Z,b,replicated,1,102,a,,\n",
+      "2027-01-06T01:04:00Z,b,promote,2,102,,,\n",
+      "2027-01-06T01:10:00Z,a,replicated,2,102,b,,\n",
+    ])
+    expect kept.exit_code == 0 and not kept.stdout.contains("WARNINGS")
+    expect lines_under("NOT ACKNOWLEDGED", kept.stdout)
+      == ["Pharmacy: 1 write", "  a/1 #102  2027-01-06T01:02:00.000Z  RX-2  surviving"]
+  })
+}
