@@ -84,6 +84,12 @@ pub fn examine(take logged: History, uncertainty: Uncertainty, stated: BranchId?
       == if (old logged).writes.get(position)?.is_acknowledged == true { 1 } else { 0 }
   }
 
+  // The same goes for the list of the other writes.
+  claim every position: Position {
+    result.unacknowledged.count(entry => entry.position == position)
+      == if (old logged).writes.get(position)?.is_acknowledged == false { 1 } else { 0 }
+  }
+
   claim identical(result.history, old logged) and result.uncertainty == uncertainty
   claim every id: BranchId {
     result.survivors.has(id) == may_be_in_use(old logged, uncertainty, stated, id)
@@ -104,6 +110,14 @@ pub fn examine(take logged: History, uncertainty: Uncertainty, stated: BranchId?
   claim if is_all_clear(result) and stated is none {
     any branch in result.history.branches {
       survivor.may_be_in_charge(result.history, uncertainty, branch)
+    }
+  }
+
+  // Only a demotion shows that a write with no ack in the log was never acknowledged.
+  claim if is_all_clear(result) {
+    every entry in result.unacknowledged {
+      entry.fate is :surviving
+        or result.history.branches.get(entry.position.branch)?.was_demoted != false
     }
   }
 

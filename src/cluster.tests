@@ -5,7 +5,7 @@ import ./rows { BranchName }
 import ./samples
 
 // What's missing from one server's log.
-pub type Loss = nothing | whole_log | log_start | log_end
+pub type Loss = nothing | whole_log | log_start | log_end | acks_at_crashes
 
 pub data Faults {
   late_confirmations: Bool = false,  // A standby gets ahead of its log.
@@ -199,6 +199,7 @@ fn what_is_left(log: [Line], loss: Loss, edit rng: random.Rng) -> List<Line> {
     :nothing => log
     :whole_log => []
     :log_end => log[..cut]
+    :acks_at_crashes => without_acks_at_crashes(log)
     :log_start => {
       // A log that begins partway through a term is refused, so its user starts it at the next
       // role.
@@ -208,6 +209,18 @@ fn what_is_left(log: [Line], loss: Loss, edit rng: random.Rng) -> List<Line> {
       ]
     }
   }
+}
+
+// A term that ends with an ack ended in a crash, which came after the sender was told and before
+// the row was saved.
+fn without_acks_at_crashes(log: [Line]) -> List<Line> {
+  var left = List<Line>()
+  for at, line in log {
+    term_goes_on = log.get(at + 1) is some(next) and next.subject is :write(_) | :demotion
+    if term_goes_on or line.subject is not :ack(_) { left.push(line) }
+  }
+
+  left
 }
 
 // Whether the loss is one of the two that README.md says can make the report wrong: no row names
