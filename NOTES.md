@@ -15,7 +15,6 @@
 - **Does every standby log it when it switches branch?** That's assumed if it's promoted at the very
   number that it last logged. If it didn't, its old writes are called surviving and the other branch's
   stranded, against rules 2 and 3. Doubting it would leave many ordinary failbacks undetermined.
-- **Should a crash make the exit code 1?** It doesn't now, but it can lose the last `write` or `ack` rows.
 - **Should a log whose last row has no line end be refused?** It's accepted, since rows get added by
   hand. But a promotion at 101 that's cut to 10 makes surviving writes look stranded.
 - **Should a reference that's stranded twice be marked?** Both writes are listed to resend, since a
@@ -33,6 +32,8 @@
 6. Logs that can't be read or can't be true are refused, and no row is silently skipped.
 7. If the logs end with no branch still led and none cut off, and `--survivor` isn't given, each
    possible survivor gets a warning, and the run never exits with 0.
+8. A branch with no `demote` row gets a warning that counts its unacknowledged writes that are
+   stranded or undetermined, if there are any, and the run then never exits with 0.
 
 ## Other rules
 - An overlap or a gap that equals the clock uncertainty is only possible. A handover that's closer
@@ -61,7 +62,7 @@
 - A server's clock may step back by up to the uncertainty. A larger step is refused.
 - An `ack` may be repeated, or follow a demotion. A `write` outside its server's term is refused.
 - Writes with no `ack` are listed apart with their fates. They aren't in the totals or the CSV, and
-  don't change the exit code.
+  only change the exit code by rule 8.
 - A write whose department and reference also appear on a surviving write keeps its fate, and is
   marked "check first".
 - The CSV begins with a byte-order mark. A `'` goes before a cell that a spreadsheet would run as a

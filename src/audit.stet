@@ -146,7 +146,14 @@ pub fn examine(take logged: History, uncertainty: Uncertainty, stated: BranchId?
     survivors,
     is_survivor_stated,
     incidents: periods.incidents(logged, uncertainty),
-    warnings: warnings.find(logged, uncertainty, candidates, survivors, is_survivor_stated),
+    warnings: warnings.find(
+      logged,
+      uncertainty,
+      candidates,
+      survivors,
+      is_survivor_stated,
+      unacknowledged.map(entry => Finding { position: entry.position, fate: entry.fate }),
+    ),
     surviving_references,
     acknowledged,
     unacknowledged,

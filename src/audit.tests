@@ -25,6 +25,26 @@ fn expect_no_wrong_fate(found: Audit, night: Night, seed: Int, must_know: Bool) 
 
   expect (seed, found.needs_attention() or night.has_kept_all(night.on_named_branches))
     == (seed, true)
+  expect (seed, warned_counts(found)) == (seed, expected_counts(found, night))
+}
+
+// By branch, how many writes a warning says may have lost their ack.
+fn warned_counts(found: Audit) -> Map<Text, Int> {
+  Map.of_pairs(found.warnings.filter_map(warning => {
+    :acks_in_doubt(count) = warning.concern else return none
+    ("{found.history.branches[warning.branch].name}", count)
+  }))
+}
+
+fn expected_counts(found: Audit, night: Night) -> Map<Text, Int> {
+  fates_by_reference =
+    Map.of(found.unacknowledged, entry => (entry.write.sender.reference, entry.fate))
+  var counts = Map<Text, Int>()
+  for sent in night.in_doubt {
+    if fates_by_reference[sent.reference] is not :surviving { counts.increment(sent.branch) }
+  }
+
+  counts
 }
 
 test "each write has one fate, which is never wrong, and is known if the logs are whole" {
@@ -43,7 +63,7 @@ test "each write has one fate, which is never wrong, and is known if the logs ar
     told = examine(logged, samples.uncertainty, survivor)
     expect_no_wrong_fate(told, night, seed, must_know: logs_are_whole)
     if logs_are_whole {
-      expect told.warnings.all(warning => warning.concern is :log_stops)
+      expect told.warnings.all(warning => warning.concern is :log_stops | :acks_in_doubt(_))
     }
   }
 }

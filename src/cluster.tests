@@ -20,11 +20,12 @@ pub data Sent { reference: Text, department: Text, branch: Text, seq: Int }
 
 pub data Night {
   logs: List<Text>,
-  acknowledged: List<Sent>,       // The writes whose acknowledgement is in those logs.
+  acknowledged: List<Sent>,  // The writes whose acknowledgement is in those logs.
   on_named_branches: List<Sent>,  // All that were acknowledged on a branch that those logs name.
-  survivor: Text,                 // The branch that's in use afterward.
-  kept: List<Text>,               // The references in its data.
-  old_writes: Size,               // How many writes were made before the logs begin.
+  in_doubt: List<Sent>,  // The writes that they show with no ack, on a branch with no demotion.
+  survivor: Text,  // The branch that's in use afterward.
+  kept: List<Text>,  // The references in its data.
+  old_writes: Size,  // How many writes were made before the logs begin.
 }
 
 pub fn Night.has_kept_all(self, writes: [Sent]) -> Bool {
@@ -33,8 +34,8 @@ pub fn Night.has_kept_all(self, writes: [Sent]) -> Bool {
 
 const departments: List<Text> = ["Lab", "lab", "Lab, north", `Ward "B": 2`, "Röntgen"]
 
-// What a row is about. A Text here is a branch, except in `write`, where it's a reference.
-type Subject = promotion(Text) | confirmation(Text) | write(Text) | ack(Sent) | demotion
+// What a row is about. A Text here is a branch.
+type Subject = promotion(Text) | confirmation(Text) | write(Sent) | ack(Sent) | demotion(Text)
 
 data Line { text: Text, subject: Subject }
 
@@ -70,7 +71,7 @@ fn Node.promote(edit self, now: Int) {
 
 fn Node.demote(edit self, now: Int) {
   if not @is_leader { return }
-  @record(samples.demote(now + @skew, @name, @term), :demotion)
+  @record(samples.demote(now + @skew, @name, @term), :demotion(@branch()))
   @is_leader = false
   @led_until = now
 }
@@ -86,9 +87,9 @@ fn Node.write(edit self, now: Int, department: Str, reference: Str, is_acknowled
   @logged.push(reference)
   seq = @stored.size
   sender = `"` + department.replace(`"`, `""`) + `",` + reference
-  @record(samples.write(now + @skew, @name, @term, seq, sender), :write(reference))
+  sent = Sent { reference, department, branch: @branch(), seq }
+  @record(samples.write(now + @skew, @name, @term, seq, sender), :write(sent))
   if is_acknowledged {
-    sent = Sent { reference, department, branch: @branch(), seq }
     @record(samples.ack(now + @skew, @name, @term, seq), :ack(sent))
   }
 }
@@ -175,6 +176,8 @@ pub fn run_night(seed: Int, faults: Faults) -> Night {
     acknowledged: acknowledgements(rows),
     on_named_branches: acknowledgements(subjects(nodes))
       .filter(sent => is_named(sent.branch, rows)),
+    in_doubt: logged_writes(rows)
+      .filter(sent => not (rows.has(:ack(sent)) or rows.has(:demotion(sent.branch)))),
     survivor,
     kept,
     old_writes: faults.old_writes,
@@ -183,6 +186,10 @@ pub fn run_night(seed: Int, faults: Faults) -> Night {
 
 fn subjects(nodes: [Node]) -> List<Subject> {
   nodes.flat_map(node => node.log.map(line => line.subject))
+}
+
+fn logged_writes(rows: [Subject]) -> List<Sent> {
+  rows.filter_map(row => if row is :write(sent) { sent } else { none })
 }
 
 fn acknowledgements(rows: [Subject]) -> List<Sent> {
@@ -216,7 +223,7 @@ fn what_is_left(log: [Line], loss: Loss, edit rng: random.Rng) -> List<Line> {
 fn without_acks_at_crashes(log: [Line]) -> List<Line> {
   var left = List<Line>()
   for at, line in log {
-    term_goes_on = log.get(at + 1) is some(next) and next.subject is :write(_) | :demotion
+    term_goes_on = log.get(at + 1) is some(next) and next.subject is :write(_) | :demotion(_)
     if term_goes_on or line.subject is not :ack(_) { left.push(line) }
   }
 
@@ -229,8 +236,9 @@ fn without_acks_at_crashes(log: [Line]) -> List<Line> {
 fn is_misleading(given: [Node], survivor: Str) -> Bool {
   rows = subjects(given)
   is_loss_shown = rows.any(row => row is :confirmation(branch) and not rows.has(:promotion(branch)))
+  shown = logged_writes(rows).map(sent => sent.reference)
   is_switch_hidden =
-    given.any(node => node.switched_onto.any(reference => not rows.has(:write(reference))))
+    given.any(node => node.switched_onto.any(reference => not shown.has(reference)))
   not is_named(survivor, rows) or (is_switch_hidden and not is_loss_shown)
 }
 

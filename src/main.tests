@@ -202,12 +202,13 @@ test "both outputs list each write once, under its department, and never wrongly
   })
 }
 
-test "with whole logs, the exit code is 0 just when nothing was lost" with scenarios {
+test "with whole logs, the exit code is 0 just when nothing that may have been acked was lost"
+    with scenarios {
   faults = Faults {}
   night = cluster.run_night(each(0..100), faults)
   with_tool(() => {
     expect run_on(night.logs).exit_code
-      == if night.has_kept_all(night.acknowledged) { 0 } else { 1 }
+      == if night.has_kept_all(night.acknowledged + night.in_doubt) { 0 } else { 1 }
   })
 }
 
@@ -344,5 +345,20 @@ test "a crash may have lost an ack, which matters if the write didn't survive" w
     expect kept.exit_code == 0 and not kept.stdout.contains("WARNINGS")
     expect lines_under("NOT ACKNOWLEDGED", kept.stdout)
       == ["Pharmacy: 1 write", "  a/1 #102  2027-01-06T01:02:00.000Z  RX-2  surviving"]
+  })
+}
+
+test "stranded and undetermined writes with no ack are counted, unless a demotion follows"
+    with scenarios {
+  lines = [
+    promote(0, "a", 1, 0) + write(1, "a", 1, 1) + write(2, "a", 1, 2) + write(3, "a", 1, 3),
+    replicated(1, "b", "a", 1, 1) + promote(9, "b", 2, 2),
+  ]
+  with_tool(() => {
+    expect lines_under("WARNINGS", run_on(lines, "--survivor b/2").stdout) == [
+      "  a/1: it logged no demotion, so a crash may have lost the ack for 2 writes not known to survive",
+      "  a/1: its log stops while it's leading, so later writes may be missing",
+    ]
+    expect run_on(lines + [demote(4, "a", 1)]).exit_code == 0
   })
 }

@@ -143,6 +143,10 @@ fn warning_text(logged: History, warning: Warning) -> Text {
       "a confirmation is {lead} early, so the clocks differ more than stated"
     :unlikely_survivor => "it's the stated survivor, but the logs point to another branch"
     :nobody_leads => "nobody leads when the logs end, so its writes may yet be lost"
+    :acks_in_doubt(count) => {
+      writes = count.with_noun("write")
+      "it logged no demotion, so a crash may have lost the ack for {writes} not known to survive"
+    }
   }
 
   "{logged.branches[warning.branch].name}: {problem}"

@@ -1,5 +1,6 @@
 // Finds signs that the logs are incomplete, or disagree with what the user stated. A write that no
 // log shows can't be listed, so without these a report could look cleaner than the night was.
+import ./fates { Finding }
 import ./history { Branch, BranchId, History }
 import ./rows { Seq }
 import ./survivor
@@ -11,7 +12,8 @@ pub type Concern =
   | log_stops                  // Its leader may have gone on writing.
   | confirmed_early(Duration)  // A write was confirmed this long before it was made.
   | unlikely_survivor
-  | nobody_leads  // A standby that's behind may be promoted next.
+  | nobody_leads        // A standby that's behind may be promoted next.
+  | acks_in_doubt(Int)  // It logged no demotion, and this many writes with no ack may be lost.
 
 pub data Warning { branch: BranchId, concern: Concern }
 
@@ -22,6 +24,7 @@ pub fn find(
   candidates: [BranchId],
   survivors: [BranchId],
   is_survivor_stated: Bool,
+  unacknowledged: [Finding],
 ) -> List<Warning> {
   spec is_leaderless = not is_survivor_stated and every branch in logged.branches {
     not survivor.may_be_in_charge(logged, uncertainty, branch)
@@ -32,8 +35,16 @@ pub fn find(
       == (is_leaderless and survivors.has(id))
   }
 
+  claim every finding in unacknowledged {
+    if finding.fate is not :surviving
+        and logged.branches.get(finding.position.branch)?.was_demoted == false {
+      result.size > 0
+    }
+  }
+
   numbers = written_numbers(logged)
   leads = confirmation_leads(logged)
+  losses = possible_losses(logged, unacknowledged)
   has_leader = is_survivor_stated
     or logged.branches.any(branch => logged.may_still_be_led(branch, uncertainty))
   var found = List<Warning>()
@@ -41,6 +52,10 @@ pub fn find(
     invariant every other: BranchId {
       found.has(Warning { branch: other, concern: :nobody_leads })
         == (other < id and is_leaderless and survivors.has(other))
+    }
+
+    invariant every other in 0..id {
+      found.size > 0 or logged.branches[other].was_demoted or losses[other] <= 0
     }
 
     var concerns = List<Concern>()
@@ -51,6 +66,7 @@ pub fn find(
     if leads[id] > uncertainty { concerns.push(:confirmed_early(leads[id])) }
     if survivors.has(id) and not candidates.has(id) { concerns.push(:unlikely_survivor) }
     if survivors.has(id) and not has_leader { concerns.push(:nobody_leads) }
+    if not branch.was_demoted and losses[id] > 0 { concerns.push(:acks_in_doubt(losses[id])) }
     found += concerns.map(concern => Warning { branch: id, concern })
   }
 
@@ -89,4 +105,19 @@ fn confirmation_leads(logged: History) -> List<Duration> {
   }
 
   leads
+}
+
+// For each branch, how many of these writes are stranded or undetermined.
+fn possible_losses(logged: History, findings: [Finding]) -> List<Size> {
+  claim result.size == logged.branches.size
+  claim every finding in findings {
+    finding.fate is :surviving or (result.get(finding.position.branch) is some(count) and count > 0)
+  }
+
+  var counts = List.filled(logged.branches.size, Size(0))
+  for finding in findings {
+    if finding.fate is not :surviving { counts[finding.position.branch] += 1 }
+  }
+
+  counts
 }

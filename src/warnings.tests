@@ -31,7 +31,7 @@ test "so is one that wrote before a later leader's log begins" {
 test "a write that's made after a promotion doesn't explain the number at which that began" {
   (written, expected) = each<(Int, List<Concern>)>((22, []), (23, [:unknown_start(101)]))
   b = replicated(1, "b", "a", 1, 100) + promote(20, "b", 2, 101) + demote(21, "b", 2)
-  expect concerns([b, write(written, "a", 1, 101)]) == expected
+  expect concerns([b, write(written, "a", 1, 101)]) == [Concern.acks_in_doubt(1)] + expected
 }
 
 test "a confirmation can't come before its write by more than the clocks differ" {
@@ -98,7 +98,10 @@ test "what's missing before a promotion isn't made up for by anything that happe
   for seed in 0..500 {
     logs = cluster.run_night(seed, faults).logs
     whole = audit.examine(history_of(logs), samples.uncertainty)
-    if whole.warnings.any(warning => warning.concern is not :nobody_leads) { continue }
+    if whole.warnings.any(warning => warning.concern is not :nobody_leads | :acks_in_doubt(_)) {
+      continue
+    }
+
     for branch in whole.history.branches {
       leader = branch.leader else panic("a missing promotion gets a warning")
 
