@@ -362,3 +362,28 @@ test "stranded and undetermined writes with no ack are counted, unless a demotio
     expect run_on(lines + [demote(4, "a", 1)]).exit_code == 0
   })
 }
+
+fn refusal_as_truncated(file: Str, line: Int) -> CommandResult {
+  problem = "the last line has no line end, so the file may be truncated; if it's whole, add one"
+  CommandResult { exit_code: 2, stderr: "failovers: {file}:{line}: {problem}\n" }
+}
+
+test "a log that's cut inside its last number is refused" with scenarios {
+  with_tool(() => {
+    write_file("a.csv", log_of([
+      "2027-01-06T01:00:00Z,a,promote,1,100,,,\n",
+      "2027-01-06T01:01:00Z,a,write,1,101,,Pharmacy,RX-1\n",
+      "2027-01-06T01:01:00Z,a,ack,1,101,,,\n",
+      "2027-01-06T01:03:00Z,a,demote,1,,,,\n",
+    ]))
+    write_file(
+      "b.csv",
+      """
+        time,server,event,term,source,department,reference,seq
+        2027-01-06T01:01:01Z,b,replicated,1,a,,,101
+        2027-01-06T01:04:00Z,b,promote,2,,,,10
+        """,
+    )
+    expect run_command("--clock-uncertainty 2s a.csv b.csv") == refusal_as_truncated("b.csv", 3)
+  })
+}
