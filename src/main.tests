@@ -387,3 +387,25 @@ test "a log that's cut inside its last number is refused" with scenarios {
     expect run_command("--clock-uncertainty 2s a.csv b.csv") == refusal_as_truncated("b.csv", 3)
   })
 }
+
+test "wherever a copy stops, it's read as whole rows or refused as truncated" with scenarios {
+  whole = csv.rows(log_of([promote(0, "a", 17, 100), write(1, "a", 17, 101, "Röntgen,€-10")]), ',')
+  first_column = each(0..8)  // Each column gets a turn at being the last.
+  line_end = each("\n", "\r\n")
+  with_tool(() => {
+    var copied = List<u8>()
+    for at, cells in whole {
+      line = (cells[first_column..] + cells[..first_column]).join(",") + line_end
+      for byte in line.bytes {
+        copied.push(byte)
+        write_file("log.csv", copied)
+        ran = run_command("--clock-uncertainty 2s log.csv")
+        if byte == '\n' {
+          expect ran == run_on(whole[1..=at].map(row => "{row.join(",")}\n"))
+        } else {
+          expect ran == refusal_as_truncated("log.csv", at + 1)
+        }
+      }
+    }
+  })
+}
