@@ -15,8 +15,6 @@
 - **Does every standby log it when it switches branch?** That's assumed if it's promoted at the very
   number that it last logged. If it didn't, its old writes are called surviving and the other branch's
   stranded, against rules 2 and 3. Doubting it would leave many ordinary failbacks undetermined.
-- **Should a log whose last row has no line end be refused?** It's accepted, since rows get added by
-  hand. But a promotion at 101 that's cut to 10 makes surviving writes look stranded.
 - **Should a reference that's stranded twice be marked?** Both writes are listed to resend, since a
   department may use one reference for several. If the second was itself a resend, that doubles it.
 - **Does an `ack` show that its server still leads?** It does unless a demotion or a new role came

@@ -21,10 +21,17 @@ Options is cli.Cli { logs as "LOG", survivor as "--survivor SERVER/TERM" }
 
 data Refusal { message: Text }
 
+// A copy may stop inside a character. That's let through here, to be refused as truncated.
+fn read_log(path: Path) -> Text {
+  bytes = io.read(path)
+  if bytes.trim_partial_char().utf8() is none { fail io.error(path, :not_utf8) }
+  bytes.utf8_lossy()
+}
+
 fn read_history(options: Options) -> History {
   var rebuilder = Rebuilder(options.clock_uncertainty)
   for file in options.logs {
-    text = io.read_text(file.path()) catch e { fail Refusal { message: "{e}" } }
+    text = read_log(file.path()) catch e { fail Refusal { message: "{e}" } }
     rebuilder.add_log(text) catch e {
       fail Refusal { message: "{file.text()}:{e.line}: {e.problem}" }
     }

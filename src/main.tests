@@ -409,3 +409,12 @@ test "wherever a copy stops, it's read as whole rows or refused as truncated" wi
     }
   })
 }
+
+test "a log in another encoding is refused for that, and not as truncated" with scenarios {
+  utf16: List<u8> = [0xff, 0xfe, 't', 0, '\n', 0]
+  with_tool(() => {
+    write_file("log.csv", utf16)
+    expect run_command("--clock-uncertainty 2s log.csv")
+      == CommandResult { exit_code: 2, stderr: "failovers: \"log.csv\": it isn't UTF-8 text\n" }
+  })
+}

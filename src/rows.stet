@@ -90,7 +90,17 @@ fn parse_row(reader: csv.Reader) -> Row {
   Row { line: reader.line, time: moment, server, branch, event }
 }
 
+// A row that's cut short may still parse, as when 101 is cut to 10.
+fn check_last_line(text: Str) {
+  if text.ends_with("\n") or text.trim_prefix("\u{feff}").is_empty() { return }
+  fail BadRow {
+    line: text.count("\n") + 1,
+    problem: "the last line has no line end, so the file may be truncated; if it's whole, add one",
+  }
+}
+
 pub fn each_row(text: Str, handle: fn(Row) fails BadRow) {
+  check_last_line(text)
   var reader = csv.named_reader(text, ',') catch e { fail bad_csv(e) }
   if reader.names.sorted() != columns.sorted() {
     fail bad_row(reader, "the header must have just these columns: {columns.join(",")}")

@@ -13,6 +13,7 @@ test "each kind of row is read" {
     1970-01-01T00:00:03Z, a ,ack,7,101,,,
     1970-01-01T01:00:04+01:00,b,replicated,7,101,a,,
     1970-01-01T00:00:05Z,a,demote,7,,,,
+
     """)
   sender = Sender { department: "Lab, north", reference: "L-1" }
   expect found.map(row => row.event)
@@ -50,8 +51,8 @@ test "a bad cell is refused with its line" {
 }
 
 test "a time with no zone, and a row that's cut short, are refused" {
-  expect read_all("{header}2027-01-06T02:10:00,a,demote,1,,,,") fails BadRow { line: 2, .. }
-  expect read_all("{header}2027-01-06T02:10:00Z,a,ack,1,1") fails BadRow { line: 2, .. }
+  expect read_all("{header}2027-01-06T02:10:00,a,demote,1,,,,\n") fails BadRow { line: 2, .. }
+  expect read_all("{header}2027-01-06T02:10:00Z,a,ack,1,1\n") fails BadRow { line: 2, .. }
 }
 
 test "a stray quote can't swallow the rows after it" {
@@ -63,4 +64,14 @@ test "a stray quote can't swallow the rows after it" {
 test "a missing header, a missing column and an extra column are refused" {
   text = each("", "time,server\n", "patient,{header}")
   expect read_all(text) fails BadRow { line: 1, .. }
+}
+
+test "an empty file lacks a header, and isn't called truncated" {
+  problem = "the header must have just these columns: {header.trim()}"
+  _ = read_all(each("", "\u{feff}")) catch e {
+    expect e == BadRow { line: 1, problem }
+    return
+  }
+
+  expect false
 }
