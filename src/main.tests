@@ -418,3 +418,64 @@ test "a log in another encoding is refused for that, and not as truncated" with 
       == CommandResult { exit_code: 2, stderr: "failovers: \"log.csv\": it isn't UTF-8 text\n" }
   })
 }
+
+const shared_by_two = "check first: 2 stranded or undetermined writes share this reference"
+
+test "a reference that's stranded twice is marked both times" with scenarios {
+  rows = """
+    2027-01-06T01:00:00Z,a,promote,1,100,,,
+    2027-01-06T01:00:01Z,b,replicated,1,100,a,,
+    2027-01-06T01:00:01Z,c,replicated,1,100,a,,
+    2027-01-06T01:01:00Z,a,write,1,101,,Pharmacy,RX-1
+    2027-01-06T01:01:00Z,a,ack,1,101,,,
+    2027-01-06T01:02:00Z,a,demote,1,,,,
+    2027-01-06T01:03:00Z,b,promote,2,100,,,
+    2027-01-06T01:04:00Z,b,write,2,101,,Pharmacy,RX-1
+    2027-01-06T01:04:00Z,b,ack,2,101,,,
+    2027-01-06T01:05:00Z,b,demote,2,,,,
+    2027-01-06T01:06:00Z,c,promote,3,100,,,
+
+    """
+  with_tool(() => {
+    ran = run_on([rows])
+    expect ran.exit_code == 1
+    expect lines_under("STRANDED", ran.stdout) == [
+      "Pharmacy: 2 writes",
+      "  a/1 #101  2027-01-06T01:01:00.000Z  RX-1  {shared_by_two}",
+      "  b/2 #101  2027-01-06T01:04:00.000Z  RX-1  {shared_by_two}",
+    ]
+  })
+}
+
+test "--csv marks a shared reference too, after any other note" with scenarios {
+  rows = """
+    2027-01-06T01:00:00Z,a,promote,1,100,,,
+    2027-01-06T01:00:01Z,b,replicated,1,100,a,,
+    2027-01-06T01:01:00Z,a,write,1,101,,Pharmacy,RX-1
+    2027-01-06T01:01:00Z,a,ack,1,101,,,
+    2027-01-06T01:01:10Z,a,write,1,102,,Pharmacy,RX-1
+    2027-01-06T01:01:10Z,a,ack,1,102,,,
+    2027-01-06T01:01:20Z,a,write,1,103,,Lab,RX-1
+    2027-01-06T01:01:20Z,a,ack,1,103,,,
+    2027-01-06T01:01:30Z,a,write,1,104,,Lab,
+    2027-01-06T01:01:30Z,a,ack,1,104,,,
+    2027-01-06T01:01:40Z,a,write,1,105,,Lab,
+    2027-01-06T01:01:40Z,a,ack,1,105,,,
+    2027-01-06T01:01:50Z,a,write,1,106,,Lab,RX-1
+    2027-01-06T01:02:00Z,a,demote,1,,,,
+    2027-01-06T01:03:00Z,b,promote,2,101,,,
+
+    """
+  unconfirmed = "no confirmation shows whose write the survivor holds at this number"
+  with_tool(() => {
+    ran = run_on([rows], "--csv")
+    expect ran.exit_code == 1
+    expect ran.stdout.lines()[1..] == [
+      "undetermined,Pharmacy,RX-1,a,1,101,2027-01-06T01:01:00.000Z,{unconfirmed}; {shared_by_two}",
+      "stranded,Pharmacy,RX-1,a,1,102,2027-01-06T01:01:10.000Z,{shared_by_two}",
+      "stranded,Lab,RX-1,a,1,103,2027-01-06T01:01:20.000Z,",
+      "stranded,Lab,,a,1,104,2027-01-06T01:01:30.000Z,",
+      "stranded,Lab,,a,1,105,2027-01-06T01:01:40.000Z,",
+    ]
+  })
+}
