@@ -15,8 +15,6 @@
 - **Does every standby log it when it switches branch?** That's assumed if it's promoted at the very
   number that it last logged. If it didn't, its old writes are called surviving and the other branch's
   stranded, against rules 2 and 3. Doubting it would leave many ordinary failbacks undetermined.
-- **Should a reference that's stranded twice be marked?** Both writes are listed to resend, since a
-  department may use one reference for several. If the second was itself a resend, that doubles it.
 - **Does an `ack` show that its server still leads?** It does unless a demotion or a new role came
   first. So a crashed leader that repeats an `ack` on restarting makes a certain overlap of its downtime.
 
@@ -32,6 +30,7 @@
    possible survivor gets a warning, and the run never exits with 0.
 8. A branch with no `demote` row gets a warning that counts its unacknowledged writes that are
    stranded or undetermined, if there are any, and the run then never exits with 0.
+9. No department is told to resend one reference twice without a note to check first.
 
 ## Other rules
 - An overlap or a gap that equals the clock uncertainty is only possible. A handover that's closer
@@ -63,6 +62,9 @@
   only change the exit code by rule 8.
 - A write whose department and reference also appear on a surviving write keeps its fate, and is
   marked "check first".
+- So is each of several acknowledged writes that are stranded or undetermined, and share a department
+  and a nonempty reference. That note gives their count, and follows any others. It doesn't change
+  whether a row of the CSV is quoted.
 - The CSV begins with a byte-order mark. A `'` goes before a cell that a spreadsheet would run as a
   formula or change as a number, such as `007`. A code such as `MAR12` may still be shown as a date.
 - Names are compared exactly, after trimming spaces. Each department's writes are listed by number.

@@ -23,6 +23,7 @@ pub data Audit {
   acknowledged: List<Entry>,
   unacknowledged: List<Entry>,
   surviving_references: Map<Sender, Position>,
+  resend_counts: Map<Sender, Int>,  // Counts the acknowledged writes that may have to be resent.
 }
 
 spec fn may_be_in_use(logged: History, uncertainty: Duration, stated: BranchId?, id: Int) -> Bool {
@@ -155,6 +156,7 @@ pub fn examine(take logged: History, uncertainty: Uncertainty, stated: BranchId?
       unacknowledged.map(entry => Finding { position: entry.position, fate: entry.fate }),
     ),
     surviving_references,
+    resend_counts: count_resends(acknowledged),
     acknowledged,
     unacknowledged,
     history: logged,
@@ -193,6 +195,25 @@ pub fn Audit.needs_attention(self) -> Bool {
 // writes.
 pub fn Audit.possible_resend(self, entry: Entry) -> Position? {
   if entry.fate is :surviving { none } else { @surviving_references.get(entry.write.sender) }
+}
+
+// How many writes with this one's reference its department may be told to resend, if there are
+// several. One may itself be a resend of another.
+pub fn Audit.shared_reference_count(self, entry: Entry) -> Int? {
+  if entry.fate is :surviving or not entry.write.is_acknowledged { return none }
+  count = try @resend_counts.get(entry.write.sender)
+  if count > 1 { count } else { none }
+}
+
+fn count_resends(acknowledged: [Entry]) -> Map<Sender, Int> {
+  var counts = Map<Sender, Int>()
+  for entry in acknowledged {
+    if entry.fate is not :surviving and not entry.write.sender.reference.is_empty() {
+      counts.increment(entry.write.sender)
+    }
+  }
+
+  counts
 }
 
 fn add_surviving_references(edit references: Map<Sender, Position>, judged: [Entry]) {

@@ -37,11 +37,13 @@ pub fn text(found: Audit) -> Text {
 
 // Has a row for each acknowledged write, in order of sequence number.
 pub fn spreadsheet(found: Audit) -> Text {
-  var out = csv.Writer.for_people(',', Column.all.map(column => column.format), line_ending: :lf)
-  out.write_row(Column.all.map(column => column.name))
+  var writer = csv.Writer.for_people(',', Column.all.map(column => column.format), line_ending: :lf)
+  writer.write_row(Column.all.map(column => column.name))
+  var out = "\u{feff}{writer.take_text()}"  // Excel needs this mark to read UTF-8.
   for entry in found.acknowledged {
     branch = found.history.branches[entry.position.branch].name
-    out.write_row([
+    notes = remark(found, entry)
+    writer.write_row([
       status_of(entry.fate).name,
       entry.write.sender.department,
       entry.write.sender.reference,
@@ -49,11 +51,17 @@ pub fn spreadsheet(found: Audit) -> Text {
       "{branch.term}",
       "{entry.position.seq}",
       "{entry.write.time}",
-      remark(found, entry),
+      notes,
     ])
+    out += writer.take_text()
+
+    // The writer would quote the whole row for this suffix's semicolon. It has no text from the
+    // logs and needs no escaping, so it goes straight into the last cell.
+    row_end = if out.ends_with("\"\n") { "\"\n" } else { "\n" }
+    out.insert(out.size - row_end.size, shared_reference_suffix(found, entry, notes))
   }
 
-  "\u{feff}{out.take_text()}"  // Excel needs this mark to read UTF-8.
+  out
 }
 
 // A cell of :words is marked if a spreadsheet would change it, as it would 007.
@@ -208,11 +216,12 @@ fn by_department(found: Audit, entries: [Entry]) -> Text {
 
 fn write_row(found: Audit, entry: Entry) -> List<Text> {
   write = entry.write
+  notes = remark(found, entry)
   [
     found.history.label(entry.position),
     "{write.time}",
     write.sender.reference,
-    remark(found, entry),
+    notes + shared_reference_suffix(found, entry, notes),
   ]
 }
 
@@ -225,4 +234,11 @@ fn remark(found: Audit, entry: Entry) -> Text {
   }
 
   parts.join("; ")
+}
+
+// What follows a write's other notes, if its reference is listed to resend more than once.
+fn shared_reference_suffix(found: Audit, entry: Entry, notes: Str) -> Text {
+  count = found.shared_reference_count(entry) else return ""
+  separator = if notes.is_empty() { "" } else { "; " }
+  "{separator}check first: {count} stranded or undetermined writes share this reference"
 }

@@ -6,7 +6,7 @@ type Department = lab | pharmacy
 table Reference | text: Str {
   blank         | ""
   first         | "R1"
-  second        | "R2"
+  second        | "=R2"  // The CSV quotes a row that has this.
 }
 
 data Sent { status: Status, department: Department, reference: Reference, is_acknowledged: Bool }
