@@ -419,6 +419,7 @@ test "a log in another encoding is refused for that, and not as truncated" with 
   })
 }
 
+const unconfirmed = "no confirmation shows whose write the survivor holds at this number"
 const shared_by_two = "check first: 2 stranded or undetermined writes share this reference"
 
 test "a reference that's stranded twice is marked both times" with scenarios {
@@ -466,7 +467,6 @@ test "--csv marks a shared reference too, after any other note" with scenarios {
     2027-01-06T01:03:00Z,b,promote,2,101,,,
 
     """
-  unconfirmed = "no confirmation shows whose write the survivor holds at this number"
   with_tool(() => {
     ran = run_on([rows], "--csv")
     expect ran.exit_code == 1
@@ -476,6 +476,33 @@ test "--csv marks a shared reference too, after any other note" with scenarios {
       "stranded,Lab,RX-1,a,1,103,2027-01-06T01:01:20.000Z,",
       "stranded,Lab,,a,1,104,2027-01-06T01:01:30.000Z,",
       "stranded,Lab,,a,1,105,2027-01-06T01:01:40.000Z,",
+    ]
+  })
+}
+
+test "a reference of 65 characters doesn't widen its column" with scenarios {
+  long = "L-" + "x".repeat(63)
+  rows = """
+    2027-01-06T01:00:00Z,a,promote,1,100,,,
+    2027-01-06T01:00:01Z,b,replicated,1,100,a,,
+    2027-01-06T01:01:00Z,a,write,1,101,,Lab,L-1
+    2027-01-06T01:01:00Z,a,ack,1,101,,,
+    2027-01-06T01:01:10Z,a,write,1,102,,Lab,{long}
+    2027-01-06T01:01:10Z,a,ack,1,102,,,
+    2027-01-06T01:01:20Z,a,write,1,103,,Lab,L-333
+    2027-01-06T01:01:20Z,a,ack,1,103,,,
+    2027-01-06T01:02:00Z,a,demote,1,,,,
+    2027-01-06T01:03:00Z,b,promote,2,103,,,
+
+    """
+  with_tool(() => {
+    ran = run_on([rows])
+    expect ran.exit_code == 1
+    expect lines_under("UNDETERMINED", ran.stdout) == [
+      "Lab: 3 writes",
+      "  a/1 #101  2027-01-06T01:01:00.000Z  L-1    {unconfirmed}",
+      "  a/1 #102  2027-01-06T01:01:10.000Z  {long}  {unconfirmed}",
+      "  a/1 #103  2027-01-06T01:01:20.000Z  L-333  {unconfirmed}",
     ]
   })
 }
