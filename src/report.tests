@@ -51,3 +51,40 @@ test "a write is marked just if its department may be told to resend its referen
     }
   }
 }
+
+// `width` is in columns of a terminal.
+table Letter | text: Str | width: Int {
+  ascii      | "x"       | 1
+  accented   | "ö"       | 1
+  wide       | "薬"      | 2
+}
+
+table Length | characters: Int {
+  empty      | 0
+  short      | 3
+  at_limit   | 64
+  past_limit | 65
+  huge       | 5000
+}
+
+data Sized { letter: Letter, length: Length, has_note: Bool }
+
+fn Sized.width(self) -> Int { @letter.width * @length.characters }
+
+test "notes line up after the widest reference of up to 64 characters" (drawn: List<Sized>) {
+  aligned = drawn.filter(sized => sized.length.characters <= 64)
+  width = aligned.map(sized => sized.width()).max() else 0
+  var log = promote(0, "a", 1, 1000), expected = List<Text>()
+  for at, sized in drawn {
+    reference = sized.letter.text.repeat(sized.length.characters)
+    log += write(1, "a", 1, 1001 + at, "Lab,{reference}")
+    if not sized.has_note { log += ack(1, "a", 1, 1001 + at) }
+    padding = " ".repeat(if aligned.has(sized) { width - sized.width() } else { 0 })
+    note = if sized.has_note { "surviving" } else { "" }
+    expected.push("  a/1 #{1001 + at}  {samples.at(1)}  {reference}{padding}  {note}".trim_end())
+  }
+
+  printed = text(audit.examine(history_of([log]), samples.uncertainty))
+  listed = printed.lines().filter(line => line.starts_with("  a/1 #")).map(line => copy line)
+  expect listed.sorted() == expected
+}
