@@ -7,6 +7,9 @@ import ./history { Branch, BranchId, History, Leader }
 import ./periods { Certainty, Incident }
 import ./warnings { Warning }
 
+// In characters. A longer reference would pad every row of its department.
+const max_aligned_reference = 64
+
 // The top of the report: the totals, and any warnings.
 pub fn overview(found: Audit) -> Text {
   var out = summary(found)
@@ -208,7 +211,27 @@ fn by_department(found: Audit, entries: [Entry]) -> Text {
   for department in groups.keys().sorted() {
     group = groups[department]
     out += "{department}: {group.size.with_noun("write", "writes")}\n"
-    out += columns(group.map(entry => write_row(found, entry)))
+    out += write_table(found, group)
+  }
+
+  out
+}
+
+// A long reference and its note stay out of the table, and are added to the end of their line.
+fn write_table(found: Audit, entries: [Entry]) -> Text {
+  var rows = entries.map(entry => write_row(found, entry)), overflows = Map<Int, List<Text>>()
+  for at, entry in entries {
+    if entry.write.sender.reference.char_count() > max_aligned_reference {
+      overflows[at] = rows[at].split_off(2)
+    }
+  }
+
+  aligned = columns(rows)
+  if overflows.is_empty() { return aligned }
+  var out = ""
+  for at, line in aligned.lines() {
+    out += line
+    out += if overflows.get(at) is some(cells) { columns([cells]) } else { "\n" }
   }
 
   out

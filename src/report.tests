@@ -72,13 +72,16 @@ data Sized { letter: Letter, length: Length, has_note: Bool }
 fn Sized.width(self) -> Int { @letter.width * @length.characters }
 
 test "notes line up after the widest reference of up to 64 characters" (drawn: List<Sized>) {
-  aligned = drawn.filter(sized => sized.length.characters <= 64)
-  width = aligned.map(sized => sized.width()).max() else 0
   var log = promote(0, "a", 1, 1000), expected = List<Text>()
   for at, sized in drawn {
     reference = sized.letter.text.repeat(sized.length.characters)
     log += write(1, "a", 1, 1001 + at, "Lab,{reference}")
     if not sized.has_note { log += ack(1, "a", 1, 1001 + at) }
+
+    // The writes with no ack have their verdict as a note, and a table of their own.
+    aligned =
+      drawn.filter(other => other.has_note == sized.has_note and other.length.characters <= 64)
+    width = aligned.map(other => other.width()).max() else 0
     padding = " ".repeat(if aligned.has(sized) { width - sized.width() } else { 0 })
     note = if sized.has_note { "surviving" } else { "" }
     expected.push("  a/1 #{1001 + at}  {samples.at(1)}  {reference}{padding}  {note}".trim_end())
