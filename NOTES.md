@@ -1,22 +1,7 @@
 # Notes
 
 ## Open questions
-- **What do the real logs look like?** SPEC.md gives no format, so README.md defines one in CSV. It
-  needs each promotion's term (a timeline or an epoch), and each confirmation to name the server and
-  term that it copied. Can the hospital's export supply those?
-- **Is the clock uncertainty for one clock, or between two?** It's taken as the most by which any two
-  clocks differ. If each is within 1s of true time, state 2s. Clocks may step, but aren't
-  expected to drift together by more than that during the night.
-- **Is a leader whose log just stops dead?** The logs can't say, so it isn't assumed. Its branch may
-  be the survivor until a `demote` row or `--survivor` says otherwise. The same goes for a leader whose
-  log is missing.
-- **Is a warning enough for rule 5 when a leader's promotion is missing?** Its times aren't known, so
-  its overlaps aren't listed. The report says so, and the exit code is 1.
-- **Does every standby log it when it switches branch?** That's assumed if it's promoted at the very
-  number that it last logged. If it didn't, its old writes are called surviving and the other branch's
-  stranded, against rules 2 and 3. Doubting it would leave many ordinary failbacks undetermined.
-- **Does an `ack` show that its server still leads?** It does unless a demotion or a new role came
-  first. So a crashed leader that repeats an `ack` on restarting makes a certain overlap of its downtime.
+None.
 
 ## Rules that must always hold
 1. Every acknowledged write is listed exactly once, as surviving, stranded or undetermined.
@@ -24,7 +9,8 @@
    can't tell, the write is undetermined.
 3. Equal sequence numbers on different branches are never treated as the same write.
 4. An overlap smaller than the stated clock uncertainty is only called possible.
-5. No time at which two servers may both have led is left out of the report.
+5. No time at which two servers may both have led is left out of the report. If a leader's
+   promotion is missing, its times aren't known, and a warning takes the place of its overlaps.
 6. Logs that can't be read or can't be true are refused, and no row is silently skipped.
 7. If the logs end with no branch still led and none cut off, and `--survivor` isn't given, each
    possible survivor gets a warning, and the run never exits with 0.
@@ -33,6 +19,14 @@
 9. No department is told to resend one reference twice without a note to check first.
 
 ## Other rules
+- The clock uncertainty is between any two clocks, so if each is within 1s of true time, it's 2s.
+  Clocks may step, but aren't expected to drift together by more than that during the night.
+- A leader whose log stops or is missing isn't assumed dead. Its branch may be the survivor until a
+  `demote` row or `--survivor` says otherwise.
+- Standbys are assumed to log each switch of branch, so one that's promoted at the very number that it
+  last logged hasn't switched. Rules 2 and 3 rest on that.
+- An `ack`, even a repeated one, shows that its server still leads, unless a demotion or a new role
+  came first. Downtime that no row shows counts as leading.
 - An overlap or a gap that equals the clock uncertainty is only possible. A handover that's closer
   than the uncertainty is reported both as a possible overlap and as a possible gap.
 - Overlaps are reported for each pair of leaders, so three at once make three periods.
@@ -56,6 +50,8 @@
   earlier leader's log begins with a promotion at that number or above. A branch can't have supplied
   a number that it wrote more than the uncertainty after the promotion.
 - Sequence numbers rise by one. A skipped number gets a warning, and one that doesn't rise is refused.
+- A log whose last line has no line end is refused for that before any row is read, even if it stops
+  inside a character. One that's empty, or has just a byte-order mark, is refused for its header.
 - A server's clock may step back by up to the uncertainty. A larger step is refused.
 - An `ack` may be repeated, or follow a demotion. A `write` outside its server's term is refused.
 - Writes with no `ack` are listed apart with their fates. They aren't in the totals or the CSV, and
