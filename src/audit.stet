@@ -163,7 +163,7 @@ pub fn examine(take logged: History, uncertainty: Uncertainty, stated: BranchId?
   }
 
   prove every id in candidates { id < found.history.branches.size }
-  prove is_evidence_for(evidence, found)
+  prove is_evidence_for(evidence, found)  // So what was proved of the evidence holds of the logs.
   prove every entry in found.acknowledged { is_safe(found, entry) } by {
     judged_is_safe(evidence, found, entry)
   }
