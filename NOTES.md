@@ -1,12 +1,13 @@
 # Notes
 
 ## Open questions
-None.
+- Should a `yes` also count against other branches at a number that its own branch's log skips? We
+  took "its branch's earlier writes" to mean the logged ones, so a rival write there stays undetermined.
 
 ## Rules that must always hold
 1. Every acknowledged write is listed exactly once, as surviving, stranded or undetermined.
 2. We're never told that a lost write survived, or to resend one that did survive. Where the logs
-   can't tell, the write is undetermined.
+   and the answers can't tell, the write is undetermined. With `--answers`, this needs them to be true.
 3. Equal sequence numbers on different branches are never treated as the same write.
 4. An overlap smaller than the stated clock uncertainty is only called possible.
 5. No time at which two servers may both have led is left out of the report. If a leader's
@@ -15,8 +16,13 @@ None.
 7. If the logs end with no branch still led and none cut off, and `--survivor` isn't given, each
    possible survivor gets a warning, and the run never exits with 0.
 8. A branch with no `demote` row gets a warning that counts its unacknowledged writes that are
-   stranded or undetermined, if there are any, and the run then never exits with 0.
+   stranded or undetermined, if there are any, and the run then never exits with 0. That leaves out
+   a write that's stranded and resent.
 9. No department is told to resend one reference twice without a note to check first.
+10. No department is told to resend a write that's marked resent.
+11. Answers that contradict each other or a definite verdict of the logs are refused, even if it's only
+    by inference. No refusal of an answers file quotes a cell.
+12. Without `--answers`, nothing about answers shows in any output or exit code.
 
 ## Other rules
 - The clock uncertainty is between any two clocks, so if each is within 1s of true time, it's 2s.
@@ -55,7 +61,7 @@ None.
 - A server's clock may step back by up to the uncertainty. A larger step is refused.
 - An `ack` may be repeated, or follow a demotion. A `write` outside its server's term is refused.
 - Writes with no `ack` are listed apart with their fates. They aren't in the totals or the CSV, and
-  only change the exit code by rule 8.
+  only change the exit code by rule 8, or if one is resent and isn't stranded.
 - A write whose department and reference also appear on a surviving write keeps its fate, and is
   marked "check first".
 - So is each of several acknowledged writes that are stranded or undetermined, and share a department
@@ -66,3 +72,23 @@ None.
 - The CSV begins with a byte-order mark. A `'` goes before a cell that a spreadsheet would run as a
   formula or change as a number, such as `007`. A code such as `MAR12` may still be shown as a date.
 - Names are compared exactly, after trimming spaces. Each department's writes are listed by number.
+
+## Rules for `--answers`
+- A `no` strands its write, and its branch's later writes.
+- A `yes` makes its write surviving, and its branch's earlier writes. Another branch's write at the
+  number of any of those counts as a `no`.
+- A `yes` settles only its own write if that's resent, or shares its department and a nonempty reference
+  with another logged write, since the lookup may have seen a copy. It can still be a contradiction.
+- Nothing else is inferred. `resent` settles nothing, and periods and the survivor don't change.
+- A verdict that rests on `--survivor` counts as one of the logs'.
+- If two answers contradict each other, the refusal is for the later line, and names the other too.
+- The file is read as a log is, so a row of empty cells is refused. Any of the other columns of `--csv`
+  may be there, and their cells aren't looked at. A `'` is dropped only where `--csv` would add one.
+- The totals, the "check first" notes and rule 8's warning go by the settled verdicts, and count resent
+  writes too, apart from those that rule 8 leaves out.
+- A write's notes come in this order: its verdict (under RESENT and NOT ACKNOWLEDGED), its reason or
+  `settled by lookup`, `already resent`, and any "check first".
+- "Still to do" counts the acknowledged writes that aren't resent and are stranded, then those that are
+  undetermined, and then every resent write that isn't stranded, acknowledged or not.
+- "Look up next" names the middle one, or the later of two, of a branch's writes to look up whose
+  reference is nonempty and isn't shared. Branches come in the warnings' order, so `a/10` precedes `a/1`.
