@@ -1,5 +1,5 @@
-// Reads a log's CSV into rows. No message quotes a cell that was refused, since a file that's given
-// by mistake may hold clinical content.
+// Reads a log's CSV into rows, by helpers that read the answers too. No message quotes a cell that
+// was refused, since a file that's given by mistake may hold clinical content.
 import csv
 import time
 
@@ -36,13 +36,13 @@ table Kind   | unused_columns: List<Text> {
   replicated | ["department", "reference"]
 }
 
-fn bad_row(reader: csv.Reader, problem: Str) -> BadRow { BadRow { line: reader.line, problem } }
+pub fn bad_row(reader: csv.Reader, problem: Str) -> BadRow { BadRow { line: reader.line, problem } }
 
 fn bad_csv(error: csv.ParseError) -> BadRow {
   BadRow { line: error.line, problem: "{error.kind.message()}" }
 }
 
-fn optional_cell(reader: csv.Reader, column: Str) -> Text {
+pub fn optional_cell(reader: csv.Reader, column: Str) -> Text {
   text = (reader.get(column) else panic("the header has every column")).trim()
   for char in text.chars {
     if char.is_unsafe_to_print() { fail bad_row(reader, "{column} has a control character") }
@@ -51,15 +51,19 @@ fn optional_cell(reader: csv.Reader, column: Str) -> Text {
   text
 }
 
-fn cell(reader: csv.Reader, column: Str) -> Text {
+pub fn cell(reader: csv.Reader, column: Str) -> Text {
   text = optional_cell(reader, column)
   if text.is_empty() { fail bad_row(reader, "{column} is empty") }
   text
 }
 
-fn number(reader: csv.Reader, column: Str) -> Seq {
-  if cell(reader, column).to_int() is some(value) and value >= 0 { return value }
+pub fn parse_number(reader: csv.Reader, column: Str, text: Str) -> Seq {
+  if text.to_int() is some(value) and value >= 0 { return value }
   fail bad_row(reader, "{column} must be a whole number from 0 to {Int.max_value()}")
+}
+
+fn number(reader: csv.Reader, column: Str) -> Seq {
+  parse_number(reader, column, cell(reader, column))
 }
 
 fn parse_row(reader: csv.Reader) -> Row {
@@ -99,12 +103,20 @@ fn check_last_line(text: Str) {
   }
 }
 
-pub fn each_row(text: Str, handle: fn(Row) fails BadRow) {
+pub fn read_header(text: Str) -> csv.Reader {
   check_last_line(text)
-  var reader = csv.named_reader(text, ',') catch e { fail bad_csv(e) }
+  csv.named_reader(text, ',') catch e { fail bad_csv(e) }
+}
+
+pub fn next_row(edit reader: csv.Reader) -> Bool {
+  reader.next() catch e { fail bad_csv(e) }
+}
+
+pub fn each_row(text: Str, handle: fn(Row) fails BadRow) {
+  var reader = read_header(text)
   if reader.names.sorted() != columns.sorted() {
     fail bad_row(reader, "the header must have just these columns: {columns.join(",")}")
   }
 
-  while (reader.next() catch e { fail bad_csv(e) }) { handle(parse_row(reader)) }
+  while next_row(edit reader) { handle(parse_row(reader)) }
 }
