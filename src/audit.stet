@@ -2,22 +2,35 @@
 part proofs/audit
 
 import ./ancestry
+import ./answers { Answer, Answers, Lookup }
 import ./fates { Evidence, Fate, Finding }
 import ./history { BranchId, History, Position, Write }
+import ./lookups { Conclusions }
 import ./periods { Incident }
-import ./rows { Sender }
+import ./rows { BadRow, Sender }
 import ./survivor
 import ./warnings { Warning }
 
 pub type Uncertainty = Duration where it >= 0s, "can't be negative"
 
-pub data Entry { position: Position, write: Write, fate: Fate }
+pub data Entry {
+  position: Position,
+  write: Write,
+  logged_fate: Fate,  // By the logs alone.
+  fate: Fate,         // By the logs and the lookups.
+  was_found: Bool?,   // Just what was answered about this write, with nothing inferred.
+  is_resent: Bool,
+}
+
+// What the staff may still have to do about a write.
+pub type Duty = resend | look_up | check_for_duplicate
 
 pub data Audit {
   history: History,
   uncertainty: Uncertainty,
   survivors: List<BranchId>,  // There are several if the logs can't decide.
   is_survivor_stated: Bool,
+  has_answers: Bool,  // There's a file of answers, even if it has no rows.
   incidents: List<Incident>,
   warnings: List<Warning>,
   acknowledged: List<Entry>,
@@ -51,16 +64,16 @@ spec fn is_route(audit: Audit, seq: Int, route: [BranchId]) -> Bool {
 spec fn bears_out(audit: Audit, entry: Entry, id: Int) -> Bool {
   branch = audit.history.branches.get(id) else return true
   if branch.leader is some(leader) and entry.position.seq > leader.base {
-    (entry.fate is :surviving) == (id == entry.position.branch)
+    (entry.logged_fate is :surviving) == (id == entry.position.branch)
   } else {
     ancestry.is_traceable(audit.history, branch, entry.position.seq, audit.uncertainty)
   }
 }
 
-// A write is only called surviving or stranded if every route bears that out. No write is
+// The logs only make a write surviving or stranded if every route bears that out. No write is
 // numbered 0.
 spec fn is_safe(audit: Audit, entry: Entry) -> Bool {
-  entry.fate is :undetermined(_) or entry.position.seq == 0 or every route: List<BranchId> {
+  entry.logged_fate is :undetermined(_) or entry.position.seq == 0 or every route: List<BranchId> {
     if is_route(audit, entry.position.seq, route) and route.last() is some(id) {
       bears_out(audit, entry, id)
     }
@@ -75,56 +88,83 @@ spec fn is_still_held(audit: Audit, seq: Int) -> Bool {
 }
 
 spec fn is_judged(evidence: Evidence, entry: Entry) -> Bool {
-  fates.is_justified(evidence, Finding { position: entry.position, fate: entry.fate })
+  fates.is_justified(evidence, Finding { position: entry.position, fate: entry.logged_fate })
 }
 
-pub fn examine(take logged: History, uncertainty: Uncertainty, stated: BranchId? = none) -> Audit {
+pub fn examine(
+  take logged: History,
+  uncertainty: Uncertainty,
+  stated: BranchId? = none,
+  answered: Answers? = none,
+) -> Audit {
+  // Only answers can be refused.
+  claim if answered is none { succeeds }
+
   // Every acknowledged write has exactly one entry, and nothing else has one.
-  claim every position: Position {
-    result.acknowledged.count(entry => entry.position == position)
-      == if (old logged).writes.get(position)?.is_acknowledged == true { 1 } else { 0 }
+  claim if succeeds {
+    every position: Position {
+      result.acknowledged.count(entry => entry.position == position)
+        == if (old logged).writes.get(position)?.is_acknowledged == true { 1 } else { 0 }
+    }
   }
 
   // The same goes for the list of the other writes.
-  claim every position: Position {
-    result.unacknowledged.count(entry => entry.position == position)
-      == if (old logged).writes.get(position)?.is_acknowledged == false { 1 } else { 0 }
+  claim if succeeds {
+    every position: Position {
+      result.unacknowledged.count(entry => entry.position == position)
+        == if (old logged).writes.get(position)?.is_acknowledged == false { 1 } else { 0 }
+    }
   }
 
-  claim identical(result.history, old logged) and result.uncertainty == uncertainty
-  claim every id: BranchId {
-    result.survivors.has(id) == may_be_in_use(old logged, uncertainty, stated, id)
+  claim if succeeds {
+    identical(result.history, old logged) and result.uncertainty == uncertainty
+  }
+
+  claim if succeeds {
+    every id: BranchId {
+      result.survivors.has(id) == may_be_in_use(old logged, uncertainty, stated, id)
+    }
   }
 
   // Each entry has its own write's department and reference, and a fate that the logs justify.
-  claim every entry in result.acknowledged + result.unacknowledged {
-    (old logged).writes.get(entry.position) == entry.write and is_safe(result, entry)
+  claim if succeeds {
+    every entry in result.acknowledged + result.unacknowledged {
+      (old logged).writes.get(entry.position) == entry.write and is_safe(result, entry)
+    }
   }
 
-  // Whatever the routes say, a write can't have survived unless some server is left with it.
-  claim every entry in result.acknowledged + result.unacknowledged {
-    if entry.fate is :surviving { is_still_held(result, entry.position.seq) }
+  // Whatever the routes say, the logs can't show that a write survived unless some server is left
+  // with it.
+  claim if succeeds {
+    every entry in result.acknowledged + result.unacknowledged {
+      if entry.logged_fate is :surviving { is_still_held(result, entry.position.seq) }
+    }
   }
 
   // With nobody in charge, a standby that's behind may be promoted next, so only the user can say
   // that all is well.
-  claim if is_all_clear(result) and stated is none {
+  claim if succeeds and is_all_clear(result) and stated is none {
     any branch in result.history.branches {
       survivor.may_be_in_charge(result.history, uncertainty, branch)
     }
   }
 
   // Only a demotion shows that a write with no ack in the log was never acknowledged.
-  claim if is_all_clear(result) {
+  claim if succeeds and is_all_clear(result) {
     every entry in result.unacknowledged {
-      entry.fate is :surviving
+      is_stored_once(entry)
         or result.history.branches.get(entry.position.branch)?.was_demoted != false
     }
   }
 
-  claim periods.misses_no_overlap(result.incidents, (old logged).branches, uncertainty)
-  claim every incident in result.incidents {
-    periods.is_founded(incident, (old logged).branches, uncertainty)
+  claim if succeeds {
+    periods.misses_no_overlap(result.incidents, (old logged).branches, uncertainty)
+  }
+
+  claim if succeeds {
+    every incident in result.incidents {
+      periods.is_founded(incident, (old logged).branches, uncertainty)
+    }
   }
 
   candidates = survivor.candidates(logged, uncertainty)
@@ -136,8 +176,10 @@ pub fn examine(take logged: History, uncertainty: Uncertainty, stated: BranchId?
     held_through: survivor.held_through(logged, survivors),
   }
 
-  acknowledged = entries(logged.writes, evidence, is_acknowledged: true)
-  unacknowledged = entries(logged.writes, evidence, is_acknowledged: false)
+  given = answered else Map()
+  conclusions = lookups.conclude(logged.writes, given)
+  acknowledged = entries(logged.writes, evidence, given, conclusions, is_acknowledged: true)
+  unacknowledged = entries(logged.writes, evidence, given, conclusions, is_acknowledged: false)
   var surviving_references = Map<Sender, Position>()
   add_surviving_references(edit surviving_references, unacknowledged)
   add_surviving_references(edit surviving_references, acknowledged)
@@ -146,6 +188,7 @@ pub fn examine(take logged: History, uncertainty: Uncertainty, stated: BranchId?
     uncertainty,
     survivors,
     is_survivor_stated,
+    has_answers: answered is not none,
     incidents: periods.incidents(logged, uncertainty),
     warnings: warnings.find(
       logged,
@@ -153,7 +196,9 @@ pub fn examine(take logged: History, uncertainty: Uncertainty, stated: BranchId?
       candidates,
       survivors,
       is_survivor_stated,
-      unacknowledged.map(entry => Finding { position: entry.position, fate: entry.fate }),
+      unacknowledged
+        .filter(entry => not (entry.fate is :stranded and entry.is_resent))
+        .map(entry => Finding { position: entry.position, fate: entry.fate }),
     ),
     surviving_references,
     resend_counts: count_resends(acknowledged),
@@ -176,10 +221,16 @@ pub fn examine(take logged: History, uncertainty: Uncertainty, stated: BranchId?
   found
 }
 
+// Whether the database has just one of this write and its resent copy.
+spec fn is_stored_once(entry: Entry) -> Bool {
+  if entry.is_resent { entry.fate is :stranded } else { entry.fate is :surviving }
+}
+
 pub spec fn is_all_clear(audit: Audit) -> Bool {
   audit.warnings.size == 0
     and audit.survivors.size == 1
-    and every entry in audit.acknowledged { entry.fate is :surviving }
+    and (every entry in audit.acknowledged { is_stored_once(entry) })
+    and every entry in audit.unacknowledged { is_stored_once(entry) or not entry.is_resent }
 }
 
 pub fn Audit.needs_attention(self) -> Bool {
@@ -187,7 +238,21 @@ pub fn Audit.needs_attention(self) -> Bool {
 
   not @warnings.is_empty()
     or @survivors.size != 1
-    or @acknowledged.any(entry => entry.fate is not :surviving)
+    or @acknowledged.any(entry => entry.duty() is not none)
+    or @unacknowledged.any(entry => entry.duty() is not none)
+}
+
+pub fn Entry.duty(self) -> Duty? {
+  if @is_resent {
+    return if @fate is :stranded { none } else { :check_for_duplicate }
+  }
+
+  if not @write.is_acknowledged { return none }
+  match @fate {
+    :stranded => :resend
+    :undetermined(_) => :look_up
+    :surviving => none
+  }
 }
 
 // A write that isn't known to survive may have been sent again during the night, and a third copy
@@ -224,20 +289,50 @@ fn add_surviving_references(edit references: Map<Sender, Position>, judged: [Ent
   }
 }
 
-fn entries(writes: Map<Position, Write>, evidence: Evidence, is_acknowledged: Bool) -> List<Entry> {
-  claim every position: Position {
-    result.count(entry => entry.position == position)
-      == if writes.get(position)?.is_acknowledged == is_acknowledged { 1 } else { 0 }
+fn settle(logged_fate: Fate, conclusion: Lookup?) -> Fate {
+  lookup = conclusion else return logged_fate
+  fate: Fate = if lookup.is_found { :surviving } else { :stranded }
+  if logged_fate is not :undetermined(_) and logged_fate != fate {
+    problem = "this answer, or what follows from it, contradicts the logs"
+    fail BadRow { line: lookup.line, problem }
   }
 
-  claim every entry in result {
-    writes.get(entry.position) == entry.write and is_judged(evidence, entry)
+  fate
+}
+
+fn entries(
+  writes: Map<Position, Write>,
+  evidence: Evidence,
+  given: Answers,
+  conclusions: Conclusions,
+  is_acknowledged: Bool,
+) -> List<Entry> {
+  claim if succeeds {
+    every position: Position {
+      result.count(entry => entry.position == position)
+        == if writes.get(position)?.is_acknowledged == is_acknowledged { 1 } else { 0 }
+    }
+  }
+
+  claim if succeeds {
+    every entry in result {
+      writes.get(entry.position) == entry.write and is_judged(evidence, entry)
+    }
   }
 
   positions = writes.keys().filter(position => writes[position].is_acknowledged == is_acknowledged)
   findings = fates.judge(evidence, positions)
   found = findings.map(finding => {
-    Entry { position: finding.position, write: writes[finding.position], fate: finding.fate }
+    position = finding.position
+    answer = given.get(position) else Answer {}
+    Entry {
+      position,
+      write: writes[position],
+      logged_fate: finding.fate,
+      fate: settle(finding.fate, conclusions.get(position)),
+      was_found: answer.lookup?.is_found,
+      is_resent: answer.is_resent,
+    }
   })
 
   prove every position: Position {

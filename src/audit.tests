@@ -1,3 +1,4 @@
+import random
 import ./cluster { Faults, Loss, Night }
 import ./samples { acked_write, demote, history_of, promote, replicated, write }
 
@@ -130,4 +131,94 @@ test "a former leader may be restored from a standby that holds its own term" {
   ].join("")
   expect fates_in([restored]).values() == [:surviving, :undetermined(:not_held)]
   expect fates_in([restored, promote(30, "a", 2, 1)]).values() == [:surviving, :stranded]
+}
+
+// Answers about a night, in which every lookup is true. Any write may have been resent.
+fn true_answers(logged: History, night: Night, edit rng: random.Rng) -> Answers {
+  var given = Map<Position, Answer>()
+  for position, made in logged.writes {
+    lookup = Lookup { is_found: night.kept.has(made.sender.reference), line: given.size + 2 }
+    given[position] = Answer {
+      lookup: if rng.chance(0.2) { lookup } else { none },
+      is_resent: rng.chance(if lookup.is_found { 0.02 } else { 0.7 }),
+    }
+  }
+
+  given
+}
+
+test "true answers are never refused, make no fate wrong, and hide no loss or duplicate" {
+  faults = each_faults()
+  for seed in 0..250 {
+    var rng = random.new(seed)
+    night = cluster.run_night(seed, faults)
+    logged = history_of(night.logs)
+    given = true_answers(logged, night, edit rng)
+    before = examine(logged, samples.uncertainty)
+    after = examine(logged, samples.uncertainty, answered: given)
+    expect after.survivors == before.survivors and after.incidents == before.incidents
+    expect after.acknowledged.map(entry => (entry.position, entry.logged_fate))
+      == before.acknowledged.map(entry => (entry.position, entry.fate))
+
+    var resent = List<Text>()
+    for entry in after.acknowledged + after.unacknowledged {
+      reference = entry.write.sender.reference
+      truth: Fate = if night.kept.has(reference) { :surviving } else { :stranded }
+      answer = given[entry.position]
+      if answer.lookup is not none or entry.fate is not :undetermined(_) {
+        expect (seed, entry.fate) == (seed, truth)
+      }
+
+      if answer.is_resent { resent.push(reference) }
+    }
+
+    if not after.needs_attention() {
+      is_stored = night.on_named_branches.all(sent => (night.kept + resent).has(sent.reference))
+      expect (seed, is_stored, resent.any(it => night.kept.has(it))) == (seed, true, false)
+    }
+  }
+}
+
+// By the logs, a/1's #1 survives, #2 and #3 are undetermined, and #4 is stranded. b/2's #4
+// survives. Only a/1 #1 has an ack, and a/1 logs no demotion.
+fn examine_answered(answer_rows: Str) -> Audit {
+  logged = history_of([
+    promote(0, "a", 1, 0) + acked_write(1, "a", 1, 1) + write(1, "a", 1, 2) + write(1, "a", 1, 3),
+    write(1, "a", 1, 4) + replicated(20, "a", "b", 2, 4),
+    replicated(1, "b", "a", 1, 1) + promote(9, "b", 2, 3) + write(10, "b", 2, 4),
+  ])
+  given = answers.parse("server,term,seq,found,resent\n{answer_rows}", logged)
+  examine(logged, samples.uncertainty, answered: given)
+}
+
+test "an answer that contradicts the logs is refused, even if it may have seen a copy" {
+  row = each("a,1,1,no,", "a,1,4,yes,", "a,1,4,yes,yes", "b,2,4,no,")
+  expect examine_answered("a,1,3,,yes\n{row}\n") fails BadRow { line: 3, .. }
+}
+
+test "so is one that only contradicts them by inference" {
+  // a/1 wrote its #2 too late for c/3, which rules out a/1 #1. No confirmation covers #2 itself.
+  logged = history_of([
+    promote(0, "a", 1, 0) + write(1, "a", 1, 1) + write(20, "a", 1, 2) + demote(21, "a", 1),
+    promote(2, "b", 2, 0) + write(3, "b", 2, 1) + write(4, "b", 2, 2) + demote(5, "b", 2),
+    replicated(3, "c", "b", 2, 1) + promote(9, "c", 3, 2) + write(30, "c", 3, 3),
+  ])
+  entries = examine(logged, samples.uncertainty).unacknowledged
+  expect entries.filter(entry => entry.position.branch == 0).map(entry => entry.fate)
+    == [:stranded, :undetermined(:unconfirmed)]
+  given = answers.parse("server,term,seq,found,resent\na,1,2,yes,\n", logged)
+  expect examine(logged, samples.uncertainty, answered: given) fails BadRow { line: 2, .. }
+}
+
+test "the warning about lost acks goes by settled fates, and leaves out what's stranded and resent" {
+  (answer_rows, in_doubt, needs_attention) = each<(Str, Int?, Bool)>(
+    ("", 3, true),
+    ("a,1,3,yes,\n", 1, true),
+    ("a,1,3,,yes\na,1,4,,yes\n", 2, true),
+    ("a,1,2,yes,\na,1,3,no,yes\na,1,4,,yes\n", none, false),
+    ("a,1,2,yes,\na,1,3,yes,yes\na,1,4,,yes\n", none, true),  // #3 may now be there twice.
+  )
+  found = examine_answered(answer_rows)
+  expect found.warnings.size == warned_counts(found).size
+  expect (warned_counts(found).get("a/1"), found.needs_attention()) == (in_doubt, needs_attention)
 }

@@ -12,6 +12,7 @@ pub type Conclusions = Map<Position, Lookup>
 data Settled { position: Position, lookup: Lookup }
 
 pub fn conclude(writes: Map<Position, Write>, given: Answers) -> Conclusions {
+  if given.is_empty() { return Map() }  // This spares a search of every write's reference.
   last_found = last_found_by_branch(writes, given)
   first_missing = first_missing_by_branch(writes, given, holders_by_number(writes, last_found))
   var conclusions = Map<Position, Lookup>()

@@ -62,7 +62,10 @@ fn run(options: Options) -> u8 {
 
   logged = read_history(options)
   stated = stated_survivor(options, logged)
-  found = audit.examine(logged, options.clock_uncertainty, stated)
+  found = audit.examine(logged, options.clock_uncertainty, stated) catch _ {
+    panic("only answers can be refused")
+  }
+
   if options.csv { io.print_error(report.overview(found).trim_end()) }
   output = if options.csv { report.spreadsheet(found) } else { report.text(found) }
   io.with_stdout(add => add(output)) catch e {
