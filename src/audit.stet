@@ -236,10 +236,12 @@ pub spec fn is_all_clear(audit: Audit) -> Bool {
 pub fn Audit.needs_attention(self) -> Bool {
   claim result == not is_all_clear(self)
 
-  not @warnings.is_empty()
-    or @survivors.size != 1
-    or @acknowledged.any(entry => entry.duty() is not none)
-    or @unacknowledged.any(entry => entry.duty() is not none)
+  not @warnings.is_empty() or @survivors.size != 1 or Duty.all.any(duty => @duty_count(duty) > 0)
+}
+
+pub fn Audit.duty_count(self, duty: Duty) -> Int {
+  @acknowledged.count(entry => entry.duty() == duty)
+    + @unacknowledged.count(entry => entry.duty() == duty)
 }
 
 pub fn Entry.duty(self) -> Duty? {

@@ -2,16 +2,19 @@
 import cli
 import io
 import system
+import ./answers { Answers }
 import ./audit { Uncertainty }
 import ./history { BranchId, History }
 import ./rebuild { Rebuilder }
 import ./report
+import ./rows { BadRow }
 
 // Rebuilds database failovers from the servers' logs, and lists the writes that were stranded.
 data Options {
   logs: Logs,
   clock_uncertainty: Uncertainty,  // the most by which two servers' clocks differ, as in 2s
   survivor: Text?,  // the branch that's in use now, if the logs can't tell
+  answers: cli.File?,  // a CSV of the writes that were looked up or resent
   csv: Bool,  // print the acknowledged writes as CSV, and the totals on standard error
 }
 
@@ -22,19 +25,25 @@ Options is cli.Cli { logs as "LOG", survivor as "--survivor SERVER/TERM" }
 data Refusal { message: Text }
 
 // A copy may stop inside a character. That's let through here, to be refused as truncated.
-fn read_log(path: Path) -> Text {
+fn read_text(path: Path) -> Text {
   bytes = io.read(path)
   if bytes.trim_partial_char().utf8() is none { fail io.error(path, :not_utf8) }
   bytes.utf8_lossy()
 }
 
+fn read_file(file: cli.File) -> Text {
+  read_text(file.path()) catch e { fail Refusal { message: "{e}" } }
+}
+
+fn refusal_of(file: cli.File, row: BadRow) -> Refusal {
+  Refusal { message: "{file.text()}:{row.line}: {row.problem}" }
+}
+
 fn read_history(options: Options) -> History {
   var rebuilder = Rebuilder(options.clock_uncertainty)
   for file in options.logs {
-    text = read_log(file.path()) catch e { fail Refusal { message: "{e}" } }
-    rebuilder.add_log(text) catch e {
-      fail Refusal { message: "{file.text()}:{e.line}: {e.problem}" }
-    }
+    text = read_file(file)
+    rebuilder.add_log(text) catch e { fail refusal_of(file, e) }
   }
 
   rebuilder.finish() catch e {
@@ -54,6 +63,12 @@ fn stated_survivor(options: Options, logged: History) -> BranchId? {
   id
 }
 
+fn read_answers(options: Options, logged: History) -> Answers? {
+  file = try options.answers
+  text = read_file(file)
+  answers.parse(text, logged) catch e { fail refusal_of(file, e) }
+}
+
 fn run(options: Options) -> u8 {
   // The exit code is only 0 if the audit found nothing amiss, and its report was written in full.
   claim if succeeds and result == 0 {
@@ -62,8 +77,9 @@ fn run(options: Options) -> u8 {
 
   logged = read_history(options)
   stated = stated_survivor(options, logged)
-  found = audit.examine(logged, options.clock_uncertainty, stated) catch _ {
-    panic("only answers can be refused")
+  answered = read_answers(options, logged)
+  found = audit.examine(logged, options.clock_uncertainty, stated, answered) catch e {
+    fail refusal_of(options.answers else panic("only answers can be refused"), e)
   }
 
   if options.csv { io.print_error(report.overview(found).trim_end()) }

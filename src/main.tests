@@ -506,3 +506,149 @@ test "a reference of 65 characters doesn't widen its column" with scenarios {
     ]
   })
 }
+
+const six_writes = """
+  2027-01-06T01:00:00Z,a,promote,1,100,,,
+  2027-01-06T01:01:00Z,a,write,1,101,,Pharmacy,RX-1
+  2027-01-06T01:01:00Z,a,ack,1,101,,,
+  2027-01-06T01:01:10Z,a,write,1,102,,Lab,L-2
+  2027-01-06T01:01:10Z,a,ack,1,102,,,
+  2027-01-06T01:01:20Z,a,write,1,103,,Pharmacy,RX-3
+  2027-01-06T01:01:20Z,a,ack,1,103,,,
+  2027-01-06T01:01:30Z,a,write,1,104,,Lab,L-4
+  2027-01-06T01:01:30Z,a,ack,1,104,,,
+  2027-01-06T01:01:40Z,a,write,1,105,,Pharmacy,RX-5
+  2027-01-06T01:01:40Z,a,ack,1,105,,,
+  2027-01-06T01:01:50Z,a,write,1,106,,Pharmacy,RX-6
+  2027-01-06T01:01:50Z,a,ack,1,106,,,
+
+  """
+
+const a_steps_down = "2027-01-06T01:02:00Z,a,demote,1,,,,\n"
+
+// No confirmation covers #101 to #105.
+const b_takes_over = """
+  2027-01-06T01:00:01Z,b,replicated,1,100,a,,
+  2027-01-06T01:03:00Z,b,promote,2,105,,,
+  2027-01-06T01:04:00Z,b,write,2,106,,Admissions,ADM-1
+  2027-01-06T01:04:00Z,b,ack,2,106,,,
+
+  """
+
+const answers_header = "server,term,seq,found,resent\n"
+
+fn run_answered(lines: [Text], answer_rows: Str, options: Str = "") -> CommandResult {
+  write_file("answers.csv", answers_header + answer_rows)
+  run_on(lines, "--answers answers.csv {options}")
+}
+
+test "a saved sheet that settles everything gives the exit code 0" with scenarios {
+  a_crashes = """
+    2027-01-06T01:01:59Z,a,write,1,107,,Lab,L-7
+    2027-01-06T01:10:00Z,a,replicated,2,106,b,,
+
+    """
+  sheet: List<Text> = [
+    "\u{feff}status,department,reference,server,term,seq,time,note,resent,found",
+    "undetermined,Lab,L-4,a,1,104,2027-01-06T01:01:30.000Z,{unconfirmed},,",
+    "undetermined,Pharmacy,RX-5,a,1,105,2027-01-06T01:01:40.000Z,{unconfirmed},,Yes",
+    "stranded,Pharmacy,RX-6,a,1,106,2027-01-06T01:01:50.000Z,,YES,",
+    ",,,a,1,107,,,yes,",
+  ]
+  with_tool(() => {
+    write_file("answers.csv", sheet.join("\r\n") + "\r\n")
+    ran = run_on([six_writes, a_crashes, b_takes_over], "--answers answers.csv")
+    expect (ran.exit_code, ran.stderr) == (0, "")
+    expect ran.stdout == """
+      Surviving branch: b/2
+      Acknowledged writes: 7 (1 stranded, 0 undetermined, 6 surviving)
+      Still to do: 0 to resend, 0 to look up, 0 to check for a duplicate
+      Periods with two leaders: 0 certain, 1 possible
+      Periods with no leader: 0 certain, 1 possible
+      Times are in UTC. Two servers' clocks may differ by up to 2s.
+
+      BRANCHES
+        branch  promoted                  led until                            starts after
+        a/1     2027-01-06T01:00:00.000Z  2027-01-06T01:01:59.000Z (or later)  #100, from before its log begins
+        b/2     2027-01-06T01:03:00.000Z  2027-01-06T01:04:00.000Z (or later)  #105, last known to hold a/1 #100
+
+      PERIODS WITH TWO LEADERS OR NONE
+        2027-01-06T01:01:59.000Z to 2027-01-06T01:03:00.000Z (61s)   no leader                 possible: a leader was silent, and may have been down
+        2027-01-06T01:03:00.000Z to 2027-01-06T01:10:00.000Z (420s)  two leaders, a/1 and b/2  possible: a leader was silent, and may have been down
+
+      STRANDED: these departments must resend these writes
+        none
+
+      UNDETERMINED: look for these in the database, and resend any that are missing
+        none
+
+      RESENT: don't send these again
+      Pharmacy: 1 write
+        a/1 #106  2027-01-06T01:01:50.000Z  RX-6  stranded; already resent
+
+      SURVIVING: nothing to do
+      Admissions: 1 write
+        b/2 #106  2027-01-06T01:04:00.000Z  ADM-1
+      Lab: 2 writes
+        a/1 #102  2027-01-06T01:01:10.000Z  L-2  settled by lookup
+        a/1 #104  2027-01-06T01:01:30.000Z  L-4  settled by lookup
+      Pharmacy: 3 writes
+        a/1 #101  2027-01-06T01:01:00.000Z  RX-1  settled by lookup
+        a/1 #103  2027-01-06T01:01:20.000Z  RX-3  settled by lookup
+        a/1 #105  2027-01-06T01:01:40.000Z  RX-5  settled by lookup
+
+      NOT ACKNOWLEDGED: no log shows that the sender was told these were saved
+      Lab: 1 write
+        a/1 #107  2027-01-06T01:01:59.000Z  L-7  stranded; already resent
+
+      """
+  })
+}
+
+test "answers are refused by their file and line, with no report and no cell" with scenarios {
+  (answer_rows, message) = each(
+    ("a,1,104,yes,\na,1,102,no,\n", "3: this answer contradicts the one on line 2"),
+    ("a,1,106,yes,\n", "2: this answer, or what follows from it, contradicts the logs"),
+    ("b,2,103,yes,\n", "2: no log shows this write"),
+    ("a,1,104,Jane Doe,\n", "2: found must be yes, no or empty"),
+  )
+  with_tool(() => {
+    expect run_answered([six_writes, a_steps_down, b_takes_over], answer_rows, each("", "--csv"))
+      == CommandResult { exit_code: 2, stderr: "failovers: answers.csv:{message}\n" }
+  })
+}
+
+test "answers that are missing or cut short are refused as a log would be" with scenarios {
+  with_tool(() => {
+    lines: List<Text> = [six_writes, a_steps_down, b_takes_over]
+    expect run_on(lines, "--answers x")
+      == CommandResult { exit_code: 2, stderr: "failovers: \"x\": no such file or folder\n" }
+    expect run_answered(lines, "a,1,106,,") == refusal_as_truncated("answers.csv", 2)
+  })
+}
+
+test "a resent write still counts toward a shared reference, and its notes keep their order"
+    with scenarios {
+  lines = [
+    promote(0, "a", 1, 0)
+      + acked_write(1, "a", 1, 1, "Lab,R1")
+      + acked_write(1, "a", 1, 2, "Lab,R1"),
+    acked_write(1, "a", 1, 3, "Lab,R1") + demote(2, "a", 1) + promote(9, "b", 2, 2),
+  ]
+  survives = "check first: the same reference survives as a/1 #1"
+  with_tool(() => {
+    printed = run_answered(lines, "a,1,1,yes,\na,1,2,,yes\n").stdout
+    expect printed.lines()[2]
+      == "Still to do: 1 to resend, 0 to look up, 1 to check for a duplicate"
+    expect lines_under("UNDETERMINED", printed) == []
+    expect lines_under("STRANDED", printed)[1].ends_with("R1  {survives}; {shared_by_two}")
+    expect lines_under("RESENT", printed)[1].cut_text("R1  ").1
+      == [
+        "undetermined",
+        unconfirmed,
+        "already resent: check for a duplicate",
+        survives,
+        shared_by_two,
+      ].join("; ")
+  })
+}

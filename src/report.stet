@@ -1,7 +1,7 @@
 // Writes an audit as a report, or as a spreadsheet of its writes.
 import csv
 import unicode
-import ./audit { Audit, Entry }
+import ./audit { Audit, Duty, Entry }
 import ./fates { Fate, Reason }
 import ./history { Branch, BranchId, History, Leader }
 import ./periods { Certainty, Incident }
@@ -26,7 +26,13 @@ pub fn text(found: Audit) -> Text {
   out += section("BRANCHES", branch_table(found))
   out += section("PERIODS WITH TWO LEADERS OR NONE", columns(found.incidents.map(incident_row)))
   for status in Status.all {
-    entries = found.acknowledged.filter(entry => status_of(entry.fate) == status)
+    if found.has_answers and status is :surviving {
+      resent = found.acknowledged.filter(entry => entry.is_resent)
+      out += section("RESENT: don't send these again", by_department(found, resent))
+    }
+
+    entries =
+      found.acknowledged.filter(entry => status_of(entry.fate) == status and not entry.is_resent)
     out += section(status.heading, by_department(found, entries))
   }
 
@@ -45,7 +51,7 @@ pub fn spreadsheet(found: Audit) -> Text {
   var out = "\u{feff}{writer.take_text()}"  // Excel needs this mark to read UTF-8.
   for entry in found.acknowledged {
     branch = found.history.branches[entry.position.branch].name
-    notes = remark(found, entry)
+    notes = remarks(found, entry).join("; ")
     writer.write_row([
       status_of(entry.fate).name,
       entry.write.sender.department,
@@ -91,6 +97,12 @@ table status_of(fate: Fate) -> Status {
   :surviving       => :surviving
 }
 
+table action(duty: Duty) -> Str {
+  :resend              => "resend"
+  :look_up             => "look up"
+  :check_for_duplicate => "check for a duplicate"
+}
+
 table explain(reason: Reason) -> Str {
   :unconfirmed    => "no confirmation shows whose write the survivor holds at this number"
   :rival_branches => "the survivor may hold this branch or another at this number"
@@ -120,11 +132,17 @@ fn summary(found: Audit) -> Text {
   """
     Surviving branch: {survivor_text(found)}
     Acknowledged writes: {found.acknowledged.size} ({fate_counts(found.acknowledged)})
-    Periods with two leaders: {certainty_counts(two_leaders)}
+    {to_do_lines(found)}Periods with two leaders: {certainty_counts(two_leaders)}
     Periods with no leader: {certainty_counts(no_leader)}
     Times are in UTC. Two servers' clocks may differ by up to {found.uncertainty}.
 
     """
+}
+
+fn to_do_lines(found: Audit) -> Text {
+  if not found.has_answers { return "" }
+  counts = Duty.all.map(duty => "{found.duty_count(duty)} to {action(duty)}")
+  "Still to do: {counts.join(", ")}\n"
 }
 
 fn survivor_text(found: Audit) -> Text {
@@ -239,7 +257,11 @@ fn write_table(found: Audit, entries: [Entry]) -> Text {
 
 fn write_row(found: Audit, entry: Entry) -> List<Text> {
   write = entry.write
-  notes = remark(found, entry)
+  var parts = remarks(found, entry)
+
+  // These writes are under a heading that doesn't give their verdict.
+  if entry.is_resent or not write.is_acknowledged { parts.insert(0, status_of(entry.fate).name) }
+  notes = parts.join("; ")
   [
     found.history.label(entry.position),
     "{write.time}",
@@ -248,15 +270,21 @@ fn write_row(found: Audit, entry: Entry) -> List<Text> {
   ]
 }
 
-fn remark(found: Audit, entry: Entry) -> Text {
+fn remarks(found: Audit, entry: Entry) -> List<Text> {
   var parts = List<Text>()
-  if not entry.write.is_acknowledged { parts.push(status_of(entry.fate).name) }
   if entry.fate is :undetermined(reason) { parts.push(explain(reason)) }
+  if entry.fate != entry.logged_fate { parts.push("settled by lookup") }
+  if entry.duty() is :check_for_duplicate {
+    parts.push("already resent: check for a duplicate")
+  } else if entry.is_resent {
+    parts.push("already resent")
+  }
+
   if found.possible_resend(entry) is some(position) {
     parts.push("check first: the same reference survives as {found.history.label(position)}")
   }
 
-  parts.join("; ")
+  parts
 }
 
 // What follows a write's other notes, if its reference is listed to resend more than once.
