@@ -257,6 +257,19 @@ pub fn Entry.duty(self) -> Duty? {
   }
 }
 
+// For each branch, the write whose lookup settles about half of those that are left, whatever the
+// answer. It has to have a reference of its own, or a `yes` would settle nothing else.
+pub fn Audit.next_lookups(self) -> List<Entry> {
+  shared = lookups.shared_senders(@history.writes)
+  @acknowledged  // These are in order of number.
+    .filter(entry => entry.duty() is :look_up)
+    .filter(
+      entry => not (entry.write.sender.reference.is_empty() or shared.has(entry.write.sender))
+    )
+    .group_by(entry => entry.position.branch)
+    .map((_, choices) => choices[choices.size / 2])
+}
+
 // A write that isn't known to survive may have been sent again during the night, and a third copy
 // could do harm. It keeps its own fate, since a department may use one reference for several
 // writes.

@@ -142,7 +142,17 @@ fn summary(found: Audit) -> Text {
 fn to_do_lines(found: Audit) -> Text {
   if not found.has_answers { return "" }
   counts = Duty.all.map(duty => "{found.duty_count(duty)} to {action(duty)}")
-  "Still to do: {counts.join(", ")}\n"
+  var out = "Still to do: {counts.join(", ")}\n"
+
+  // A warning has a colon after its branch, which sorts a/10 before a/1.
+  branches = found.history.branches
+  for entry in found.next_lookups().sorted_by(it => "{branches[it.position.branch].name}: ") {
+    sender = entry.write.sender
+    label = found.history.label(entry.position)
+    out += "Look up next: {label} ({sender.department}, {sender.reference})\n"
+  }
+
+  out
 }
 
 fn survivor_text(found: Audit) -> Text {

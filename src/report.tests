@@ -1,5 +1,6 @@
+import ./answers
 import ./audit
-import ./samples { ack, demote, history_of, promote, replicated, write }
+import ./samples { ack, acked_write, demote, history_of, promote, replicated, write }
 
 type Department = lab | pharmacy
 
@@ -90,4 +91,59 @@ test "notes line up after the widest reference of up to 64 characters" (drawn: L
   printed = text(audit.examine(history_of([log]), samples.uncertainty))
   listed = printed.lines().filter(line => line.starts_with("  a/1 #")).map(line => copy line)
   expect listed.sorted() == expected
+}
+
+fn overview_after(lines: [Text], answer_rows: Str) -> List<Text> {
+  logged = history_of(lines)
+  given = answers.parse("server,term,seq,found,resent\n{answer_rows}", logged)
+  overview(audit.examine(logged, samples.uncertainty, answered: given))
+    .lines()
+    .map(line => "{line}")
+}
+
+fn suggestions(printed: [Text]) -> List<Text> {
+  printed.filter_map(line => line.strip_prefix("Look up next: ").map(rest => "{rest}"))
+}
+
+test "each branch gets one write to look up, in the order of the warnings" {
+  var log = ""
+  for term in [1, 2, 10] {
+    log += promote(term, "a", term, 0) + acked_write(term, "a", term, 1, "Lab,R{term}")
+    log += write(term, "a", term, 2)
+  }
+
+  printed = overview_after([log, promote(20, "b", 11, 2), replicated(30, "a", "b", 11, 2)], "")
+  expect suggestions(printed) == ["a/10 #1 (Lab, R10)", "a/1 #1 (Lab, R1)", "a/2 #1 (Lab, R2)"]
+  expect printed.last_items(3).map(line => "{line.cut(':').0.trim()}") == ["a/10", "a/1", "a/2"]
+}
+
+test "a write isn't suggested if it's resent, has no ack, or has no reference of its own" {
+  (row, answer_rows, is_suggested) = each<(Text, Str, Bool)>(
+    (acked_write(1, "a", 1, 1, "Lab,R1"), "", true),
+    (acked_write(1, "a", 1, 1, "Pharmacy,R2"), "", true),
+    (acked_write(1, "a", 1, 1, "Lab,R1"), "a,1,1,,yes\n", false),
+    (write(1, "a", 1, 1, "Lab,R1"), "", false),
+    (acked_write(1, "a", 1, 1, "Lab,"), "", false),
+    (acked_write(1, "a", 1, 1, "Lab,R2"), "", false),
+  )
+  lines = [
+    promote(0, "a", 1, 0) + row + demote(2, "a", 1),
+    promote(9, "b", 2, 1) + write(10, "b", 2, 2, "Lab,R2"),
+  ]
+  expect suggestions(overview_after(lines, answer_rows)).size == if is_suggested { 1 } else { 0 }
+}
+
+test "ten lookups settle the 570 writes that a crash left undetermined" {
+  kept = each(0, 1, 284, 285, 286, 400, 569, 570)
+  var log = promote(0, "a", 1, 0), answer_rows = ""
+  for seq in 1..=570 { log += acked_write(1, "a", 1, seq, "Lab,R{seq}") }
+  log += demote(2, "a", 1) + promote(9, "b", 2, 570)
+  for _ in 0..10 {
+    next = suggestions(overview_after([log], answer_rows)).first() else break
+    seq = next.words().get(1)?.trim_prefix("#").to_int() else panic("it names a write")
+    answer_rows += "a,1,{seq},{if seq <= kept { "yes" } else { "no" }},\n"
+  }
+
+  expect overview_after([log], answer_rows)[1]
+    == "Acknowledged writes: 570 ({570 - kept} stranded, 0 undetermined, {kept} surviving)"
 }
