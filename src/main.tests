@@ -862,3 +862,55 @@ test "a lookup that may have seen a copy settles only its own write" with scenar
       """
   })
 }
+
+test "--csv repeats just the answers that were given" with scenarios {
+  answer_rows = "a,1,102,Yes,\na,1,104,no,\na,1,106,,yes\n"
+  with_tool(() => {
+    ran = run_answered([six_writes, a_steps_down, b_takes_over], answer_rows, "--csv")
+    expect ran.exit_code == 1
+    expect ran.stdout == """
+      \u{feff}status,department,reference,server,term,seq,time,note,found,resent
+      surviving,Pharmacy,RX-1,a,1,101,2027-01-06T01:01:00.000Z,settled by lookup,,
+      surviving,Lab,L-2,a,1,102,2027-01-06T01:01:10.000Z,settled by lookup,yes,
+      undetermined,Pharmacy,RX-3,a,1,103,2027-01-06T01:01:20.000Z,{unconfirmed},,
+      stranded,Lab,L-4,a,1,104,2027-01-06T01:01:30.000Z,settled by lookup,no,
+      stranded,Pharmacy,RX-5,a,1,105,2027-01-06T01:01:40.000Z,settled by lookup,,
+      stranded,Pharmacy,RX-6,a,1,106,2027-01-06T01:01:50.000Z,already resent,,yes
+      surviving,Admissions,ADM-1,b,2,106,2027-01-06T01:04:00.000Z,,,
+
+      """
+    expect ran.stderr.lines()[2..4] == [
+      "Still to do: 2 to resend, 1 to look up, 0 to check for a duplicate",
+      "Look up next: a/1 #103 (Pharmacy, RX-3)",
+    ]
+  })
+}
+
+test "a sheet can be fed back as it is, whatever marks its names and numbers need" with scenarios {
+  server = each("01", "'01", "'a", "db-1", "=a", "a;=b", "true")
+  lines = [
+    promote(0, server, 1, 400_638_133_392) + acked_write(1, server, 1, 400_638_133_393),
+    demote(2, server, 1) + promote(9, "b", 2, 0),
+  ]
+  with_tool(() => {
+    sheet = run_answered(lines, "", "--csv").stdout
+    write_file("sheet.csv", sheet.replace(`"",""` + "\n", `"","yes"` + "\n"))
+    expect run_on(lines, "--answers sheet.csv").exit_code == 0
+  })
+}
+
+test "a shared reference's note stays in its cell, even if only that cell is quoted"
+    with scenarios {
+  lines = [
+    promote(0, "a", 1, 0)
+      + acked_write(1, "a", 1, 1, "Lab,R1")
+      + acked_write(1, "a", 1, 2, "Lab,R1"),
+    demote(2, "a", 1) + promote(9, `"b,c"`, 2, 0) + write(10, `"b,c"`, 2, 1, "Lab,R1"),
+  ]
+  note = "check first: the same reference survives as b,c/2 #1; {shared_by_two}"
+  with_tool(() => {
+    expect csv.rows(run_on(lines, "--csv").stdout, ',')[1][7..] == [note]
+    expect csv.rows(run_answered(lines, "a,1,1,no,\n", "--csv").stdout, ',')[1][7..]
+      == [note, "no", ""]
+  })
+}

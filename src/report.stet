@@ -47,12 +47,13 @@ pub fn text(found: Audit) -> Text {
 // Has a row for each acknowledged write, in order of sequence number.
 pub fn spreadsheet(found: Audit) -> Text {
   var writer = csv.Writer.for_people(',', Column.all.map(column => column.format), line_ending: :lf)
-  writer.write_row(Column.all.map(column => column.name))
+  answer_columns: List<Text> = if found.has_answers { ["found", "resent"] } else { [] }
+  writer.write_row(Column.all.map(column => "{column.name}") + answer_columns)
   var out = "\u{feff}{writer.take_text()}"  // Excel needs this mark to read UTF-8.
   for entry in found.acknowledged {
     branch = found.history.branches[entry.position.branch].name
     notes = remarks(found, entry).join("; ")
-    writer.write_row([
+    var cells: List<Text> = [
       status_of(entry.fate).name,
       entry.write.sender.department,
       entry.write.sender.reference,
@@ -61,16 +62,29 @@ pub fn spreadsheet(found: Audit) -> Text {
       "{entry.position.seq}",
       "{entry.write.time}",
       notes,
-    ])
+    ]
+    if found.has_answers { cells += answer_cells(entry) }
+    writer.write_row(cells)
     out += writer.take_text()
 
     // The writer would quote the whole row for this suffix's semicolon. It has no text from the
-    // logs and needs no escaping, so it goes straight into the last cell.
-    row_end = if out.ends_with("\"\n") { "\"\n" } else { "\n" }
-    out.insert(out.size - row_end.size, shared_reference_suffix(found, entry, notes))
+    // logs and needs no escaping, so it goes straight into the note's cell.
+    out.insert(end_of_note(out, answer_columns.size), shared_reference_suffix(found, entry, notes))
   }
 
   out
+}
+
+// Where the last row's note ends, inside any quotes. No cell after it has a comma.
+fn end_of_note(sheet: Str, later_cells: Int) -> Int {
+  var rest = sheet.trim_suffix("\n")
+  for _ in 0..later_cells { rest = rest.cut_last(',').0 }
+  rest.trim_suffix("\"").size
+}
+
+fn answer_cells(entry: Entry) -> List<Text> {
+  found = entry.was_found.map(is_found => if is_found { "yes" } else { "no" }) else ""
+  [found, if entry.is_resent { "yes" } else { "" }]
 }
 
 // A cell of :words is marked if a spreadsheet would change it, as it would 007.

@@ -14,7 +14,7 @@ data Sent { status: Status, department: Department, reference: Reference, is_ack
 
 // A night in which these writes are numbered from 1, and each ends with its status. The surviving
 // ones have to come first, and the stranded ones last.
-fn audit_of(writes: [Sent]) -> Audit {
+fn history_with(writes: [Sent]) -> History {
   var log = promote(0, "a", 1, 0)
   for at, sent in writes {
     log += write(1, "a", 1, at + 1, "{sent.department.name},{sent.reference.text}")
@@ -24,7 +24,7 @@ fn audit_of(writes: [Sent]) -> Audit {
   log += demote(2, "a", 1)
   log += replicated(2, "b", "a", 1, writes.count(sent => sent.status is :surviving))
   log += promote(9, "b", 2, writes.count(sent => sent.status is not :stranded))
-  audit.examine(history_of([log]), samples.uncertainty)
+  history_of([log])
 }
 
 test "a write is marked just if its department may be told to resend its reference twice" (
@@ -32,7 +32,7 @@ test "a write is marked just if its department may be told to resend its referen
 ) {
   writes = drawn.sorted_by(sent => -Int(sent.status))
   to_resend = writes.filter(sent => sent.is_acknowledged and sent.status is not :surviving)
-  found = audit_of(writes)
+  found = audit.examine(history_with(writes), samples.uncertainty)
   (printed, exported) = (text(found), csv.rows(spreadsheet(found), ','))
   for at, sent in writes {
     line = printed.lines().first_where(it => it.starts_with("  a/1 #{at + 1} "))
@@ -51,6 +51,72 @@ test "a write is marked just if its department may be told to resend its referen
       expect not notes.contains("share this reference")
     }
   }
+}
+
+// The heading of each section that lists this write, and its notes there.
+fn listings(printed: Str, sent: Sent, seq: Int) -> List<(Text, Text)> {
+  var heading = "", listed = List<(Text, Text)>()
+  for line in printed.lines() {
+    title = line.cut(':').0
+    if title == title.upper_ascii() and not line.starts_with(" ") { heading = title }
+    if line.starts_with("  a/1 #{seq} ") {
+      notes = line.words().list()[if sent.reference is :blank { 3 } else { 4 }..].join(" ")
+      listed.push((heading, notes))
+    }
+  }
+
+  listed
+}
+
+// A write's `status` is its real fate here, and the logs leave every write undetermined.
+data Followed { sent: Sent, is_looked_up: Bool, is_resent: Bool }
+
+test "with answers, each write is listed once, and one that's resent is never to be sent again" (
+  drawn: List<Followed>,
+) {
+  writes = drawn.sorted_by(write => write.sent.status is not :surviving)
+  logged = history_with(writes.map(write => Sent { ..write.sent, status: :undetermined }))
+  cells_given = writes.map(write => {
+    truth = if write.sent.status is :surviving { "yes" } else { "no" }
+    "{if write.is_looked_up { truth } else { "" }},{if write.is_resent { "yes" } else { "" }}"
+  })
+
+  var sheet = "server,term,seq,found,resent\n"
+  for at, cells in cells_given { sheet += "a,1,{at + 1},{cells}\n" }
+  found = audit.examine(logged, samples.uncertainty, answered: answers.parse(sheet, logged))
+  (printed, exported) = (text(found), csv.rows(spreadsheet(found), ','))
+  var to_resend = 0, to_look_up = 0, to_check = 0
+  for at, write in writes {
+    [(heading, notes)] = listings(printed, write.sent, at + 1) else panic("it's listed once")
+    if not write.sent.is_acknowledged {
+      expect heading == "NOT ACKNOWLEDGED"
+    } else {
+      expect (heading == "RESENT") == write.is_resent
+    }
+
+    (status, remarked) = if heading is "RESENT" | "NOT ACKNOWLEDGED" {
+      ("{notes.cut(';').0}", "{notes.cut_text("; ").1 else ""}")
+    } else {
+      (heading.lower_ascii(), notes)
+    }
+
+    expect status != if write.sent.status is :surviving { "stranded" } else { "surviving" }
+    expect notes.contains("settled by lookup") == (status != "undetermined")
+    expect notes.contains("already resent") == write.is_resent
+    expect notes.contains("check for a duplicate") == (write.is_resent and status != "stranded")
+    expect exported
+        .filter(cells => cells[5] == "{at + 1}")
+        .map(cells => "{cells[0]},{cells[7..].join(",")}")
+      == if write.sent.is_acknowledged { ["{status},{remarked},{cells_given[at]}"] } else { [] }
+
+    if heading == "STRANDED" { to_resend += 1 }
+    if heading == "UNDETERMINED" { to_look_up += 1 }
+    if notes.contains("check for a duplicate") { to_check += 1 }
+  }
+
+  expect printed.lines()[2]
+    == "Still to do: {to_resend} to resend, {to_look_up} to look up, {to_check} to check for a duplicate"
+  expect found.needs_attention() == (to_resend + to_look_up + to_check > 0)
 }
 
 // `width` is in columns of a terminal.
