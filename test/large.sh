@@ -27,3 +27,14 @@ grep -qxF 'Acknowledged writes: 1000000 (19990 stranded, 0 undetermined, 980010 
 grep -qxF 'Periods with no leader: 2000 certain, 0 possible' out
 test "$(grep -c ' R-' out)" -eq 1000000
 test "$(grep -o ' R-.*' out | sort -u | wc -l)" -eq 1000000
+
+# The whole sheet is fed back, with every write looked up and every stranded one resent.
+code=0
+"$PROGRAM" --clock-uncertainty 500ms --survivor db-0/2000 --csv log.csv > sheet.csv 2> err || code=$?
+test "$code" = 1
+sed -e '1s/$/,found,resent/' -e '/^surviving/s/$/,yes,/' -e '/^stranded/s/$/,no,yes/' \
+  sheet.csv > answers.csv
+"$PROGRAM" --clock-uncertainty 500ms --survivor db-0/2000 --answers answers.csv log.csv > out
+grep -qxF 'Still to do: 0 to resend, 0 to look up, 0 to check for a duplicate' out
+test "$(grep -c 'stranded; already resent$' out)" -eq 19990
+test "$(grep -c ' R-' out)" -eq 1000000
