@@ -91,6 +91,19 @@ spec fn is_judged(evidence: Evidence, entry: Entry) -> Bool {
   fates.is_justified(evidence, Finding { position: entry.position, fate: entry.logged_fate })
 }
 
+// The entry repeats its answers. It has each definite verdict that the logs or the lookups give, so
+// those agree, and otherwise it keeps the logs' reason.
+spec fn follows_answers(writes: Map<Position, Write>, given: Answers, entry: Entry) -> Bool {
+  at = entry.position
+  entry.is_resent == (given.get(at)?.is_resent == true)
+    and entry.was_found == given.get(at)?.lookup?.is_found
+    and (entry.fate is :surviving)
+      == (entry.logged_fate is :surviving or lookups.is_kept(writes, given, at))
+    and (entry.fate is :stranded)
+      == (entry.logged_fate is :stranded or lookups.is_lost(writes, given, at))
+    and if entry.fate is :undetermined(_) { entry.fate == entry.logged_fate }
+}
+
 pub fn examine(
   take logged: History,
   uncertainty: Uncertainty,
@@ -139,6 +152,20 @@ pub fn examine(
     every entry in result.acknowledged + result.unacknowledged {
       if entry.logged_fate is :surviving { is_still_held(result, entry.position.seq) }
     }
+  }
+
+  claim if succeeds {
+    every entry in result.acknowledged + result.unacknowledged {
+      if answered is some(answers_given) {
+        follows_answers((old logged).writes, answers_given, entry)
+      } else {
+        entry.fate == entry.logged_fate and not entry.is_resent
+      }
+    }
+  }
+
+  claim if succeeds and is_all_clear(result) {
+    every entry in result.acknowledged { is_stored_once(entry) }
   }
 
   // With nobody in charge, a standby that's behind may be promoted next, so only the user can say
@@ -208,6 +235,15 @@ pub fn examine(
   }
 
   prove every id in candidates { id < found.history.branches.size }
+  prove if stated is none and found.survivors.size == 1 and found.warnings.size == 0 {
+    any branch in found.history.branches {
+      survivor.may_be_in_charge(found.history, uncertainty, branch)
+    }
+  } by {
+    prove candidates.has(candidates[0])
+    prove not found.warnings.has(Warning { branch: candidates[0], concern: :nobody_leads })
+  }
+
   prove is_evidence_for(evidence, found)  // So what was proved of the evidence holds of the logs.
   prove every entry in found.acknowledged { is_safe(found, entry) } by {
     judged_is_safe(evidence, found, entry)
@@ -229,8 +265,9 @@ spec fn is_stored_once(entry: Entry) -> Bool {
 pub spec fn is_all_clear(audit: Audit) -> Bool {
   audit.warnings.size == 0
     and audit.survivors.size == 1
-    and (every entry in audit.acknowledged { is_stored_once(entry) })
-    and every entry in audit.unacknowledged { is_stored_once(entry) or not entry.is_resent }
+    and every entry in audit.acknowledged + audit.unacknowledged {
+      if entry.write.is_acknowledged or entry.is_resent { is_stored_once(entry) }
+    }
 }
 
 pub fn Audit.needs_attention(self) -> Bool {
@@ -245,6 +282,9 @@ pub fn Audit.duty_count(self, duty: Duty) -> Int {
 }
 
 pub fn Entry.duty(self) -> Duty? {
+  // Nobody is asked to send a write for a second time, or one that's known to have survived.
+  claim if @is_resent or @fate is :surviving { result is not :resend | :look_up }
+
   if @is_resent {
     return if @fate is :stranded { none } else { :check_for_duplicate }
   }
@@ -306,13 +346,24 @@ fn add_surviving_references(edit references: Map<Sender, Position>, judged: [Ent
 
 fn settle(logged_fate: Fate, conclusion: Lookup?) -> Fate {
   lookup = conclusion else return logged_fate
-  fate: Fate = if lookup.is_found { :surviving } else { :stranded }
-  if logged_fate is not :undetermined(_) and logged_fate != fate {
-    problem = "this answer, or what follows from it, contradicts the logs"
-    fail BadRow { line: lookup.line, problem }
+  if lookup.is_found { :surviving } else { :stranded }
+}
+
+// A lookup may only change a fate that the logs left undetermined.
+fn refuse_contradictions(findings: [Finding], conclusions: Conclusions) {
+  claim fails == any finding in findings {
+    finding.fate is not :undetermined(_)
+      and conclusions.get(finding.position) is some(lookup)
+      and lookup.is_found != (finding.fate is :surviving)
   }
 
-  fate
+  for finding in findings {
+    lookup = conclusions.get(finding.position) else continue
+    if finding.fate is not :undetermined(_) and settle(finding.fate, lookup) != finding.fate {
+      problem = "this answer, or what follows from it, contradicts the logs"
+      fail BadRow { line: lookup.line, problem }
+    }
+  }
 }
 
 fn entries(
@@ -335,8 +386,15 @@ fn entries(
     }
   }
 
+  claim if succeeds and lookups.are_concluded(writes, given, conclusions) {
+    every entry in result { follows_answers(writes, given, entry) }
+  }
+
+  claim if conclusions.size == 0 { succeeds }
+
   positions = writes.keys().filter(position => writes[position].is_acknowledged == is_acknowledged)
   findings = fates.judge(evidence, positions)
+  refuse_contradictions(findings, conclusions)
   found = findings.map(finding => {
     position = finding.position
     answer = given.get(position) else Answer {}

@@ -11,12 +11,121 @@ pub type Conclusions = Map<Position, Lookup>
 // A write, and the lookup that settles it.
 data Settled { position: Position, lookup: Lookup }
 
+spec fn was_answered(given: Answers, position: Position, is_found: Bool) -> Bool {
+  given.get(position) is some(answer)
+    and answer.lookup is some(lookup)
+    and lookup.is_found == is_found
+}
+
+spec fn is_shared(writes: Map<Position, Write>, sender: Sender) -> Bool {
+  sender.reference != "" and any one, first in writes {
+    first.sender == sender
+      and any other, second in writes { other != one and second.sender == sender }
+  }
+}
+
+// Whether the lookup that found this write can't have seen a copy.
+spec fn is_surely_found(writes: Map<Position, Write>, given: Answers, position: Position) -> Bool {
+  was_answered(given, position, true)
+    and given.get(position)?.is_resent == false
+    and writes.get(position) is some(write)
+    and not is_shared(writes, write.sender)
+}
+
+// Whether this write, or a later one of its branch, was surely found.
+spec fn is_vouched_for(writes: Map<Position, Write>, given: Answers, position: Position) -> Bool {
+  any later: Position {
+    later.branch == position.branch
+      and position.seq <= later.seq
+      and is_surely_found(writes, given, later)
+  }
+}
+
+spec fn counts_as_no(writes: Map<Position, Write>, given: Answers, position: Position) -> Bool {
+  was_answered(given, position, false) or any rival, _ in writes {
+    rival.seq == position.seq and rival != position and is_vouched_for(writes, given, rival)
+  }
+}
+
+// The rule for a write that the lookups make surviving. It shares no helper with the code.
+pub spec fn is_kept(writes: Map<Position, Write>, given: Answers, position: Position) -> Bool {
+  was_answered(given, position, true) or is_vouched_for(writes, given, position)
+}
+
+// The rule for a write that they strand. It shares no helper with the code either.
+pub spec fn is_lost(writes: Map<Position, Write>, given: Answers, position: Position) -> Bool {
+  any earlier, _ in writes {
+    earlier.branch == position.branch
+      and earlier.seq <= position.seq
+      and counts_as_no(writes, given, earlier)
+  }
+}
+
+// Whether a database could hold just these of the logged writes, and every lookup is true of it.
+pub spec fn are_true_of(
+  writes: Map<Position, Write>,
+  given: Answers,
+  stored: Set<Position>,
+) -> Bool {
+  (every position, _ in writes {
+    every other, _ in writes {
+      if stored.has(position) and other.branch == position.branch and other.seq < position.seq {
+        stored.has(other)
+      }
+    }
+  })
+    and (every one in stored {
+      every other in stored { one.seq != other.seq or one == other }
+    })
+    and every position, answer in given {
+      if answer.lookup is some(lookup) { lookup.is_found == stored.has(position) }
+    }
+}
+
+// If the answers are true, those rules call no lost write kept and no kept one lost.
+pub proof fn true_answers_never_mislead(
+  writes: Map<Position, Write>,
+  given: Answers,
+  stored: Set<Position>,
+  position: Position,
+) {
+  require are_true_of(writes, given, stored), writes.has(position)
+  claim if is_kept(writes, given, position) { stored.has(position) }
+  claim if is_lost(writes, given, position) { not stored.has(position) }
+}
+
+pub spec fn are_concluded(
+  writes: Map<Position, Write>,
+  given: Answers,
+  conclusions: Conclusions,
+) -> Bool {
+  every position, _ in writes {
+    (conclusions.get(position)?.is_found == true) == is_kept(writes, given, position)
+      and (conclusions.get(position)?.is_found == false) == is_lost(writes, given, position)
+  }
+}
+
 pub fn conclude(writes: Map<Position, Write>, given: Answers) -> Conclusions {
+  claim fails == any position, _ in writes {
+    is_kept(writes, given, position) and is_lost(writes, given, position)
+  }
+
+  claim if succeeds { are_concluded(writes, given, result) }
+
   if given.is_empty() { return Map() }  // This spares a search of every write's reference.
   last_found = last_found_by_branch(writes, given)
   first_missing = first_missing_by_branch(writes, given, holders_by_number(writes, last_found))
   var conclusions = Map<Position, Lookup>()
   for position, _ in writes {
+    invariant every done, _ in writes {
+      if _rest.has(done) {
+        not conclusions.has(done)
+      } else {
+        (conclusions.get(done)?.is_found == true) == is_kept(writes, given, done)
+          and (conclusions.get(done)?.is_found == false) == is_lost(writes, given, done)
+      }
+    }
+
     yes = lookup_of(given, position, is_found: true) else found_by_later(last_found, position)
     no = missing_by_earlier(first_missing, position)
     if yes is some(one) and no is some(other) { fail answers.contradiction(one, other) }
@@ -29,8 +138,25 @@ pub fn conclude(writes: Map<Position, Write>, given: Answers) -> Conclusions {
 // The nonempty references that a department has given to several logged writes. A search for one of
 // those may find another write than the one that was meant.
 pub fn shared_senders(writes: Map<Position, Write>) -> Set<Sender> {
+  claim every sender: Sender { result.has(sender) == is_shared(writes, sender) }
+
   var seen = Set<Sender>(), shared = Set<Sender>()
   for _, write in writes {
+    invariant every sender: Sender {
+      seen.has(sender)
+        == (sender.reference != ""
+          and any one, first in writes { not _rest.has(one) and first.sender == sender })
+    }
+
+    invariant every sender: Sender {
+      shared.has(sender)
+        == (sender.reference != "" and any one, first in writes {
+          not _rest.has(one) and first.sender == sender and any other, second in writes {
+            not _rest.has(other) and other != one and second.sender == sender
+          }
+        })
+    }
+
     if not write.sender.reference.is_empty() and not seen.add(write.sender) {
       _ = shared.add(write.sender)
     }
@@ -46,9 +172,33 @@ fn lookup_of(given: Answers, position: Position, is_found: Bool) -> Lookup? {
 
 // The last write of each branch that was found, where the lookup can't have seen a copy.
 fn last_found_by_branch(writes: Map<Position, Write>, given: Answers) -> Map<BranchId, Settled> {
+  claim every branch, last in result {
+    last.position.branch == branch
+      and last.lookup.is_found
+      and is_surely_found(writes, given, last.position)
+  }
+
+  claim every position: Position {
+    if is_surely_found(writes, given, position) {
+      result.get(position.branch) is some(last) and position.seq <= last.position.seq
+    }
+  }
+
   shared = shared_senders(writes)
   var last_found = Map<BranchId, Settled>()
   for position, answer in given {
+    invariant every branch, last in last_found {
+      last.position.branch == branch
+        and last.lookup.is_found
+        and is_surely_found(writes, given, last.position)
+    }
+
+    invariant every done: Position {
+      if not _rest.has(done) and is_surely_found(writes, given, done) {
+        last_found.get(done.branch) is some(last) and done.seq <= last.position.seq
+      }
+    }
+
     lookup = lookup_of(given, position, is_found: true) else continue
     may_be_copy = answer.is_resent or shared.has(writes[position].sender)
     if not may_be_copy and found_by_later(last_found, position) is none {
@@ -65,13 +215,54 @@ fn found_by_later(last_found: Map<BranchId, Settled>, position: Position) -> Loo
   if position.seq <= last.position.seq { last.lookup } else { none }
 }
 
+spec fn reaches(last_found: Map<BranchId, Settled>, position: Position) -> Bool {
+  last_found.get(position.branch) is some(last) and position.seq <= last.position.seq
+}
+
+spec fn is_ruled_out(given: Answers, holders: Map<Seq, Settled>, position: Position) -> Bool {
+  was_answered(given, position, false)
+    or (holders.get(position.seq) is some(holder) and holder.position != position)
+}
+
 // The write that the database holds at each number, where `last_found` shows that.
 fn holders_by_number(
   writes: Map<Position, Write>,
   last_found: Map<BranchId, Settled>,
 ) -> Map<Seq, Settled> {
+  claim if fails {
+    any one, _ in writes {
+      reaches(last_found, one) and any other, _ in writes {
+        other != one and other.seq == one.seq and reaches(last_found, other)
+      }
+    }
+  }
+
+  claim if succeeds {
+    (every seq, holder in result {
+      holder.position.seq == seq
+        and writes.has(holder.position)
+        and reaches(last_found, holder.position)
+    })
+      and every position, _ in writes {
+        if reaches(last_found, position) { result.get(position.seq)?.position == position }
+      }
+  }
+
   var holders = Map<Seq, Settled>()
   for position, _ in writes {
+    invariant every seq, holder in holders {
+      holder.position.seq == seq
+        and writes.has(holder.position)
+        and not _rest.has(holder.position)
+        and reaches(last_found, holder.position)
+    }
+
+    invariant every done, _ in writes {
+      if not _rest.has(done) and reaches(last_found, done) {
+        holders.get(done.seq)?.position == done
+      }
+    }
+
     lookup = found_by_later(last_found, position) else continue
     if holders.get(position.seq) is some(rival) { fail answers.contradiction(rival.lookup, lookup) }
     holders[position.seq] = Settled { position, lookup }
@@ -86,8 +277,34 @@ fn first_missing_by_branch(
   given: Answers,
   holders: Map<Seq, Settled>,
 ) -> Map<BranchId, Settled> {
+  claim every branch, first in result {
+    first.position.branch == branch
+      and not first.lookup.is_found
+      and writes.has(first.position)
+      and is_ruled_out(given, holders, first.position)
+  }
+
+  claim every position, _ in writes {
+    if is_ruled_out(given, holders, position) {
+      result.get(position.branch) is some(first) and first.position.seq <= position.seq
+    }
+  }
+
   var first_missing = Map<BranchId, Settled>()
   for position, _ in writes {
+    invariant every branch, first in first_missing {
+      first.position.branch == branch
+        and not first.lookup.is_found
+        and writes.has(first.position)
+        and is_ruled_out(given, holders, first.position)
+    }
+
+    invariant every done, _ in writes {
+      if not _rest.has(done) and is_ruled_out(given, holders, done) {
+        first_missing.get(done.branch) is some(first) and first.position.seq <= done.seq
+      }
+    }
+
     lookup =
       lookup_of(given, position, is_found: false) else displaced(holders, position) else continue
     if missing_by_earlier(first_missing, position) is none {
