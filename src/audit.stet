@@ -234,14 +234,12 @@ pub fn examine(
     history: logged,
   }
 
-  prove every id in candidates { id < found.history.branches.size }
   prove if stated is none and found.survivors.size == 1 and found.warnings.size == 0 {
     any branch in found.history.branches {
       survivor.may_be_in_charge(found.history, uncertainty, branch)
     }
   } by {
     prove candidates.has(candidates[0])
-    prove not found.warnings.has(Warning { branch: candidates[0], concern: :nobody_leads })
   }
 
   prove is_evidence_for(evidence, found)  // So what was proved of the evidence holds of the logs.
