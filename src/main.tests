@@ -914,3 +914,17 @@ test "a shared reference's note stays in its cell, even if only that cell is quo
       == [note, "no", ""]
   })
 }
+
+test "README.md's follow-up goes from a header to the exit code 0" with scenarios {
+  (answer_rows, to_do, exit_code) = each(
+    ("", "2 to resend, 1 to look up", 1),
+    ("db-a,7,102,yes,\ndb-a,7,103,,yes\n", "1 to resend, 0 to look up", 1),
+    ("db-a,7,102,yes,\ndb-a,7,103,,yes\ndb-a,7,104,,yes\n", "0 to resend, 0 to look up", 0),
+  )
+  with_tool(() => {
+    write_file("answers.csv", answers_header + answer_rows)
+    ran = run_command("--clock-uncertainty 2s --answers answers.csv a.csv b.csv")
+    expect ran.stdout.lines()[2] == "Still to do: {to_do}, 0 to check for a duplicate"
+    expect ran.exit_code == exit_code
+  })
+}
