@@ -1,8 +1,10 @@
 # Notes
 
 ## Open questions
-- Should a `yes` also count against other branches at a number that its own branch's log skips? We
-  took "its branch's earlier writes" to mean the logged ones, so a rival write there stays undetermined.
+- What should a row by department and reference do if several logged writes have that pair? We took it
+  to answer for each, except where a `yes` would break rule 2 (see "Rules for `--answers`"). So `resent`
+  marks them all. If a department gave one reference to different writes and resent just one, the others
+  leave "Still to do" too. Should such a `resent` be refused instead?
 
 ## Rules that must always hold
 1. Every acknowledged write is listed exactly once, as surviving, stranded or undetermined.
@@ -23,6 +25,9 @@
 11. Answers that contradict each other or a definite verdict of the logs are refused, even if it's only
     by inference. No refusal of an answers file quotes a cell.
 12. Without `--answers`, nothing about answers shows in any output or exit code.
+13. An answer has the same effect whichever way its write is named.
+14. A row that fills in `server`, `term` and `seq` names its write by those alone, so no file of such
+    rows is affected by what its `department` and `reference` cells hold.
 
 ## Other rules
 - The clock uncertainty is between any two clocks, so if each is within 1s of true time, it's 2s.
@@ -76,14 +81,20 @@
 ## Rules for `--answers`
 - A `no` strands its write, and its branch's later writes.
 - A `yes` makes its write surviving, and its branch's earlier writes. Another branch's write at the
-  number of any of those counts as a `no`.
+  number of any of those counts as a `no`. It says nothing about a number that its own branch's log skips.
 - A `yes` settles only its own write if that's resent, or shares its department and a nonempty reference
   with another logged write, since the lookup may have seen a copy. It can still be a contradiction.
 - Nothing else is inferred. `resent` settles nothing, and periods and the survivor don't change.
 - A verdict that rests on `--survivor` counts as one of the logs'.
 - If two answers contradict each other, the refusal is for the later line, and names the other too.
 - The file is read as a log is, so a row of empty cells is refused. Any of the other columns of `--csv`
-  may be there, and their cells aren't looked at. A `'` is dropped only where `--csv` would add one.
+  may be there. A `'` is dropped only where `--csv` would add one.
+- The header has all of `server`, `term` and `seq`, or none of them and both `department` and `reference`.
+- A row that fills in only some of those three is refused. One with none of them answers for each logged
+  write with its department and reference, acknowledged or not. It's refused if either is empty or
+  missing, or if no log shows the pair.
+- If several writes have that pair, a `yes` doesn't say which was found, so by rule 2 it settles nothing.
+  It's refused unless the logs or the other answers make all of them surviving.
 - The totals, the "check first" notes and rule 8's warning go by the settled verdicts, and count resent
   writes too, apart from those that rule 8 leaves out.
 - A write's notes come in this order: its verdict (under RESENT and NOT ACKNOWLEDGED), its reason or
