@@ -88,7 +88,8 @@
 - A verdict that rests on `--survivor` counts as one of the logs'.
 - If two answers contradict each other, the refusal is for the later line, and names the other too.
 - The file is read as a log is, so a row of empty cells is refused. Any of the other columns of `--csv`
-  may be there. A `'` is dropped only where `--csv` would add one.
+  may be there. A `'` is dropped only where `--csv` would add one, or from the start of a server, term
+  or seq such as `'db-1`.
 - The header has all of `server`, `term` and `seq`, or none of them and both `department` and `reference`.
 - A row that fills in only some of those three is refused. One with none of them answers for each logged
   write with its department and reference, acknowledged or not. It's refused if either is empty or

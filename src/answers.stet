@@ -1,8 +1,8 @@
 // Reads what the staff have learned: which writes they looked for in the database, and which have
 // been sent again.
 import csv
-import ./history { BranchId, History, Position }
-import ./rows { BadRow, BranchName, bad_row, cell, optional_cell }
+import ./history { BranchId, History, Position, Write }
+import ./rows { BadRow, BranchName, Sender, bad_row, cell, optional_cell }
 
 // Whether a write is in the database that's now in use, and the line of the file that says so.
 pub data Lookup { is_found: Bool, line: Int }
@@ -12,28 +12,63 @@ pub data Answer { lookup: Lookup? = none, is_resent: Bool = false }
 
 pub type Answers = Map<Position, Answer>
 
-const columns: List<Text> = ["server", "term", "seq", "found", "resent"]
+// A row names its write by one of these two sets of columns.
+const number_columns: List<Text> = ["server", "term", "seq"]
+const sender_columns: List<Text> = ["department", "reference"]
+
+const answer_columns: List<Text> = ["found", "resent"]
 
 // The other columns of --csv, so that a saved sheet can be fed back.
-const ignored_columns: List<Text> = ["status", "department", "reference", "time", "note"]
+const ignored_columns: List<Text> = ["status", "time", "note"]
 
 pub fn parse(text: Str, logged: History) -> Answers {
   var reader = rows.read_header(text)
   check_header(reader)
   var ids = Map<BranchName, BranchId>(), given = Map<Position, Answer>()
   for id, branch in logged.branches { ids[branch.name] = id }
+  var by_sender = Map<Sender, List<Position>>()  // This is only filled in if a row needs it.
   while rows.next_row(edit reader) {
-    name = BranchName { server: unmarked_cell(reader, "server"), term: number(reader, "term") }
-    seq = number(reader, "seq")
-    answer = Answer { lookup: parse_found(reader), is_resent: parse_resent(reader) }
-    if ids.get(name) is some(branch) and logged.writes.has(Position { branch, seq }) {
-      given.get_or_insert(Position { branch, seq }, Answer {}).add(answer)
+    if number_columns.any(column => is_filled(reader, column)) {
+      add_by_number(edit given, reader, ids, logged.writes)
     } else {
-      fail bad_row(reader, "no log shows this write")
+      if by_sender.is_empty() { by_sender = positions_by_sender(logged.writes) }
+      add_by_sender(edit given, reader, by_sender)
     }
   }
 
   given
+}
+
+fn add_by_number(
+  edit given: Answers,
+  reader: csv.Reader,
+  ids: Map<BranchName, BranchId>,
+  writes: Map<Position, Write>,
+) {
+  name = BranchName { server: unmarked_cell(reader, "server"), term: number(reader, "term") }
+  seq = number(reader, "seq")
+  answer = parse_answer(reader)
+  if ids.get(name) is some(branch) and writes.has(Position { branch, seq }) {
+    given.get_or_insert(Position { branch, seq }, Answer {}).add(answer)
+  } else {
+    fail bad_row(reader, "no log shows this write")
+  }
+}
+
+fn add_by_sender(edit given: Answers, reader: csv.Reader, by_sender: Map<Sender, List<Position>>) {
+  sender = parse_sender(reader)
+  answer = parse_answer(reader)
+  positions = by_sender.get(sender)
+    else fail bad_row(reader, "no log shows a write with this department and reference")
+  [position] =
+    positions else fail bad_row(reader, "several writes share this department and reference")
+  given.get_or_insert(position, Answer {}).add(answer)
+}
+
+fn positions_by_sender(writes: Map<Position, Write>) -> Map<Sender, List<Position>> {
+  var by_sender = Map<Sender, List<Position>>()
+  for position, write in writes { by_sender.get_or_insert(write.sender, []).push(position) }
+  by_sender
 }
 
 // The refusal for two lookups that can't both be true.
@@ -54,10 +89,19 @@ fn Answer.add(edit self, later: Answer) {
 }
 
 fn check_header(reader: csv.Reader) {
-  if reader.names.filter(name => not ignored_columns.has(name)).sorted() != columns.sorted() {
+  names = Set.of(reader.names)
+  is_numbered =
+    number_columns.any(name => names.has(name)) or not sender_columns.all(name => names.has(name))
+  required = if is_numbered { number_columns + answer_columns } else { answer_columns }
+  if names.difference(Set.of(sender_columns + ignored_columns)) != Set.of(required) {
     problem = "the header must have these columns, and no others but those of --csv"
-    fail bad_row(reader, "{problem}: {columns.join(",")}")
+    choices = [number_columns, sender_columns].map(naming => "{naming.join(",")},found,resent")
+    fail bad_row(reader, "{problem}: {choices.join(" or ")}")
   }
+}
+
+fn is_filled(reader: csv.Reader, column: Str) -> Bool {
+  reader.get(column) is some(text) and not text.trim().is_empty()
 }
 
 // Drops the ' with which --csv keeps a spreadsheet from changing a cell.
@@ -67,6 +111,38 @@ fn unmarked_cell(reader: csv.Reader, column: Str) -> Text {
 
 fn number(reader: csv.Reader, column: Str) -> rows.Seq {
   rows.parse_number(reader, column, unmarked_cell(reader, column))
+}
+
+// Unescaping also drops some marks that --csv never adds, and would take 'R2 for another write's
+// R2.
+fn sender_cell(reader: csv.Reader, column: Str) -> Text {
+  text = cell(reader, column)
+  unmarked = csv.unescape_formula(text)
+  if unmarked != text and as_exported(unmarked) == text { unmarked } else { text }
+}
+
+// What a sheet from --csv has in the cell for this department or reference.
+fn as_exported(name: Str) -> Text {
+  var writer = csv.Writer.for_people(',', [:words])
+  writer.write_cell(name)
+  writer.end_row()
+  sheet = csv.rows(writer.take_text(), ',') catch _ { panic("a writer's text is well formed") }
+  sheet[0][0]
+}
+
+fn parse_sender(reader: csv.Reader) -> Sender {
+  if not sender_columns.all(column => is_filled(reader, column)) {
+    fail bad_row(reader, "a row needs a server, term and seq, or a department and reference")
+  }
+
+  Sender {
+    department: sender_cell(reader, "department"),
+    reference: sender_cell(reader, "reference"),
+  }
+}
+
+fn parse_answer(reader: csv.Reader) -> Answer {
+  Answer { lookup: parse_found(reader), is_resent: parse_resent(reader) }
 }
 
 fn parse_found(reader: csv.Reader) -> Lookup? {

@@ -1,11 +1,12 @@
 import ./samples { acked_write, history_of, promote, write }
 
 const header = "server,term,seq,found,resent\n"
+const unnamed = "a row needs a server, term and seq, or a department and reference"
 
 // Branches 0, 1 and 2 are a/1, 01/1 and 'a/1.
 fn night() -> History {
   history_of([
-    promote(0, "a", 1, 0) + acked_write(1, "a", 1, 1) + write(2, "a", 1, 2),
+    promote(0, "a", 1, 0) + acked_write(1, "a", 1, 1) + write(2, "a", 1, 2, "Lab,R2"),
     promote(0, "01", 1, 400_638_133_392) + acked_write(1, "01", 1, 400_638_133_393),
     promote(0, "'a", 1, 0) + acked_write(1, "'a", 1, 1),
   ])
@@ -42,7 +43,8 @@ test "a saved sheet is read, without its other columns and the marks that --csv 
 
 test "a bad row is refused with its line" {
   (cells, problem) = each(
-    (",,,,", "server is empty"),
+    (",,,,", unnamed),
+    (",1,1,,", "server is empty"),
     ("a\u{1b},1,1,,", "server has a control character"),
     ("a,one,1,,", "term must be a whole number from 0 to 9223372036854775807"),
     ("a,1,-1,,", "seq must be a whole number from 0 to 9223372036854775807"),
@@ -64,4 +66,77 @@ test "a missing header, and a missing, repeated or further column, are refused" 
 test "a row that's short of a cell or of its line end is refused" {
   expect refusal("{header}a,1,1,yes\n")?.line == 2
   expect refusal("{header}a,1,1,yes,")?.problem.contains("may be truncated") == true
+}
+
+test "a header needs all of a write's number, or none of it and both department and reference" {
+  names = [
+    "server", "term", "seq", "department", "reference", "found", "resent", "note", "patient",
+  ].filter(_ => each(false, true))
+  numbers = names.count(name => name is "server" | "term" | "seq")
+  can_name = numbers == 3 or (numbers == 0 and names.has("department") and names.has("reference"))
+  is_good = can_name and names.has("found") and names.has("resent") and not names.has("patient")
+  expect (refusal("{names.join(",")}\n") is none) == is_good
+}
+
+const full_header = "server,term,seq,department,reference,found,resent\n"
+
+test "a bad row with a department and reference is refused with its line" {
+  unknown = "no log shows a write with this department and reference"
+  (cells, problem) = each(
+    (",,,Lab,,yes,", unnamed),  // The logs do have writes from Lab with no reference.
+    (",,, ,R2,yes,", unnamed),
+    ("a,,,Lab,R2,,", "term is empty"),
+    ("a,1,,Lab,R2,,", "seq is empty"),
+    (",1,,Lab,R2,,", "server is empty"),
+    (",,2,Lab,R2,,", "server is empty"),
+    ("a,1,3,Lab,R2,,", "no log shows this write"),
+    (",,,lab,R2,,", unknown),
+    (",,,Lab,r2,,", unknown),
+    (",,,Lab,'R2,,", unknown),
+    (",,,Lab,',,", unknown),
+    (",,,Lab,R2\u{1b},,", "reference has a control character"),
+    (",,,Lab,R2,maybe,", "found must be yes, no or empty"),
+    (" , , ,Lab,R2,no,", "this answer contradicts the one on line 2"),
+  )
+  expect refusal("{full_header}a,1,2,,,yes,\n{cells}\n") == BadRow { line: 3, problem }
+}
+
+test "a row with no number is refused if the header lacks its department or reference" {
+  text = each("department,{header}Lab,,,,yes,\n", "reference,{header}R2,,,,yes,\n")
+  expect refusal(text) == BadRow { line: 2, problem: unnamed }
+}
+
+test "a numbered row's department and reference aren't looked at" {
+  sender = each("Lab,R2", "Nobody,R9", ",", "\u{1b},\u{1b}")
+  expect parse("{full_header}a,1,1,{sender},no,yes\n", night())
+    == parse("{header}a,1,1,no,yes\n", night())
+}
+
+data Reply { seq: DrawnSeq, found: Bool?, is_resent: Bool, is_numbered: Bool }
+type DrawnSeq = Int where 1 <= it <= 4
+
+fn Reply.cells(self) -> Text {
+  found = @found.map(is_found => if is_found { "yes" } else { "no" }) else ""
+  "{found},{if @is_resent { "yes" } else { "" }}"
+}
+
+type Outcome = accepted(Answers) | refused(BadRow)
+
+fn outcome(lines: [Text], logged: History) -> Outcome {
+  :accepted(parse(full_header + lines.join(""), logged) catch e { return :refused(e) })
+}
+
+test "rows are read or refused alike, whichever way each names its write" (replies: List<Reply>) {
+  senders = ["Lab,R1", "Pharmacy,R1", "Lab,007", "Lab,7"]
+  logged = history_of([
+    promote(0, "a", 1, 0) + acked_write(1, "a", 1, 1, senders[0]) + write(1, "a", 1, 2, senders[1]),
+    acked_write(1, "a", 1, 3, senders[2]) + write(1, "a", 1, 4, senders[3]),
+  ])
+  numbered = replies.map(reply => "a,1,{reply.seq},,,{reply.cells()}\n")
+  mixed = replies.map(reply => {
+    name = if reply.is_numbered { "a,1,{reply.seq},," } else { ",,,{senders[reply.seq - 1]}" }
+    "{name},{reply.cells()}\n"
+  })
+
+  expect outcome(mixed, logged) == outcome(numbered, logged)
 }

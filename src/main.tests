@@ -928,3 +928,223 @@ test "README.md's follow-up goes from a header to the exit code 0" with scenario
     expect ran.exit_code == exit_code
   })
 }
+
+// No confirmation covers #101 to #103, and a/1's later writes are stranded.
+const replied_night = """
+  2027-01-06T01:00:00Z,a,promote,1,100,,,
+  2027-01-06T01:01:00Z,a,write,1,101,,Pharmacy,RX-1
+  2027-01-06T01:01:00Z,a,ack,1,101,,,
+  2027-01-06T01:01:10Z,a,write,1,102,,Lab,L-2
+  2027-01-06T01:01:10Z,a,ack,1,102,,,
+  2027-01-06T01:01:20Z,a,write,1,103,,Radiology,IMG-3
+  2027-01-06T01:01:20Z,a,ack,1,103,,,
+  2027-01-06T01:01:30Z,a,write,1,104,,Pharmacy,RX-4
+  2027-01-06T01:01:30Z,a,ack,1,104,,,
+  2027-01-06T01:01:40Z,a,write,1,105,,Lab,L-5
+  2027-01-06T01:01:40Z,a,ack,1,105,,,
+  2027-01-06T01:01:50Z,a,write,1,106,,Pharmacy,RX-6
+  2027-01-06T01:02:30Z,a,demote,1,,,,
+  2027-01-06T01:00:01Z,b,replicated,1,100,a,,
+  2027-01-06T01:03:00Z,b,promote,2,103,,,
+  2027-01-06T01:04:00Z,b,write,2,104,,Admissions,ADM-1
+  2027-01-06T01:04:00Z,b,ack,2,104,,,
+
+  """
+
+// The same night without #106. #103 has no reference, and two departments use 007.
+fn night_of_odd_references() -> Text {
+  replied_night
+    .replace("2027-01-06T01:01:50Z,a,write,1,106,,Pharmacy,RX-6\n", "")
+    .replace("IMG-3", "")
+    .replace("RX-4", "007")
+    .replace("L-5", "007")
+}
+
+const replies_header = "department,reference,found,resent\n"
+const mixed_header = "server,term,seq,department,reference,found,resent\n"
+
+fn run_replied(log: Str, replies: Str, options: Str = "") -> CommandResult {
+  write_file("answers.csv", replies)
+  run_on([log], "--answers answers.csv {options}")
+}
+
+test "a reply by department and reference settles other writes too" with scenarios {
+  replies = """
+    department,reference,found,resent
+    Lab,L-2,yes,
+    Pharmacy,RX-4,,yes
+
+    """
+  with_tool(() => {
+    ran = run_replied(replied_night, replies)
+    expect ran.exit_code == 1
+    expect ran.stdout == """
+      Surviving branch: b/2
+      Acknowledged writes: 6 (2 stranded, 1 undetermined, 3 surviving)
+      Still to do: 1 to resend, 1 to look up, 0 to check for a duplicate
+      Look up next: a/1 #103 (Radiology, IMG-3)
+      Periods with two leaders: 0 certain, 0 possible
+      Periods with no leader: 1 certain, 0 possible
+      Times are in UTC. Two servers' clocks may differ by up to 2s.
+
+      BRANCHES
+        branch  promoted                  led until                            starts after
+        a/1     2027-01-06T01:00:00.000Z  2027-01-06T01:02:30.000Z (demoted)   #100, from before its log begins
+        b/2     2027-01-06T01:03:00.000Z  2027-01-06T01:04:00.000Z (or later)  #103, last known to hold a/1 #100
+
+      PERIODS WITH TWO LEADERS OR NONE
+        2027-01-06T01:02:30.000Z to 2027-01-06T01:03:00.000Z (30s)  no leader  certain
+
+      STRANDED: these departments must resend these writes
+      Lab: 1 write
+        a/1 #105  2027-01-06T01:01:40.000Z  L-5
+
+      UNDETERMINED: look for these in the database, and resend any that are missing
+      Radiology: 1 write
+        a/1 #103  2027-01-06T01:01:20.000Z  IMG-3  {unconfirmed}
+
+      RESENT: don't send these again
+      Pharmacy: 1 write
+        a/1 #104  2027-01-06T01:01:30.000Z  RX-4  stranded; already resent
+
+      SURVIVING: nothing to do
+      Admissions: 1 write
+        b/2 #104  2027-01-06T01:04:00.000Z  ADM-1
+      Lab: 1 write
+        a/1 #102  2027-01-06T01:01:10.000Z  L-2  settled by lookup
+      Pharmacy: 1 write
+        a/1 #101  2027-01-06T01:01:00.000Z  RX-1  settled by lookup
+
+      NOT ACKNOWLEDGED: no log shows that the sender was told these were saved
+      Pharmacy: 1 write
+        a/1 #106  2027-01-06T01:01:50.000Z  RX-6  stranded
+
+      """
+  })
+}
+
+test "rows of both forms add up, and may name a write with no ack" with scenarios {
+  replies = """
+    server,term,seq,department,reference,found,resent
+    ,,, Radiology , IMG-3 ,YES,
+    a,1,104,Lab,L-2,no,
+    ,,,Pharmacy,RX-4,,yes
+    a,1,105,,,,yes
+    ,,,Pharmacy,RX-6,,yes
+
+    """
+  with_tool(() => {
+    ran = run_replied(replied_night, replies)
+    expect ran.exit_code == 0
+    expect ran.stdout == """
+      Surviving branch: b/2
+      Acknowledged writes: 6 (2 stranded, 0 undetermined, 4 surviving)
+      Still to do: 0 to resend, 0 to look up, 0 to check for a duplicate
+      Periods with two leaders: 0 certain, 0 possible
+      Periods with no leader: 1 certain, 0 possible
+      Times are in UTC. Two servers' clocks may differ by up to 2s.
+
+      BRANCHES
+        branch  promoted                  led until                            starts after
+        a/1     2027-01-06T01:00:00.000Z  2027-01-06T01:02:30.000Z (demoted)   #100, from before its log begins
+        b/2     2027-01-06T01:03:00.000Z  2027-01-06T01:04:00.000Z (or later)  #103, last known to hold a/1 #100
+
+      PERIODS WITH TWO LEADERS OR NONE
+        2027-01-06T01:02:30.000Z to 2027-01-06T01:03:00.000Z (30s)  no leader  certain
+
+      STRANDED: these departments must resend these writes
+        none
+
+      UNDETERMINED: look for these in the database, and resend any that are missing
+        none
+
+      RESENT: don't send these again
+      Lab: 1 write
+        a/1 #105  2027-01-06T01:01:40.000Z  L-5  stranded; already resent
+      Pharmacy: 1 write
+        a/1 #104  2027-01-06T01:01:30.000Z  RX-4  stranded; already resent
+
+      SURVIVING: nothing to do
+      Admissions: 1 write
+        b/2 #104  2027-01-06T01:04:00.000Z  ADM-1
+      Lab: 1 write
+        a/1 #102  2027-01-06T01:01:10.000Z  L-2  settled by lookup
+      Pharmacy: 1 write
+        a/1 #101  2027-01-06T01:01:00.000Z  RX-1  settled by lookup
+      Radiology: 1 write
+        a/1 #103  2027-01-06T01:01:20.000Z  IMG-3  settled by lookup
+
+      NOT ACKNOWLEDGED: no log shows that the sender was told these were saved
+      Pharmacy: 1 write
+        a/1 #106  2027-01-06T01:01:50.000Z  RX-6  stranded; already resent
+
+      """
+  })
+}
+
+test "--csv repeats a reply, for just its own department's write" with scenarios {
+  replies = """
+    resent,reference,note,department,found
+    yes,'007,by phone,Lab,
+    ,RX-1,,Pharmacy,yes
+
+    """
+  with_tool(() => {
+    ran = run_replied(night_of_odd_references(), replies, "--csv")
+    expect ran.exit_code == 1
+    expect ran.stdout == """
+      \u{feff}status,department,reference,server,term,seq,time,note,found,resent
+      surviving,Pharmacy,RX-1,a,1,101,2027-01-06T01:01:00.000Z,settled by lookup,yes,
+      undetermined,Lab,L-2,a,1,102,2027-01-06T01:01:10.000Z,{unconfirmed},,
+      undetermined,Radiology,,a,1,103,2027-01-06T01:01:20.000Z,{unconfirmed},,
+      "stranded","Pharmacy","'007","a","1","104","2027-01-06T01:01:30.000Z","","",""
+      surviving,Admissions,ADM-1,b,2,104,2027-01-06T01:04:00.000Z,,,
+      "stranded","Lab","'007","a","1","105","2027-01-06T01:01:40.000Z","already resent","","yes"
+
+      """
+  })
+}
+
+test "replies are refused by their file and line, with no report and no cell" with scenarios {
+  (replies, message) = each<(Text, Text)>(
+    (
+      "{replies_header}Lab,L-2,yes,\nLab,RX-4,,yes\n",
+      "3: no log shows a write with this department and reference",
+    ),
+    ("{mixed_header},,,Lab,L-2,yes,\na,,,Pharmacy,RX-4,,yes\n", "3: term is empty"),
+    (
+      "{mixed_header}a,1,101,,,no,\n,,,Radiology,IMG-3,yes,\n",
+      "3: this answer contradicts the one on line 2",
+    ),
+    (
+      "seq,{replies_header},Lab,L-2,yes,\n",
+      "1: the header must have these columns, and no others but those of --csv: "
+        + "server,term,seq,found,resent or department,reference,found,resent",
+    ),
+  )
+  with_tool(() => {
+    expect run_replied(replied_night, replies)
+      == CommandResult { exit_code: 2, stderr: "failovers: answers.csv:{message}\n" }
+  })
+}
+
+test "a write with no reference can't be named by its department alone" with scenarios {
+  problem = "a row needs a server, term and seq, or a department and reference"
+  with_tool(() => {
+    expect run_replied(night_of_odd_references(), "{replies_header}Lab,L-2,yes,\nRadiology,,yes,\n")
+      == CommandResult { exit_code: 2, stderr: "failovers: answers.csv:3: {problem}\n" }
+  })
+}
+
+test "a department and reference can be copied from a sheet, whatever marks they need"
+    with scenarios {
+  name = each("007", "'007", "'R2", "'a", "=a", "'=a", "a;=b", "true", "3-4", "'")
+  log = promote(0, "a", 1, 0)
+    + acked_write(1, "a", 1, 1, "{name},{name}")
+    + demote(2, "a", 1)
+    + promote(9, "b", 2, 0)
+  with_tool(() => {
+    cells = csv.rows(run_on([log], "--csv").stdout, ',')[1]
+    expect run_replied(log, "{replies_header}{cells[1]},{cells[2]},,yes\n").exit_code == 0
+  })
+}
