@@ -95,7 +95,7 @@
   write with its department and reference, acknowledged or not. It's refused if either is empty or
   missing, or if no log shows the pair.
 - If several writes have that pair, a `yes` doesn't say which was found, so by rule 2 it settles nothing.
-  It's refused unless the logs or the other answers make all of them surviving.
+  It's refused, by its own line, unless the logs or the other answers make all of them surviving.
 - The totals, the "check first" notes and rule 8's warning go by the settled verdicts, and count resent
   writes too, apart from those that rule 8 leaves out.
 - A write's notes come in this order: its verdict (under RESENT and NOT ACKNOWLEDGED), its reason or

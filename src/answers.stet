@@ -8,7 +8,13 @@ import ./rows { BadRow, BranchName, Sender, bad_row, cell, optional_cell }
 pub data Lookup { is_found: Bool, line: Int }
 
 // All that the rows say about one write.
-pub data Answer { lookup: Lookup? = none, is_resent: Bool = false }
+pub data Answer {
+  lookup: Lookup? = none,
+  // A `yes` for a department and reference that other writes have too. It settles nothing, since
+  // any of them may be the one that was found.
+  shared_yes: Lookup? = none,
+  is_resent: Bool = false,
+}
 
 pub type Answers = Map<Position, Answer>
 
@@ -27,12 +33,13 @@ pub fn parse(text: Str, logged: History) -> Answers {
   var ids = Map<BranchName, BranchId>(), given = Map<Position, Answer>()
   for id, branch in logged.branches { ids[branch.name] = id }
   var by_sender = Map<Sender, List<Position>>()  // This is only filled in if a row needs it.
+  var heard: Heard = Set()
   while rows.next_row(edit reader) {
     if number_columns.any(column => is_filled(reader, column)) {
       add_by_number(edit given, reader, ids, logged.writes)
     } else {
       if by_sender.is_empty() { by_sender = positions_by_sender(logged.writes) }
-      add_by_sender(edit given, reader, by_sender)
+      add_by_sender(edit given, edit heard, reader, by_sender)
     }
   }
 
@@ -55,14 +62,26 @@ fn add_by_number(
   }
 }
 
-fn add_by_sender(edit given: Answers, reader: csv.Reader, by_sender: Map<Sender, List<Position>>) {
+// What rows have said about each shared reference: its first write, `found` and `resent`.
+type Heard = Set<(Position, Bool?, Bool)>
+
+fn add_by_sender(
+  edit given: Answers,
+  edit heard: Heard,
+  reader: csv.Reader,
+  by_sender: Map<Sender, List<Position>>,
+) {
   sender = parse_sender(reader)
-  answer = parse_answer(reader)
+  var answer = parse_answer(reader)
   positions = by_sender.get(sender)
     else fail bad_row(reader, "no log shows a write with this department and reference")
-  [position] =
-    positions else fail bad_row(reader, "several writes share this department and reference")
-  given.get_or_insert(position, Answer {}).add(answer)
+  if positions.size > 1 {
+    // A sheet may have a row for each of many such writes, and repeats add nothing.
+    if not heard.add((positions[0], answer.lookup?.is_found, answer.is_resent)) { return }
+    if answer.lookup?.is_found == true { answer.shared_yes = answer.lookup.take() }
+  }
+
+  for position in positions { given.get_or_insert(position, Answer {}).add(answer) }
 }
 
 fn positions_by_sender(writes: Map<Position, Write>) -> Map<Sender, List<Position>> {
@@ -85,6 +104,7 @@ fn Answer.add(edit self, later: Answer) {
   }
 
   @lookup = @lookup else later.lookup
+  @shared_yes = @shared_yes else later.shared_yes
   @is_resent = @is_resent or later.is_resent
 }
 

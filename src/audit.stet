@@ -92,11 +92,13 @@ spec fn is_judged(evidence: Evidence, entry: Entry) -> Bool {
 }
 
 // The entry repeats its answers. It has each definite verdict that the logs or the lookups give, so
-// those agree, and otherwise it keeps the logs' reason.
+// those agree, and otherwise it keeps the logs' reason. A shared `yes` gives no verdict, and only
+// stands where the write survives without it.
 spec fn follows_answers(writes: Map<Position, Write>, given: Answers, entry: Entry) -> Bool {
   at = entry.position
   entry.is_resent == (given.get(at)?.is_resent == true)
-    and entry.was_found == given.get(at)?.lookup?.is_found
+    and entry.was_found == (given.get(at)?.lookup else given.get(at)?.shared_yes)?.is_found
+    and (given.get(at)?.shared_yes is none or entry.fate is :surviving)
     and (entry.fate is :surviving)
       == (entry.logged_fate is :surviving or lookups.is_kept(writes, given, at))
     and (entry.fate is :stranded)
@@ -364,6 +366,29 @@ fn refuse_contradictions(findings: [Finding], conclusions: Conclusions) {
   }
 }
 
+// Believing a `yes` of every write with a shared reference could call a lost one surviving.
+fn refuse_ambiguous_lookups(findings: [Finding], given: Answers, conclusions: Conclusions) {
+  claim fails == any finding in findings {
+    given.get(finding.position)?.shared_yes is not none
+      and settle(finding.fate, conclusions.get(finding.position)) is not :surviving
+  }
+
+  for finding in findings {
+    yes = given.get(finding.position)?.shared_yes else continue
+    conclusion = conclusions.get(finding.position)
+    harm = match (settle(finding.fate, conclusion), conclusion) {
+      (:surviving, _) => continue
+      (:stranded, some(no)) => "contradicts the answer on line {no.line}"
+      (:stranded, none) => "contradicts the logs"
+      (:undetermined(_), _) => "could hide a lost one"
+    }
+
+    problem = "several writes have this department and reference, and a yes for them all {harm}"
+    advice = "in place of this row, name the one that was found by its server, term and seq"
+    fail BadRow { line: yes.line, problem: "{problem}; {advice}" }
+  }
+}
+
 fn entries(
   writes: Map<Position, Write>,
   evidence: Evidence,
@@ -388,11 +413,14 @@ fn entries(
     every entry in result { follows_answers(writes, given, entry) }
   }
 
-  claim if conclusions.size == 0 { succeeds }
+  claim if conclusions.size == 0 and (every _, answer in given { answer.shared_yes is none }) {
+    succeeds
+  }
 
   positions = writes.keys().filter(position => writes[position].is_acknowledged == is_acknowledged)
   findings = fates.judge(evidence, positions)
   refuse_contradictions(findings, conclusions)
+  refuse_ambiguous_lookups(findings, given, conclusions)
   found = findings.map(finding => {
     position = finding.position
     answer = given.get(position) else Answer {}
@@ -401,7 +429,7 @@ fn entries(
       write: writes[position],
       logged_fate: finding.fate,
       fate: settle(finding.fate, conclusions.get(position)),
-      was_found: answer.lookup?.is_found,
+      was_found: (answer.lookup else answer.shared_yes)?.is_found,
       is_resent: answer.is_resent,
     }
   })

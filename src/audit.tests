@@ -222,3 +222,52 @@ test "the warning about lost acks goes by settled fates, and leaves out what's s
   expect found.warnings.size == warned_counts(found).size
   expect (warned_counts(found).get("a/1"), found.needs_attention()) == (in_doubt, needs_attention)
 }
+
+const mixed_header = "server,term,seq,department,reference,found,resent\n"
+
+fn entries_after(logged: History, answer_rows: Str) -> List<Entry> {
+  given = answers.parse(mixed_header + answer_rows, logged)
+  found = examine(logged, samples.uncertainty, answered: given)
+  found.acknowledged + found.unacknowledged
+}
+
+test "true replies about reused references make no fate wrong, and count as rows by number" {
+  faults = each_faults()
+  for seed in 0..25 {
+    var rng = random.new(seed)
+    night = cluster.run_night(seed, faults)
+    var logged = history_of(night.logs), kept = Set<Position>()
+    positions = logged.writes.keys()
+    for position in positions {
+      edit sender = logged.writes[position].sender
+      if night.kept.has(sender.reference) { kept.add(position) }
+      sender = Sender { department: "Lab", reference: "R{rng.below(positions.size)}" }
+    }
+
+    var replies = "", numbered = ""
+    for reference, named in positions.group_by(it => logged.writes[it].sender.reference) {
+      if rng.chance(0.5) { continue }
+      is_there = named.any(it => kept.has(it))
+      cells = "{if is_there { "yes" } else { "no" }},{if rng.chance(0.3) { "yes" } else { "" }}\n"
+      reply = ",,,Lab,{reference},{cells}"
+      is_in_doubt = entries_after(logged, replies)
+        .any(entry => named.has(entry.position) and entry.fate is not :surviving)
+      if is_there and named.size > 1 and is_in_doubt {
+        expect entries_after(logged, replies + reply) fails BadRow { .. }
+        continue
+      }
+
+      replies += reply
+      for position in named {
+        name = logged.branches[position.branch].name
+        numbered += "{name.server},{name.term},{position.seq},,,{cells}"
+      }
+    }
+
+    settled = entries_after(logged, replies)
+    expect (seed, settled) == (seed, entries_after(logged, numbered))
+    for entry in settled.filter(it => it.fate is not :undetermined(_)) {
+      expect (seed, entry.fate is :surviving) == (seed, kept.has(entry.position))
+    }
+  }
+}

@@ -1148,3 +1148,47 @@ test "a department and reference can be copied from a sheet, whatever marks they
     expect run_replied(log, "{replies_header}{cells[1]},{cells[2]},,yes\n").exit_code == 0
   })
 }
+
+// Pharmacy's RX-1 is on #101 and #102, and its RX-4 is on #104 and on #106, which has no ack.
+fn night_of_shared_references() -> Text {
+  replied_night.replace("Lab,L-2", "Pharmacy,RX-1").replace("RX-6", "RX-4")
+}
+
+test "a reply about a shared reference answers for each of its writes" with scenarios {
+  (replies, numbered) = each(
+    ("Pharmacy,RX-1,,\n", ""),
+    ("Pharmacy,RX-4,,yes\n", "a,1,104,,yes\na,1,106,,yes\n"),
+    ("Pharmacy,RX-1,no,\nPharmacy,RX-1,no,yes\n", "a,1,101,no,yes\na,1,102,no,yes\n"),
+    ("Pharmacy,RX-1,yes,\nRadiology,IMG-3,yes,\n", "a,1,101,yes,\na,1,102,yes,\na,1,103,yes,\n"),
+  )
+  (log, options) = (night_of_shared_references(), each("", "--csv"))
+  with_tool(() => {
+    ran = run_replied(log, replies_header + replies, options)
+    expect ran.exit_code == 1
+    expect ran == run_answered([log], numbered, options)
+  })
+}
+
+test "a yes for a shared reference is refused unless each of its writes survives" with scenarios {
+  several = "several writes have this department and reference, and a yes for them all"
+  advice = "in place of this row, name the one that was found by its server, term and seq"
+  (replies, message) = each<(Str, Text)>(
+    (",,,Pharmacy,RX-1,yes,\n", "2: {several} could hide a lost one; {advice}"),
+    (",,,Pharmacy,RX-1,,\n,,,Pharmacy,RX-1,yes,\n", "3: {several} could hide a lost one; {advice}"),
+    (",,,Pharmacy,RX-1,yes,\na,1,101,,,yes,\n", "2: {several} could hide a lost one; {advice}"),
+    (",,,Pharmacy,RX-4,yes,yes\n", "2: {several} contradicts the logs; {advice}"),
+    (",,,Pharmacy,RX-1,yes,\na,1,102,,,no,\n", "2: {several} could hide a lost one; {advice}"),
+    (
+      ",,,Pharmacy,RX-1,yes,\na,1,101,,,yes,\na,1,102,,,no,\n",
+      "2: {several} contradicts the answer on line 4; {advice}",
+    ),
+    (
+      ",,,Pharmacy,RX-1,no,\n,,,Pharmacy,RX-1,yes,\n",
+      "3: {several} contradicts the answer on line 2; {advice}",
+    ),
+  )
+  with_tool(() => {
+    expect run_replied(night_of_shared_references(), mixed_header + replies)
+      == CommandResult { exit_code: 2, stderr: "failovers: answers.csv:{message}\n" }
+  })
+}
