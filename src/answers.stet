@@ -85,8 +85,26 @@ fn add_by_sender(
 }
 
 fn positions_by_sender(writes: Map<Position, Write>) -> Map<Sender, List<Position>> {
+  // A department and reference lead to each of their own writes once, and to no other write.
+  claim every sender: Sender {
+    every position: Position {
+      (result.get(sender)?.count(other => other == position) else 0)
+        == if writes.get(position)?.sender == sender { 1 } else { 0 }
+    }
+  }
+
   var by_sender = Map<Sender, List<Position>>()
-  for position, write in writes { by_sender.get_or_insert(write.sender, []).push(position) }
+  for position, write in writes {
+    invariant every sender: Sender {
+      every done: Position {
+        (by_sender.get(sender)?.count(other => other == done) else 0)
+          == if not _rest.has(done) and writes.get(done)?.sender == sender { 1 } else { 0 }
+      }
+    }
+
+    by_sender.get_or_insert(write.sender, []).push(position)
+  }
+
   by_sender
 }
 

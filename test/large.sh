@@ -38,3 +38,24 @@ sed -e '1s/$/,found,resent/' -e '/^surviving/s/$/,yes,/' -e '/^stranded/s/$/,no,
 grep -qxF 'Still to do: 0 to resend, 0 to look up, 0 to check for a duplicate' out
 test "$(grep -c 'stranded; already resent$' out)" -eq 19990
 test "$(grep -c ' R-' out)" -eq 1000000
+
+# The same sheet without its server, term and seq gives the same report.
+cut -d, -f2,3,9,10 answers.csv > replies.csv
+"$PROGRAM" --clock-uncertainty 500ms --survivor db-0/2000 --answers replies.csv log.csv > replied
+cmp out replied
+
+# A reference that 100,000 writes share is answered for once per write, which mustn't be quadratic.
+awk 'BEGIN {
+  print "time,server,event,term,seq,source,department,reference"
+  print "department,reference,found,resent" > "replies.csv"
+  start = "2027-01-06T01:00:00Z,a"
+  print start ",promote,1,0,,,"
+  for (seq = 1; seq <= 100000; seq++) {
+    print start ",write,1," seq ",,Lab,R"
+    print "Lab,R,no,yes" > "replies.csv"
+  }
+  print start ",demote,1,,,,"
+  print "2027-01-06T02:00:00Z,b,promote,2,0,,,"
+}' > log.csv
+"$PROGRAM" --clock-uncertainty 2s --answers replies.csv log.csv > out
+test "$(grep -c 'stranded; already resent$' out)" -eq 100000
