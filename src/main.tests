@@ -1192,3 +1192,22 @@ test "a yes for a shared reference is refused unless each of its writes survives
       == CommandResult { exit_code: 2, stderr: "failovers: answers.csv:{message}\n" }
   })
 }
+
+test "README.md's replies do the same as its rows by number" with scenarios {
+  (replies, last_row, exit_code) = each<(Text, Str, Int)>(
+    ("{replies_header}Pharmacy,RX-502,,yes\nRadiology,IMG-77,yes,\n", "", 1),
+    (
+      "{mixed_header},,,Pharmacy,RX-502,,yes\n,,,Radiology,IMG-77,yes,\ndb-a,7,104,,,,yes\n",
+      "db-a,7,104,,yes\n",
+      0,
+    ),
+  )
+  command = "--clock-uncertainty 2s --answers answers.csv a.csv b.csv"
+  with_tool(() => {
+    write_file("answers.csv", replies)
+    ran = run_command(command)
+    expect ran.exit_code == exit_code
+    write_file("answers.csv", "{answers_header}db-a,7,102,yes,\ndb-a,7,103,,yes\n{last_row}")
+    expect ran == run_command(command)
+  })
+}
