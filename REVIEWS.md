@@ -90,3 +90,113 @@ Each of these was seen, and follows a written rule or limit, but could hurt a us
    minutes' downtime. The hand-added `demote` is the likeliest, since README.md advises adding that row.
 7. **Crashes that each lose the end of a log get slow quickly:** 1,000 took 2.5 seconds, 2,000 took 13, and
    3,000 took 59.
+
+## 2027-01-08, second review, at 5c2a649
+
+The code hasn't changed since the review above, so its bugs and questions still stand. This one looked
+elsewhere.
+
+### What was tried
+All of it was through the built program.
+- 40,000 nights from a new simulator, with three to seven servers, data from before the logs, stepping
+  clocks, mixed offsets and line ends, and each log rotated into three files. "Look up next" was followed
+  to its end with true answers. No verdict was wrong, no true answer was refused, and no overlap was
+  wrongly certain. Both forms of answer gave the same report, and a sheet fed back gave the same sheet.
+- Those nights' answers by number, on the build from before the ticket (4a5a863). Every output and exit
+  code was the same, as the ticket requires.
+- The same nights with the servers in another order, which only reordered lines, and with one server's
+  middle file lost. That made a verdict wrong in 274. In 265 the survivor's promotion was lost. I read
+  five of the other nine, and each had lost a switch of branch. README.md names both cases.
+- Clocks that step back together (bug 1), and logs taken again after a resend.
+- Ways to write times, durations and numbers, invisible characters, stray quotes, blank lines, the line
+  numbers in refusals, and closed outputs. Nothing was misread, apart from items 4 and 5 below.
+- A million departments with two million confirmations, 10,000 failovers with late confirmations, 2,000
+  dead leaders, a loop of 20,000 crashes, and an uncertainty of an hour. None took over 8 seconds.
+
+### Bugs, worst first
+
+**1. If two clocks step back together during a handover, a period is wrongly certain and the real one is
+left out.** That happens when their time source is corrected. NOTES.md lets clocks step, and move together
+by up to the uncertainty. It's rare, since the step has to come within seconds of the handover. In each
+case here the uncertainty is 5s, the clocks are always 3s apart, and both step back by 4s, once.
+
+    printf '%s\n' time,server,event,term,seq,source,department,reference \
+      2027-01-06T01:00:00Z,a,promote,1,0,,, \
+      2027-01-06T01:00:14Z,a,demote,1,,,, \
+      2027-01-06T01:00:20Z,b,replicated,1,0,a,, \
+      2027-01-06T01:00:16Z,b,promote,2,0,,, \
+      2027-01-06T01:00:17Z,b,write,2,1,,Lab,R1 \
+      2027-01-06T01:00:17Z,b,ack,2,1,,, > log.csv
+    tmp/main --clock-uncertainty 5s log.csv
+
+- Right: a possible overlap and a possible gap, since the demotion and the promotion are logged 2s apart.
+  b's clock is ahead, so it was promoted at :13 by a's, and both led for a second (NOTES.md, rule 5).
+- Seen: no overlap, and "no leader", "certain", from :14 to :20, with exit code 0. The same report lists
+  b/2's write at :17, inside that period, and says that b/2 was promoted at :20.
+
+It also happens the other way round:
+
+    printf '%s\n' time,server,event,term,seq,source,department,reference \
+      2027-01-06T01:00:00Z,a,promote,1,0,,, \
+      2027-01-06T01:00:20Z,a,write,1,1,,Lab,R1 \
+      2027-01-06T01:00:16Z,a,demote,1,,,, \
+      2027-01-06T01:00:14Z,b,promote,2,0,,, \
+      2027-01-06T01:00:40Z,b,write,2,1,,Lab,R2 > log.csv
+    tmp/main --clock-uncertainty 5s log.csv
+
+- Right: both only possible, since SPEC.md says so of an overlap that's smaller than the uncertainty. a's
+  clock is ahead, so it stepped down a second before b was promoted, and they never both led.
+- Seen: "two leaders", "certain", for 6s, and no gap.
+
+And it can reverse two verdicts. Here b last logged a/1 #1, and then copied c/2 through #2 without logging
+that. It's none of README.md's seven cases, since b ends at a new number, on a write that the logs show.
+
+    printf '%s\n' time,server,event,term,seq,source,department,reference \
+      2027-01-06T01:00:00Z,a,promote,1,0,,, \
+      2027-01-06T01:00:01Z,a,write,1,1,,Lab,A1 2027-01-06T01:00:01Z,a,ack,1,1,,, \
+      2027-01-06T01:00:02Z,a,write,1,2,,Lab,A2 2027-01-06T01:00:03Z,a,demote,1,,,, \
+      2027-01-06T01:00:08Z,c,promote,2,0,,, \
+      2027-01-06T01:00:09Z,c,write,2,1,,Lab,C1 2027-01-06T01:00:09Z,c,ack,2,1,,, \
+      2027-01-06T01:00:20Z,c,write,2,2,,Lab,C2 2027-01-06T01:00:16Z,c,demote,2,,,, \
+      2027-01-06T01:00:02Z,b,replicated,1,1,a,, \
+      2027-01-06T01:00:14Z,b,promote,3,2,,, 2027-01-06T01:00:40Z,b,write,3,3,,Lab,B3 > log.csv
+    tmp/main --clock-uncertainty 5s --csv log.csv
+
+- Right: A1 and C1 are undetermined (rule 2). c's clock is ahead, so it wrote #2 before b was promoted.
+- Seen: the lost A1 is surviving, and the kept C1 is stranded, with no warning.
+
+If NOTES.md's "drift together" is meant to rule these nights out, README.md's `--clock-uncertainty` should
+say so. It asks only for the most by which two clocks differ.
+
+### For the owner to decide
+Each of these was seen, and follows a written rule, but could hurt a user.
+
+1. **"It wasn't there, so we resent it" can make another department resend a write that survived.** If the
+   logs have the resent copy and leave the survivor open, the `no` also strands the copy, and every later
+   write on the live branch. README.md does say that a `no` covers all of them, but a shared `yes` is
+   refused for a like risk. I'd refuse a shared `no` too, at least with `resent`.
+
+       printf '%s\n' time,server,event,term,seq,source,department,reference \
+         2027-01-06T01:00:00Z,a,promote,1,0,,, \
+         2027-01-06T02:00:00Z,a,write,1,1,,Lab,L1 2027-01-06T02:00:00Z,a,ack,1,1,,, \
+         2027-01-06T02:01:00Z,b,promote,2,0,,, \
+         2027-01-06T03:00:00Z,b,write,2,1,,Lab,L1 2027-01-06T03:00:00Z,b,ack,2,1,,, \
+         2027-01-06T03:10:00Z,b,write,2,2,,Pharmacy,RX-9 2027-01-06T03:10:00Z,b,ack,2,2,,, > log.csv
+       printf 'department,reference,found,resent\nLab,L1,no,yes\n' > answers.csv
+       tmp/main --clock-uncertainty 2s --answers answers.csv log.csv
+
+   Pharmacy is told to resend RX-9, "settled by lookup", with no "check first" and no warning.
+2. **A reply changes its meaning when the logs are taken again,** since it then covers the resent copy too.
+   This adds to item 1 of the first review. Take README.md's mixed answers, which exit with 0, and add
+   Pharmacy's resend of RX-502 to the logs as db-a/9 #106.
+   - If the copy survives, it's "1 to check for a duplicate", though there's none.
+   - If a second failover strands it, both are under "don't send these again", and the run exits with 0.
+     RX-502 isn't in the database at all.
+3. **"Look up next" trusts a reference to be unique even when the survivor's log is missing.** That log is
+   where a resent copy would be. With RX-2 suggested, its `yes` made an earlier write surviving too. The
+   warning about the missing log stays, but doesn't say that a lookup may find a copy.
+4. **Two stray quotes in the answers' `note` column hide the rows between them.** With `"` as a ditto mark
+   on two rows, the second row becomes part of the first one's note, and its resent write is still listed
+   to resend. That's valid CSV, but a log refuses a cell with a line break.
+5. **A leap second can get a true log refused,** if the uncertainty is under 1s. With 500ms, `23:59:60.9Z`
+   and then `00:00:00.1Z` is a time that "goes back".
