@@ -1211,3 +1211,46 @@ test "README.md's replies do the same as its rows by number" with scenarios {
     expect ran == run_command(command)
   })
 }
+
+fn refusal_as_shared(line: Int) -> CommandResult {
+  problem = "several writes have this department and reference, so a no or a resent can't say which"
+  advice = "name the write by its server, term and seq"
+  CommandResult { exit_code: 2, stderr: "failovers: answers.csv:{line}: {problem}; {advice}\n" }
+}
+
+test "a resent for a reference that two stranded writes share is refused" with scenarios {
+  rows = """
+    2027-01-06T01:00:00Z,a,promote,1,100,,,
+    2027-01-06T01:01:00Z,a,write,1,101,,Pharmacy,RX-1
+    2027-01-06T01:01:00Z,a,ack,1,101,,,
+    2027-01-06T01:01:10Z,a,write,1,102,,Pharmacy,RX-1
+    2027-01-06T01:01:10Z,a,ack,1,102,,,
+    2027-01-06T01:02:30Z,a,demote,1,,,,
+    2027-01-06T01:00:01Z,b,replicated,1,100,a,,
+    2027-01-06T01:03:00Z,b,promote,2,100,,,
+    2027-01-06T01:04:00Z,b,write,2,101,,Admissions,ADM-1
+    2027-01-06T01:04:00Z,b,ack,2,101,,,
+
+    """
+  with_tool(() => {
+    expect run_replied(rows, "{replies_header}Pharmacy,RX-1,,yes\n") == refusal_as_shared(2)
+  })
+}
+
+test "a no for a reference that its resent copy shares is refused" with scenarios {
+  rows = """
+    2027-01-06T01:00:00Z,a,promote,1,100,,,
+    2027-01-06T01:01:00Z,a,write,1,101,,Lab,L-1
+    2027-01-06T01:01:00Z,a,ack,1,101,,,
+    2027-01-06T01:02:00Z,b,promote,2,100,,,
+    2027-01-06T01:10:00Z,b,write,2,101,,Lab,L-1
+    2027-01-06T01:10:00Z,b,ack,2,101,,,
+    2027-01-06T01:11:00Z,b,write,2,102,,Pharmacy,RX-9
+    2027-01-06T01:11:00Z,b,ack,2,102,,,
+
+    """
+  with_tool(() => {
+    expect run_replied(rows, "{replies_header}Pharmacy,RX-9,,\nLab,L-1,no,\n")
+      == refusal_as_shared(3)
+  })
+}
