@@ -62,6 +62,11 @@ fn add_by_number(
   }
 }
 
+// Whether the answers strand this write, and whether they mark it resent.
+spec fn no_and_resent(given: Answers, position: Position) -> (Bool, Bool) {
+  (given.get(position)?.lookup?.is_found == false, given.get(position)?.is_resent == true)
+}
+
 // What rows have said about each shared reference: its first write, `found` and `resent`.
 type Heard = Set<(Position, Bool?, Bool)>
 
@@ -71,6 +76,13 @@ fn add_by_sender(
   reader: csv.Reader,
   by_sender: Map<Sender, List<Position>>,
 ) {
+  // A `no` or a `resent` only reaches a write that's alone with its department and reference.
+  claim every position: Position {
+    if no_and_resent(given, position) != no_and_resent(old given, position) {
+      any _, named in by_sender { named.size == 1 and named[0] == position }
+    }
+  }
+
   sender = parse_sender(reader)
   var answer = parse_answer(reader)
   positions = by_sender.get(sender)

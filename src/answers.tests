@@ -140,3 +140,71 @@ test "rows are read or refused alike, whichever way each names its write" (repli
 
   expect outcome(mixed, logged) == outcome(numbered, logged)
 }
+
+table Pair | cells: Str {
+  first    | "Lab,R1"
+  second   | "Lab,R2"
+  another  | "Pharmacy,R1"
+}
+
+// Write n is numbered n, on a/1 or b/1.
+data Made { pair: Pair, is_on_a: Bool, is_acknowledged: Bool }
+
+fn Made.server(self) -> Text {
+  if @is_on_a { "a" } else { "b" }
+}
+
+fn history_with(writes: [Made]) -> History {
+  var log = promote(0, "a", 1, 0) + promote(0, "b", 1, 0)
+  for at, made in writes {
+    log += write(1, made.server(), 1, at + 1, made.pair.cells)
+    if made.is_acknowledged { log += samples.ack(1, made.server(), 1, at + 1) }
+  }
+
+  history_of([log])
+}
+
+// Each reply is meant for one write, though its row may only give the department and reference.
+test "a reply is refused, or reaches the write that it's about and settles no other" (
+  writes: [Made; 4],
+  replies: List<Reply>,
+) {
+  logged = history_with(writes)
+  var lines = List<Text>(), meant = Map<Int, Answer>()
+  for reply in replies {
+    made = writes[reply.seq - 1]
+    name = if reply.is_numbered {
+      "{made.server()},1,{reply.seq},,"
+    } else {
+      ",,,{made.pair.cells}"
+    }
+
+    row = "{name},{reply.cells()}\n"
+    line = lines.size + 2
+    is_vague = not reply.is_numbered and writes.count(other => other.pair == made.pair) > 1
+    is_contradicted =
+      reply.found is some(is_found) and meant.get(reply.seq)?.lookup?.is_found == not is_found
+    if (if is_vague { reply.found == false or reply.is_resent } else { is_contradicted }) {
+      expect outcome(lines + [row], logged) is :refused(BadRow { line: refused, .. })
+        and refused == line
+      continue
+    }
+
+    lines.push(row)
+    lookup = reply.found.map(is_found => Lookup { is_found, line })
+    for at, other in writes {
+      edit answer = meant.get_or_insert(at + 1, Answer {})
+      if is_vague and other.pair == made.pair {
+        answer.shared_yes = answer.shared_yes else lookup
+      } else if at + 1 == reply.seq {
+        answer.lookup = answer.lookup else lookup
+        answer.is_resent = answer.is_resent or reply.is_resent
+      }
+    }
+  }
+
+  given = parse(full_header + lines.join(""), logged)
+  for position, _ in logged.writes {
+    expect (given.get(position) else Answer {}) == (meant.get(position.seq) else Answer {})
+  }
+}
