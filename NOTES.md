@@ -1,10 +1,7 @@
 # Notes
 
 ## Open questions
-- What should a row by department and reference do if several logged writes have that pair? We took it
-  to answer for each, except where a `yes` would break rule 2 (see "Rules for `--answers`"). So `resent`
-  marks them all. If a department gave one reference to different writes and resent just one, the others
-  leave "Still to do" too. Should such a `resent` be refused instead?
+None.
 
 ## Rules that must always hold
 1. Every acknowledged write is listed exactly once, as surviving, stranded or undetermined.
@@ -28,6 +25,7 @@
 13. An answer has the same effect whichever way its write is named.
 14. A row that fills in `server`, `term` and `seq` names its write by those alone, so no file of such
     rows is affected by what its `department` and `reference` cells hold.
+15. A `no` or a `resent` is taken only if it names exactly one write.
 
 ## Other rules
 - The clock uncertainty is between any two clocks, so if each is within 1s of true time, it's 2s.
@@ -91,11 +89,12 @@
   may be there. A `'` is dropped only where `--csv` would add one, or from the start of a server, term
   or seq such as `'db-1`.
 - The header has all of `server`, `term` and `seq`, or none of them and both `department` and `reference`.
-- A row that fills in only some of those three is refused. One with none of them answers for each logged
-  write with its department and reference, acknowledged or not. It's refused if either is empty or
-  missing, or if no log shows the pair.
-- If several writes have that pair, a `yes` doesn't say which was found, so by rule 2 it settles nothing.
-  It's refused, by its own line, unless the logs or the other answers make all of them surviving.
+- A row that fills in only some of those three is refused. One with none of them names the logged write
+  with its department and reference, acknowledged or not. It's refused if either is empty or missing, or
+  if no log shows the pair.
+- If several writes have that pair, a `no` or a `resent` is refused, by rule 15, even beside a `yes`.
+  A `yes` alone doesn't say which was found, so by rule 2 it settles nothing. It's refused, by its own
+  line, unless the logs or the other answers make all of them surviving.
 - The totals, the "check first" notes and rule 8's warning go by the settled verdicts, and count resent
   writes too, apart from those that rule 8 leaves out.
 - A write's notes come in this order: its verdict (under RESENT and NOT ACKNOWLEDGED), its reason or

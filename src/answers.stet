@@ -33,13 +33,12 @@ pub fn parse(text: Str, logged: History) -> Answers {
   var ids = Map<BranchName, BranchId>(), given = Map<Position, Answer>()
   for id, branch in logged.branches { ids[branch.name] = id }
   var by_sender = Map<Sender, List<Position>>()  // This is only filled in if a row needs it.
-  var heard: Heard = Set()
   while rows.next_row(edit reader) {
     if number_columns.any(column => is_filled(reader, column)) {
       add_by_number(edit given, reader, ids, logged.writes)
     } else {
       if by_sender.is_empty() { by_sender = positions_by_sender(logged.writes) }
-      add_by_sender(edit given, edit heard, reader, by_sender)
+      add_by_sender(edit given, reader, by_sender)
     }
   }
 
@@ -67,15 +66,7 @@ spec fn no_and_resent(given: Answers, position: Position) -> (Bool, Bool) {
   (given.get(position)?.lookup?.is_found == false, given.get(position)?.is_resent == true)
 }
 
-// What rows have said about each shared reference: its first write, `found` and `resent`.
-type Heard = Set<(Position, Bool?, Bool)>
-
-fn add_by_sender(
-  edit given: Answers,
-  edit heard: Heard,
-  reader: csv.Reader,
-  by_sender: Map<Sender, List<Position>>,
-) {
+fn add_by_sender(edit given: Answers, reader: csv.Reader, by_sender: Map<Sender, List<Position>>) {
   // A `no` or a `resent` only reaches a write that's alone with its department and reference.
   claim every position: Position {
     if no_and_resent(given, position) != no_and_resent(old given, position) {
@@ -84,16 +75,27 @@ fn add_by_sender(
   }
 
   sender = parse_sender(reader)
-  var answer = parse_answer(reader)
+  answer = parse_answer(reader)
   positions = by_sender.get(sender)
     else fail bad_row(reader, "no log shows a write with this department and reference")
-  if positions.size > 1 {
-    // A sheet may have a row for each of many such writes, and repeats add nothing.
-    if not heard.add((positions[0], answer.lookup?.is_found, answer.is_resent)) { return }
-    if answer.lookup?.is_found == true { answer.shared_yes = answer.lookup.take() }
+  if positions.size == 1 {
+    given.get_or_insert(positions[0], Answer {}).add(answer)
+  } else if answer.is_resent or answer.lookup?.is_found == false {
+    problem =
+      "several writes have this department and reference, so a no or a resent can't say which"
+    fail bad_row(reader, "{problem}; name the write by its server, term and seq")
+  } else if answer.lookup is some(yes) {
+    add_shared_yes(edit given, positions, yes)
   }
+}
 
-  for position in positions { given.get_or_insert(position, Answer {}).add(answer) }
+fn add_shared_yes(edit given: Answers, positions: [Position], yes: Lookup) {
+  // A sheet may have a row for each of many such writes, and repeats add nothing.
+  if given.get(positions[0])?.shared_yes is not none { return }
+  for position in positions {
+    edit answer = given.get_or_insert(position, Answer {})
+    answer.shared_yes = yes
+  }
 }
 
 fn positions_by_sender(writes: Map<Position, Write>) -> Map<Sender, List<Position>> {
@@ -134,7 +136,6 @@ fn Answer.add(edit self, later: Answer) {
   }
 
   @lookup = @lookup else later.lookup
-  @shared_yes = @shared_yes else later.shared_yes
   @is_resent = @is_resent or later.is_resent
 }
 

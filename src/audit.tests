@@ -248,11 +248,12 @@ test "true replies about reused references make no fate wrong, and count as rows
     for reference, named in positions.group_by(it => logged.writes[it].sender.reference) {
       if rng.chance(0.5) { continue }
       is_there = named.any(it => kept.has(it))
-      cells = "{if is_there { "yes" } else { "no" }},{if rng.chance(0.3) { "yes" } else { "" }}\n"
+      is_resent = rng.chance(0.3)
+      cells = "{if is_there { "yes" } else { "no" }},{if is_resent { "yes" } else { "" }}\n"
       reply = ",,,Lab,{reference},{cells}"
       is_in_doubt = entries_after(logged, replies)
         .any(entry => named.has(entry.position) and entry.fate is not :surviving)
-      if is_there and named.size > 1 and is_in_doubt {
+      if named.size > 1 and (is_in_doubt or is_resent or not is_there) {
         expect entries_after(logged, replies + reply) fails BadRow { .. }
         continue
       }

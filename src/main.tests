@@ -1154,11 +1154,10 @@ fn night_of_shared_references() -> Text {
   replied_night.replace("Lab,L-2", "Pharmacy,RX-1").replace("RX-6", "RX-4")
 }
 
-test "a reply about a shared reference answers for each of its writes" with scenarios {
+test "an empty reply or a yes about a shared reference answers for each of its writes"
+    with scenarios {
   (replies, numbered) = each(
     ("Pharmacy,RX-1,,\n", ""),
-    ("Pharmacy,RX-4,,yes\n", "a,1,104,,yes\na,1,106,,yes\n"),
-    ("Pharmacy,RX-1,no,\nPharmacy,RX-1,no,yes\n", "a,1,101,no,yes\na,1,102,no,yes\n"),
     ("Pharmacy,RX-1,yes,\nRadiology,IMG-3,yes,\n", "a,1,101,yes,\na,1,102,yes,\na,1,103,yes,\n"),
   )
   (log, options) = (night_of_shared_references(), each("", "--csv"))
@@ -1176,14 +1175,14 @@ test "a yes for a shared reference is refused unless each of its writes survives
     (",,,Pharmacy,RX-1,yes,\n", "2: {several} could hide a lost one; {advice}"),
     (",,,Pharmacy,RX-1,,\n,,,Pharmacy,RX-1,yes,\n", "3: {several} could hide a lost one; {advice}"),
     (",,,Pharmacy,RX-1,yes,\na,1,101,,,yes,\n", "2: {several} could hide a lost one; {advice}"),
-    (",,,Pharmacy,RX-4,yes,yes\n", "2: {several} contradicts the logs; {advice}"),
+    (",,,Pharmacy,RX-4,yes,\n", "2: {several} contradicts the logs; {advice}"),
     (",,,Pharmacy,RX-1,yes,\na,1,102,,,no,\n", "2: {several} could hide a lost one; {advice}"),
     (
       ",,,Pharmacy,RX-1,yes,\na,1,101,,,yes,\na,1,102,,,no,\n",
       "2: {several} contradicts the answer on line 4; {advice}",
     ),
     (
-      ",,,Pharmacy,RX-1,no,\n,,,Pharmacy,RX-1,yes,\n",
+      "a,1,101,,,no,\n,,,Pharmacy,RX-1,yes,\n",
       "3: {several} contradicts the answer on line 2; {advice}",
     ),
   )
@@ -1252,5 +1251,20 @@ test "a no for a reference that its resent copy shares is refused" with scenario
   with_tool(() => {
     expect run_replied(rows, "{replies_header}Pharmacy,RX-9,,\nLab,L-1,no,\n")
       == refusal_as_shared(3)
+  })
+}
+
+test "a no or a resent for a shared reference is refused, whatever else is answered"
+    with scenarios {
+  (replies, line) = each(
+    ("Pharmacy,RX-4,,yes\n", 2),  // The other RX-4 has no ack.
+    ("Pharmacy,RX-4,yes,yes\n", 2),
+    ("Pharmacy,RX-1,,\nPharmacy,RX-1,No,YES\n", 3),
+    ("Pharmacy,RX-1,no,\nPharmacy,RX-1,yes,\n", 2),
+    ("Radiology,IMG-3,yes,\nPharmacy,RX-1,yes,\nPharmacy,RX-1,yes,yes\n", 4),
+  )
+  with_tool(() => {
+    expect run_replied(night_of_shared_references(), replies_header + replies, each("", "--csv"))
+      == refusal_as_shared(line)
   })
 }

@@ -52,10 +52,11 @@ awk 'BEGIN {
   print start ",promote,1,0,,,"
   for (seq = 1; seq <= 100000; seq++) {
     print start ",write,1," seq ",,Lab,R"
-    print "Lab,R,no,yes" > "replies.csv"
+    print "Lab,R,yes," > "replies.csv"
   }
   print start ",demote,1,,,,"
-  print "2027-01-06T02:00:00Z,b,promote,2,0,,,"
+  print "2027-01-06T01:00:00Z,b,replicated,1,100000,a,,"
+  print "2027-01-06T02:00:00Z,b,promote,2,100000,,,"
 }' > log.csv
 "$PROGRAM" --clock-uncertainty 2s --answers replies.csv log.csv > out
-test "$(grep -c 'stranded; already resent$' out)" -eq 100000
+test "$(grep -c ' R  surviving$' out)" -eq 100000
