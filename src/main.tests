@@ -1268,3 +1268,31 @@ test "a no or a resent for a shared reference is refused, whatever else is answe
       == refusal_as_shared(line)
   })
 }
+
+// No confirmation covers IMG-1, and RX-2 is stranded.
+const night_of_two_replies = """
+  2027-01-06T01:00:00Z,a,promote,1,100,,,
+  2027-01-06T01:01:00Z,a,write,1,101,,Radiology,IMG-1
+  2027-01-06T01:01:00Z,a,ack,1,101,,,
+  2027-01-06T01:01:10Z,a,write,1,102,,Pharmacy,RX-2
+  2027-01-06T01:01:10Z,a,ack,1,102,,,
+  2027-01-06T01:02:30Z,a,demote,1,,,,
+  2027-01-06T01:00:01Z,b,replicated,1,100,a,,
+  2027-01-06T01:03:00Z,b,promote,2,101,,,
+  2027-01-06T01:04:00Z,b,write,2,102,,Admissions,ADM-1
+  2027-01-06T01:04:00Z,b,ack,2,102,,,
+
+  """
+
+fn refusal_as_repeated(option: Str) -> CommandResult {
+  CommandResult { exit_code: 2, stderr: "failovers: {option} was given more than once\n" }
+}
+
+test "a second file of answers is refused" with scenarios {
+  with_tool(() => {
+    write_file("pharmacy.csv", "{replies_header}Pharmacy,RX-2,,yes\n")
+    write_file("radiology.csv", "{replies_header}Radiology,IMG-1,yes,\n")
+    expect run_on([night_of_two_replies], "--answers pharmacy.csv --answers radiology.csv")
+      == refusal_as_repeated("--answers")
+  })
+}
