@@ -1296,3 +1296,33 @@ test "a second file of answers is refused" with scenarios {
       == refusal_as_repeated("--answers")
   })
 }
+
+test "each option that takes a value is refused if it's repeated, however it's written"
+    with scenarios {
+  values: Map<Text, List<Text>> = Map.of_pairs([
+    ("--clock-uncertainty", ["2s", "3s"]),
+    ("--survivor", ["db-a/9", "db-b/8"]),
+    ("--answers", ["answers.csv", "missing.csv"]),
+  ])
+  option = values.keys()[each(0..values.size)]
+  repeat = "{option}{each(" ", "=")}{values[option][each(0, 1)]}"
+  once = values.map((name, given) => "{name} {given[0]}").join(" ") + " a.csv b.csv"
+  with_tool(() => {
+    // An option that's added later has to be listed above.
+    expect run_command("--help").stdout.lines().filter_map(line => {
+      [name, value, ..] = line.words().list() else return none
+      if name.starts_with("--") and value == value.upper_ascii() { "{name}" } else { none }
+    }) == values.keys()
+
+    write_file("answers.csv", answers_header)
+    expect run_command(once).exit_code == 1
+    expect run_command("{repeat} {once}") == refusal_as_repeated(option)
+    expect run_command("{once} --csv {repeat}") == refusal_as_repeated(option)
+  })
+}
+
+test "--csv may be repeated, since that drops nothing" with scenarios {
+  with_tool(() => {
+    expect run_on([night_of_two_replies], "--csv --csv") == run_on([night_of_two_replies], "--csv")
+  })
+}
