@@ -92,6 +92,13 @@ fn run(options: Options) -> u8 {
 }
 
 fn main() -> u8 {
-  options = cli.read<Options>("failovers") catch e { return cli.report(e) }
+  options = cli.read<Options>("failovers", reject_repeats: true) catch e {
+    if e.reason is :repeated {
+      return io.report(2, "failovers: {e.name} was given more than once")
+    }
+
+    return cli.report(e)
+  }
+
   run(options) catch e { io.report(2, "failovers: {system.unquoted_line(e.message)}") }
 }
