@@ -1326,3 +1326,123 @@ test "--csv may be repeated, since that drops nothing" with scenarios {
     expect run_on([night_of_two_replies], "--csv --csv") == run_on([night_of_two_replies], "--csv")
   })
 }
+
+const shared_with_no_ack = "check first: a write with no ack shares this reference"
+
+test "a retry is marked if its first try has no ack and was resent" with scenarios {
+  rows = """
+    2027-01-06T01:00:00Z,a,promote,1,100,,,
+    2027-01-06T01:01:00Z,a,write,1,101,,Pharmacy,RX-1
+    2027-01-06T01:01:10Z,a,write,1,102,,Pharmacy,RX-1
+    2027-01-06T01:01:10Z,a,ack,1,102,,,
+    2027-01-06T01:01:20Z,a,write,1,103,,Lab,RX-1
+    2027-01-06T01:01:20Z,a,ack,1,103,,,
+    2027-01-06T01:02:30Z,a,demote,1,,,,
+    2027-01-06T01:00:01Z,b,replicated,1,100,a,,
+    2027-01-06T01:03:00Z,b,promote,2,100,,,
+    2027-01-06T01:04:00Z,b,write,2,101,,Admissions,ADM-1
+    2027-01-06T01:04:00Z,b,ack,2,101,,,
+
+    """
+  with_tool(() => {
+    ran = run_answered([rows], "a,1,101,,yes\n")
+    expect (ran.exit_code, ran.stderr) == (1, "")
+    expect ran.stdout == """
+      Surviving branch: b/2
+      Acknowledged writes: 3 (2 stranded, 0 undetermined, 1 surviving)
+      Still to do: 2 to resend, 0 to look up, 0 to check for a duplicate
+      Periods with two leaders: 0 certain, 0 possible
+      Periods with no leader: 1 certain, 0 possible
+      Times are in UTC. Two servers' clocks may differ by up to 2s.
+
+      BRANCHES
+        branch  promoted                  led until                            starts after
+        a/1     2027-01-06T01:00:00.000Z  2027-01-06T01:02:30.000Z (demoted)   #100, from before its log begins
+        b/2     2027-01-06T01:03:00.000Z  2027-01-06T01:04:00.000Z (or later)  a/1 #100
+
+      PERIODS WITH TWO LEADERS OR NONE
+        2027-01-06T01:02:30.000Z to 2027-01-06T01:03:00.000Z (30s)  no leader  certain
+
+      STRANDED: these departments must resend these writes
+      Lab: 1 write
+        a/1 #103  2027-01-06T01:01:20.000Z  RX-1
+      Pharmacy: 1 write
+        a/1 #102  2027-01-06T01:01:10.000Z  RX-1  {shared_with_no_ack}
+
+      UNDETERMINED: look for these in the database, and resend any that are missing
+        none
+
+      RESENT: don't send these again
+        none
+
+      SURVIVING: nothing to do
+      Admissions: 1 write
+        b/2 #101  2027-01-06T01:04:00.000Z  ADM-1
+
+      NOT ACKNOWLEDGED: no log shows that the sender was told these were saved
+      Pharmacy: 1 write
+        a/1 #101  2027-01-06T01:01:00.000Z  RX-1  stranded; already resent
+
+      """
+  })
+}
+
+test "so is each retry of a write with no ack that may be in the database" with scenarios {
+  rows = """
+    2027-01-06T01:00:00Z,a,promote,1,100,,,
+    2027-01-06T01:01:00Z,a,write,1,101,,Pharmacy,RX-1
+    2027-01-06T01:01:10Z,a,write,1,102,,Pharmacy,RX-1
+    2027-01-06T01:01:10Z,a,ack,1,102,,,
+    2027-01-06T01:01:20Z,a,write,1,103,,Pharmacy,RX-1
+    2027-01-06T01:01:20Z,a,ack,1,103,,,
+    2027-01-06T01:01:30Z,a,write,1,104,,Lab,
+    2027-01-06T01:01:40Z,a,write,1,105,,Lab,
+    2027-01-06T01:01:40Z,a,ack,1,105,,,
+    2027-01-06T01:02:30Z,a,demote,1,,,,
+    2027-01-06T01:00:01Z,b,replicated,1,100,a,,
+    2027-01-06T01:03:00Z,b,promote,2,101,,,
+    2027-01-06T01:04:00Z,b,write,2,102,,Admissions,ADM-1
+    2027-01-06T01:04:00Z,b,ack,2,102,,,
+
+    """
+  with_tool(() => {
+    ran = run_on([rows])
+    expect (ran.exit_code, ran.stderr) == (1, "")
+    expect ran.stdout == """
+      Surviving branch: b/2
+      Acknowledged writes: 4 (3 stranded, 0 undetermined, 1 surviving)
+      Periods with two leaders: 0 certain, 0 possible
+      Periods with no leader: 1 certain, 0 possible
+      Times are in UTC. Two servers' clocks may differ by up to 2s.
+
+      BRANCHES
+        branch  promoted                  led until                            starts after
+        a/1     2027-01-06T01:00:00.000Z  2027-01-06T01:02:30.000Z (demoted)   #100, from before its log begins
+        b/2     2027-01-06T01:03:00.000Z  2027-01-06T01:04:00.000Z (or later)  #101, last known to hold a/1 #100
+
+      PERIODS WITH TWO LEADERS OR NONE
+        2027-01-06T01:02:30.000Z to 2027-01-06T01:03:00.000Z (30s)  no leader  certain
+
+      STRANDED: these departments must resend these writes
+      Lab: 1 write
+        a/1 #105  2027-01-06T01:01:40.000Z
+      Pharmacy: 2 writes
+        a/1 #102  2027-01-06T01:01:10.000Z  RX-1  {shared_by_two}; {shared_with_no_ack}
+        a/1 #103  2027-01-06T01:01:20.000Z  RX-1  {shared_by_two}; {shared_with_no_ack}
+
+      UNDETERMINED: look for these in the database, and resend any that are missing
+        none
+
+      SURVIVING: nothing to do
+      Admissions: 1 write
+        b/2 #102  2027-01-06T01:04:00.000Z  ADM-1
+
+      NOT ACKNOWLEDGED: no log shows that the sender was told these were saved
+      Lab: 1 write
+        a/1 #104  2027-01-06T01:01:30.000Z    stranded
+      Pharmacy: 1 write
+        a/1 #101  2027-01-06T01:01:00.000Z  RX-1  undetermined; {unconfirmed}
+
+      """
+  })
+}
