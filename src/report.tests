@@ -12,6 +12,10 @@ table Reference | text: Str {
 
 data Sent { status: Status, department: Department, reference: Reference, is_acknowledged: Bool }
 
+fn Sent.has_pair_of(self, other: Sent) -> Bool {
+  @reference is not :blank and (@department, @reference) == (other.department, other.reference)
+}
+
 // A night in which these writes are numbered from 1, and each ends with its status. The surviving
 // ones have to come first, and the stranded ones last.
 fn history_with(writes: [Sent]) -> History {
@@ -117,6 +121,28 @@ test "with answers, each write is listed once, and one that's resent is never to
   expect printed.lines()[2]
     == "Still to do: {to_resend} to resend, {to_look_up} to look up, {to_check} to check for a duplicate"
   expect found.needs_attention() == (to_resend + to_look_up + to_check > 0)
+}
+
+// Any other write with the reference may be in the database, or be sent again, whatever its fate.
+test "a write to resend says to check first just if another logged write has its reference" (
+  drawn: List<(Sent, Bool)>,
+) {
+  writes = drawn.sorted_by(((sent, _)) => -Int(sent.status))
+  logged = history_with(writes.map(((sent, _)) => sent))
+  var sheet = "server,term,seq,found,resent\n"
+  for at, (_, is_resent) in writes {
+    if is_resent { sheet += "a,1,{at + 1},,yes\n" }
+  }
+
+  found = audit.examine(logged, samples.uncertainty, answered: answers.parse(sheet, logged))
+  (printed, exported) = (text(found), csv.rows(spreadsheet(found), ','))
+  for at, (sent, _) in writes {
+    [(heading, notes)] = listings(printed, sent, at + 1) else panic("it's listed once")
+    if heading is not "STRANDED" | "UNDETERMINED" { continue }
+    count = writes.count(((other, _)) => other.has_pair_of(sent))
+    expect notes.contains("check first") == (count > 1)
+    expect exported.filter(cells => cells[5] == "{at + 1}").map(cells => cells[7]) == [notes]
+  }
 }
 
 // `width` is in columns of a terminal.
