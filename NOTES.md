@@ -68,12 +68,12 @@ None.
 - A write whose department and reference also appear on a surviving write keeps its fate, and is
   marked "check first".
 - So is each of several acknowledged writes that are stranded or undetermined, and share a department
-  and a nonempty reference. That note gives their count, and follows any others. It doesn't change
-  whether a row of the CSV is quoted.
+  and a nonempty reference. That note gives their count, and follows any others.
 - A reference of more than 64 characters (Unicode code points) doesn't count toward its column's
   width. It's printed whole, with two spaces before any note.
 - The CSV begins with a byte-order mark. A `'` goes before a cell that a spreadsheet would run as a
   formula or change as a number, such as `007`. A code such as `MAR12` may still be shown as a date.
+  A row whose note has a semicolon has every cell quoted.
 - Names are compared exactly, after trimming spaces. Each department's writes are listed by number.
 
 ## Rules for `--answers`

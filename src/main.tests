@@ -471,7 +471,8 @@ test "--csv marks a shared reference too, after any other note" with scenarios {
     ran = run_on([rows], "--csv")
     expect ran.exit_code == 1
     expect ran.stdout.lines()[1..] == [
-      "undetermined,Pharmacy,RX-1,a,1,101,2027-01-06T01:01:00.000Z,{unconfirmed}; {shared_by_two}",
+      `"undetermined","Pharmacy","RX-1","a","1","101","2027-01-06T01:01:00.000Z",`
+        + "\"{unconfirmed}; {shared_by_two}\"",
       "stranded,Pharmacy,RX-1,a,1,102,2027-01-06T01:01:10.000Z,{shared_by_two}",
       "stranded,Lab,RX-1,a,1,103,2027-01-06T01:01:20.000Z,",
       "stranded,Lab,,a,1,104,2027-01-06T01:01:30.000Z,",
@@ -899,7 +900,7 @@ test "a sheet can be fed back as it is, whatever marks its names and numbers nee
   })
 }
 
-test "a shared reference's note stays in its cell, even if only that cell is quoted"
+test "a shared reference's note stays in its cell, even if an earlier note has a comma"
     with scenarios {
   lines = [
     promote(0, "a", 1, 0)

@@ -49,10 +49,8 @@ pub fn spreadsheet(found: Audit) -> Text {
   var writer = csv.Writer.for_people(',', Column.all.map(column => column.format), line_ending: :lf)
   answer_columns: List<Text> = if found.has_answers { ["found", "resent"] } else { [] }
   writer.write_row(Column.all.map(column => "{column.name}") + answer_columns)
-  var out = "\u{feff}{writer.take_text()}"  // Excel needs this mark to read UTF-8.
   for entry in found.acknowledged {
     branch = found.history.branches[entry.position.branch].name
-    notes = remarks(found, entry).join("; ")
     var cells: List<Text> = [
       status_of(entry.fate).name,
       entry.write.sender.department,
@@ -61,25 +59,13 @@ pub fn spreadsheet(found: Audit) -> Text {
       "{branch.term}",
       "{entry.position.seq}",
       "{entry.write.time}",
-      notes,
+      remarks(found, entry).join("; "),
     ]
     if found.has_answers { cells += answer_cells(entry) }
     writer.write_row(cells)
-    out += writer.take_text()
-
-    // The writer would quote the whole row for this suffix's semicolon. It has no text from the
-    // logs and needs no escaping, so it goes straight into the note's cell.
-    out.insert(end_of_note(out, answer_columns.size), shared_reference_suffix(found, entry, notes))
   }
 
-  out
-}
-
-// Where the last row's note ends, inside any quotes. No cell after it has a comma.
-fn end_of_note(sheet: Str, later_cells: Int) -> Int {
-  var rest = sheet.trim_suffix("\n")
-  for _ in 0..later_cells { rest = rest.cut_last(',').0 }
-  rest.trim_suffix("\"").size
+  "\u{feff}{writer.take_text()}"  // Excel needs this mark to read UTF-8.
 }
 
 fn answer_cells(entry: Entry) -> List<Text> {
@@ -285,13 +271,7 @@ fn write_row(found: Audit, entry: Entry) -> List<Text> {
 
   // These writes are under a heading that doesn't give their verdict.
   if entry.is_resent or not write.is_acknowledged { parts.insert(0, status_of(entry.fate).name) }
-  notes = parts.join("; ")
-  [
-    found.history.label(entry.position),
-    "{write.time}",
-    write.sender.reference,
-    notes + shared_reference_suffix(found, entry, notes),
-  ]
+  [found.history.label(entry.position), "{write.time}", write.sender.reference, parts.join("; ")]
 }
 
 fn remarks(found: Audit, entry: Entry) -> List<Text> {
@@ -308,12 +288,9 @@ fn remarks(found: Audit, entry: Entry) -> List<Text> {
     parts.push("check first: the same reference survives as {found.history.label(position)}")
   }
 
-  parts
-}
+  if found.shared_reference_count(entry) is some(count) {
+    parts.push("check first: {count} stranded or undetermined writes share this reference")
+  }
 
-// What follows a write's other notes, if its reference is listed to resend more than once.
-fn shared_reference_suffix(found: Audit, entry: Entry, notes: Str) -> Text {
-  count = found.shared_reference_count(entry) else return ""
-  separator = if notes.is_empty() { "" } else { "; " }
-  "{separator}check first: {count} stranded or undetermined writes share this reference"
+  parts
 }

@@ -55,6 +55,12 @@ test "a write is marked just if its department may be told to resend its referen
       expect not notes.contains("share this reference")
     }
   }
+
+  for at, line in spreadsheet(found).lines() {
+    if line.contains(";") {
+      expect line == exported[at].map(cell => "\"{cell}\"").join(",")
+    }
+  }
 }
 
 // The heading of each section that lists this write, and its notes there.
