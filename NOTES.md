@@ -68,7 +68,9 @@ None.
 - A write whose department and reference also appear on a surviving write keeps its fate, and is
   marked "check first".
 - So is each of several acknowledged writes that are stranded or undetermined, and share a department
-  and a nonempty reference. That note gives their count, and follows any others.
+  and a nonempty reference. That note gives their count, and follows the one above.
+- So is an acknowledged write, even a resent one, that shares a department and a nonempty reference with
+  one that has no `ack`, if neither is surviving. That note comes once, and last.
 - A reference of more than 64 characters (Unicode code points) doesn't count toward its column's
   width. It's printed whole, with two spaces before any note.
 - The CSV begins with a byte-order mark. A `'` goes before a cell that a spreadsheet would run as a

@@ -37,6 +37,7 @@ pub data Audit {
   unacknowledged: List<Entry>,
   surviving_references: Map<Sender, Position>,
   resend_counts: Map<Sender, Int>,  // Counts the acknowledged writes that may have to be resent.
+  unacknowledged_counts: Map<Sender, Int>,  // Counts the others that aren't known to survive.
 }
 
 spec fn may_be_in_use(logged: History, uncertainty: Duration, stated: BranchId?, id: Int) -> Bool {
@@ -230,7 +231,8 @@ pub fn examine(
         .map(entry => Finding { position: entry.position, fate: entry.fate }),
     ),
     surviving_references,
-    resend_counts: count_resends(acknowledged),
+    resend_counts: count_possible_losses(acknowledged),
+    unacknowledged_counts: count_possible_losses(unacknowledged),
     acknowledged,
     unacknowledged,
     history: logged,
@@ -325,9 +327,18 @@ pub fn Audit.shared_reference_count(self, entry: Entry) -> Int? {
   if count > 1 { count } else { none }
 }
 
-fn count_resends(acknowledged: [Entry]) -> Map<Sender, Int> {
+// Whether this write may be the retry of one with no ack, or the other way round. That one may be
+// in the database, or have been sent again.
+pub fn Audit.has_unacknowledged_twin(self, entry: Entry) -> Bool {
+  entry.write.is_acknowledged
+    and entry.fate is not :surviving
+    and @unacknowledged_counts.has(entry.write.sender)
+}
+
+// For each nonempty reference, how many of these writes are stranded or undetermined.
+fn count_possible_losses(judged: [Entry]) -> Map<Sender, Int> {
   var counts = Map<Sender, Int>()
-  for entry in acknowledged {
+  for entry in judged {
     if entry.fate is not :surviving and not entry.write.sender.reference.is_empty() {
       counts.increment(entry.write.sender)
     }

@@ -421,6 +421,7 @@ test "a log in another encoding is refused for that, and not as truncated" with 
 
 const unconfirmed = "no confirmation shows whose write the survivor holds at this number"
 const shared_by_two = "check first: 2 stranded or undetermined writes share this reference"
+const shared_with_no_ack = "check first: a write with no ack shares this reference"
 
 test "a reference that's stranded twice is marked both times" with scenarios {
   rows = """
@@ -474,7 +475,7 @@ test "--csv marks a shared reference too, after any other note" with scenarios {
       `"undetermined","Pharmacy","RX-1","a","1","101","2027-01-06T01:01:00.000Z",`
         + "\"{unconfirmed}; {shared_by_two}\"",
       "stranded,Pharmacy,RX-1,a,1,102,2027-01-06T01:01:10.000Z,{shared_by_two}",
-      "stranded,Lab,RX-1,a,1,103,2027-01-06T01:01:20.000Z,",
+      "stranded,Lab,RX-1,a,1,103,2027-01-06T01:01:20.000Z,{shared_with_no_ack}",
       "stranded,Lab,,a,1,104,2027-01-06T01:01:30.000Z,",
       "stranded,Lab,,a,1,105,2027-01-06T01:01:40.000Z,",
     ]
@@ -1328,8 +1329,6 @@ test "--csv may be repeated, since that drops nothing" with scenarios {
   })
 }
 
-const shared_with_no_ack = "check first: a write with no ack shares this reference"
-
 test "a retry is marked if its first try has no ack and was resent" with scenarios {
   rows = """
     2027-01-06T01:00:00Z,a,promote,1,100,,,
@@ -1445,5 +1444,22 @@ test "so is each retry of a write with no ack that may be in the database" with 
         a/1 #101  2027-01-06T01:01:00.000Z  RX-1  undetermined; {unconfirmed}
 
       """
+  })
+}
+
+test "the note about a write with no ack goes by settled verdicts, and stays on a resent write"
+    with scenarios {
+  lines = [
+    promote(0, "a", 1, 0) + write(1, "a", 1, 1, "Lab,R1") + acked_write(1, "a", 1, 2, "Lab,R1"),
+    demote(2, "a", 1) + promote(9, "b", 2, 2),
+  ]
+  (answer_rows, note) = each<(Str, Text)>(
+    ("a,1,1,no,\n", "settled by lookup; {shared_with_no_ack}"),
+    ("a,1,2,no,yes\n", "settled by lookup; already resent; {shared_with_no_ack}"),
+    ("a,1,1,yes,\n", "{unconfirmed}; check first: the same reference survives as a/1 #1"),
+    ("a,1,2,yes,\n", "settled by lookup"),
+  )
+  with_tool(() => {
+    expect csv.rows(run_answered(lines, answer_rows, "--csv").stdout, ',')[1][7] == note
   })
 }

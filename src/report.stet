@@ -292,5 +292,9 @@ fn remarks(found: Audit, entry: Entry) -> List<Text> {
     parts.push("check first: {count} stranded or undetermined writes share this reference")
   }
 
+  if found.has_unacknowledged_twin(entry) {
+    parts.push("check first: a write with no ack shares this reference")
+  }
+
   parts
 }

@@ -36,6 +36,7 @@ test "a write is marked just if its department may be told to resend its referen
 ) {
   writes = drawn.sorted_by(sent => -Int(sent.status))
   to_resend = writes.filter(sent => sent.is_acknowledged and sent.status is not :surviving)
+  unacknowledged = writes.filter(sent => not sent.is_acknowledged and sent.status is not :surviving)
   found = audit.examine(history_with(writes), samples.uncertainty)
   (printed, exported) = (text(found), csv.rows(spreadsheet(found), ','))
   for at, sent in writes {
@@ -45,15 +46,21 @@ test "a write is marked just if its department may be told to resend its referen
     expect exported.filter(cells => cells[5] == "{at + 1}").map(cells => cells[7])
       == if sent.is_acknowledged { [notes] } else { [] }
 
-    count = to_resend.count(
-      other => (other.department, other.reference) == (sent.department, sent.reference)
-    )
-    note = "check first: {count} stranded or undetermined writes share this reference"
-    if to_resend.has(sent) and sent.reference is not :blank and count >= 2 {
-      expect notes == note or notes.ends_with("; {note}")
-    } else {
-      expect not notes.contains("share this reference")
+    var last_notes = List<Text>()
+    if to_resend.has(sent) {
+      count = to_resend.count(other => other.has_pair_of(sent))
+      if count >= 2 {
+        last_notes.push("check first: {count} stranded or undetermined writes share this reference")
+      }
+
+      if unacknowledged.any(other => other.has_pair_of(sent)) {
+        last_notes.push("check first: a write with no ack shares this reference")
+      }
     }
+
+    parts = notes.split_text("; ").map(part => "{part}")
+    expect parts.last_items(last_notes.size) == last_notes
+    expect parts.count(part => part.ends_with("this reference")) == last_notes.size
   }
 
   for at, line in spreadsheet(found).lines() {
