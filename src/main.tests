@@ -1463,3 +1463,24 @@ test "the note about a write with no ack goes by settled verdicts, and stays on 
     expect csv.rows(run_answered(lines, answer_rows, "--csv").stdout, ',')[1][7] == note
   })
 }
+
+const broken_cell = "a cell has a line break, so a stray quote or a ditto mark may be hiding rows"
+
+test "ditto marks in a column that's ignored can't hide an answer" with scenarios {
+  replies = each(
+    "department,reference,found,resent,note\nRadiology,IMG-1,yes,,\"\nPharmacy,RX-2,,yes,\"\n",
+    "{mixed_header}a,1,101,\",,yes,\na,1,102,\",,,yes\n",
+  )
+  with_tool(() => {
+    expect run_replied(night_of_two_replies, replies)
+      == CommandResult { exit_code: 2, stderr: "failovers: answers.csv:2: {broken_cell}\n" }
+  })
+}
+
+test "nor can they hide a row of a log" with scenarios {
+  lines = [promote(0, "a", 1, 0), write(1, "a", 1, 1, `Lab,"`), write(2, "a", 1, 2, `Lab,"`)]
+  with_tool(() => {
+    expect run_on(lines)
+      == CommandResult { exit_code: 2, stderr: "failovers: log.csv:3: {broken_cell}\n" }
+  })
+}
