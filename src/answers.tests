@@ -208,3 +208,33 @@ test "a reply is refused, or reaches the write that it's about and settles no ot
     expect (given.get(position) else Answer {}) == (meant.get(position.seq) else Answer {})
   }
 }
+
+test "wherever two stray quotes fall, the file is refused by the line of the first" {
+  names = ["status", "server", "term", "seq", "department", "reference", "found", "resent", "note"]
+  first_column = each(0..names.size)  // Each column gets a turn at being the first and the last.
+  (opened, closed) = each((1, 2), (1, 3), (2, 3))
+  line_end = each("\n", "\r\n")
+  logged = history_with([Made { pair: :first, is_on_a: true, is_acknowledged: true }; 3])
+  for opening in 0..names.size {
+    for closing in 0..names.size {
+      var sheet = (names[first_column..] + names[..first_column]).join(",") + line_end
+      for seq in 1..=3 {
+        var cells: List<Text> = ["", "a", "1", "{seq}", "", "", "", "yes", ""]
+        if seq == opened { cells[opening] = `"` }
+        if seq == closed { cells[closing] = `"` }
+        sheet += (cells[first_column..] + cells[..first_column]).join(",") + line_end
+      }
+
+      expect parse(sheet, logged) fails BadRow { line, .. } and line == opened + 1
+    }
+  }
+}
+
+test "a line break is refused in any cell, by the line on which its row begins" {
+  var cells: List<Text> = ["a", "1", "1", "Lab", "R2", "yes", "yes", "stranded", "02:00", "phoned"]
+  edit broken = cells[each(0..cells.size)]
+  line_break = each("\n", "\r\n", "\r")
+  broken = `"` + each(line_break + broken, broken + line_break, broken + line_break + broken) + `"`
+  sheet = "{full_header.trim()},status,time,note\n\na,1,2,,,,,,,\n{cells.join(",")}\n"
+  expect refusal(sheet) is some(row) and row.line == 4 and row.problem.contains("line break")
+}

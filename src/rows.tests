@@ -75,3 +75,23 @@ test "an empty file lacks a header, and isn't called truncated" {
 
   expect false
 }
+
+test "ditto marks are refused in any column, wherever that column is" {
+  first_column = each(0..8)
+  marked = each(0..8)
+  line_end = each("\n", "\r\n")
+  var text = (columns[first_column..] + columns[..first_column]).join(",") + line_end
+  for seq in 1..=2 {
+    var cells: List<Text> = ["2027-01-06T02:10:00Z", "a", "write", "1", "{seq}", "", "Lab", "R1"]
+    cells[marked] = `"`
+    text += (cells[first_column..] + cells[..first_column]).join(",") + line_end
+  }
+
+  expect read_all(text) fails BadRow { line: 2, .. }
+}
+
+test "a line break that hides no row is trimmed from the end of a cell, like a space" {
+  found = read_all("{header}2027-01-06T02:10:00Z,a,write,1,1,,\"Lab, north\n\",\"\r\nR1\"\n")
+  expect found.map(row => row.event)
+    == [:write(1, Sender { department: "Lab, north", reference: "R1" })]
+}
