@@ -24,8 +24,9 @@ None.
 12. Without `--answers`, nothing about answers shows in any output or exit code.
 13. An answer has the same effect whichever way its write is named.
 14. A row that fills in `server`, `term` and `seq` names its write by those alone, so no file of such
-    rows is affected by what its `department` and `reference` cells hold.
+    rows is affected by what its `department` and `reference` cells hold, unless that's a line break.
 15. A `no` or a `resent` is taken only if it names exactly one write.
+16. Every answer that's given is used or refused.
 
 ## Other rules
 - The clock uncertainty is between any two clocks, so if each is within 1s of true time, it's 2s.
@@ -61,6 +62,8 @@ None.
 - Sequence numbers rise by one. A skipped number gets a warning, and one that doesn't rise is refused.
 - A log whose last line has no line end is refused for that before any row is read, even if it stops
   inside a character. One that's empty, or has just a byte-order mark, is refused for its header.
+- A line break at either end of a log's cell is trimmed like a space, unless the cell has a whole row's
+  commas, as it does between two ditto marks. That's refused, as is a line break inside the text.
 - A server's clock may step back by up to the uncertainty. A larger step is refused.
 - An `ack` may be repeated, or follow a demotion. A `write` outside its server's term is refused.
 - Writes with no `ack` are listed apart with their fates. They aren't in the totals or the CSV, and
@@ -90,6 +93,8 @@ None.
 - The file is read as a log is, so a row of empty cells is refused. Any of the other columns of `--csv`
   may be there. A `'` is dropped only where `--csv` would add one, or from the start of a server, term
   or seq such as `'db-1`.
+- A line break (LF or CR) in any cell is refused, even in a column that's ignored, by the line on which
+  its row begins. A row that isn't valid CSV is refused for that instead, by the line of the fault.
 - The header has all of `server`, `term` and `seq`, or none of them and both `department` and `reference`.
 - A row that fills in only some of those three is refused. One with none of them names the logged write
   with its department and reference, acknowledged or not. It's refused if either is empty or missing, or

@@ -34,6 +34,7 @@ pub fn parse(text: Str, logged: History) -> Answers {
   for id, branch in logged.branches { ids[branch.name] = id }
   var by_sender = Map<Sender, List<Position>>()  // This is only filled in if a row needs it.
   while rows.next_row(edit reader) {
+    for content in reader.row { rows.refuse_line_break(reader, content) }
     if number_columns.any(column => is_filled(reader, column)) {
       add_by_number(edit given, reader, ids, logged.writes)
     } else {

@@ -31,13 +31,13 @@ test "rows add up in any order and any letter case, and may name a write with no
 test "a saved sheet is read, without its other columns and the marks that --csv added" {
   given = parse(
     "\u{feff}resent,status,department,reference,server,term,seq,time,note,found\r\n"
-      + "yes,stranded,Lab,'007,'01,1,'400638133393,06/01/2027,\"two\nlines\",\r\n"
+      + "yes,stranded,Lab,'007,'01,1,'400638133393,06/01/2027,\"by phone, twice\",\r\n"
       + ",,,,'a,1,1,,,Yes\r\n",
     night(),
   )
   expect given.into_list() == [
     (Position { branch: 1, seq: 400_638_133_393 }, Answer { is_resent: true }),
-    (Position { branch: 2, seq: 1 }, Answer { lookup: Lookup { is_found: true, line: 4 } }),
+    (Position { branch: 2, seq: 1 }, Answer { lookup: Lookup { is_found: true, line: 3 } }),
   ]
 }
 

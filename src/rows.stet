@@ -42,10 +42,24 @@ fn bad_csv(error: csv.ParseError) -> BadRow {
   BadRow { line: error.line, problem: "{error.kind.message()}" }
 }
 
+// Two stray quotes make one cell of all that's between them, even if that takes in other rows.
+pub fn refuse_line_break(reader: csv.Reader, text: Str) {
+  if text.has('\n') or text.has('\r') {
+    problem = "a cell has a line break, so a stray quote or a ditto mark may be hiding rows"
+    fail bad_row(reader, problem)
+  }
+}
+
 pub fn optional_cell(reader: csv.Reader, column: Str) -> Text {
-  text = (reader.get(column) else panic("the header has every column")).trim()
+  untrimmed = reader.get(column) else panic("the header has every column")
+  text = untrimmed.trim()
   for char in text.chars {
     if char.is_unsafe_to_print() { fail bad_row(reader, "{column} has a control character") }
+  }
+
+  // Ditto marks in the first or last column hide a row behind a line break that's trimmed off.
+  if text.size < untrimmed.size and text.count(",") >= reader.row.size - 1 {
+    refuse_line_break(reader, untrimmed)
   }
 
   text
