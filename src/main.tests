@@ -1484,3 +1484,125 @@ test "nor can they hide a row of a log" with scenarios {
       == CommandResult { exit_code: 2, stderr: "failovers: log.csv:3: {broken_cell}\n" }
   })
 }
+
+fn run_within(uncertainty: Str, rows: Str) -> CommandResult {
+  write_file("log.csv", log_of([rows]))
+  run_command("--clock-uncertainty {uncertainty} log.csv")
+}
+
+test "clocks that step back together make no gap certain" with scenarios {
+  rows = """
+    2027-01-06T01:00:00Z,a,promote,1,100,,,
+    2027-01-06T01:00:14Z,a,demote,1,,,,
+    2027-01-06T01:00:20Z,b,replicated,1,100,a,,
+    2027-01-06T01:00:16Z,b,promote,2,100,,,
+    2027-01-06T01:00:40Z,b,write,2,101,,Lab,L-1
+    2027-01-06T01:00:40Z,b,ack,2,101,,,
+
+    """
+  with_tool(() => {
+    ran = run_within("5s", rows)
+    expect (ran.exit_code, ran.stderr) == (0, "")
+    expect ran.stdout == """
+      Surviving branch: b/2
+      Acknowledged writes: 1 (0 stranded, 0 undetermined, 1 surviving)
+      Periods with two leaders: 0 certain, 1 possible
+      Periods with no leader: 0 certain, 1 possible
+      Times are in UTC. Two servers' clocks may differ by up to 9s (5s stated, plus a step back of 4s).
+
+      BRANCHES
+        branch  promoted                  led until                            starts after
+        a/1     2027-01-06T01:00:00.000Z  2027-01-06T01:00:14.000Z (demoted)   #100, from before its log begins
+        b/2     2027-01-06T01:00:20.000Z  2027-01-06T01:00:40.000Z (or later)  a/1 #100
+
+      PERIODS WITH TWO LEADERS OR NONE
+        2027-01-06T01:00:14.000Z to 2027-01-06T01:00:20.000Z (6s)  two leaders, a/1 and b/2  possible: within the clock uncertainty
+        2027-01-06T01:00:14.000Z to 2027-01-06T01:00:20.000Z (6s)  no leader                 possible: within the clock uncertainty
+
+      STRANDED: these departments must resend these writes
+        none
+
+      UNDETERMINED: look for these in the database, and resend any that are missing
+        none
+
+      SURVIVING: nothing to do
+      Lab: 1 write
+        b/2 #101  2027-01-06T01:00:40.000Z  L-1
+
+      """
+  })
+}
+
+test "clocks that step back together make no lost write surviving" with scenarios {
+  rows = """
+    2027-01-06T01:00:00Z,a,promote,1,100,,,
+    2027-01-06T01:00:01Z,a,write,1,101,,Lab,A-1
+    2027-01-06T01:00:01Z,a,ack,1,101,,,
+    2027-01-06T01:00:02Z,a,write,1,102,,Lab,A-2
+    2027-01-06T01:00:02Z,a,ack,1,102,,,
+    2027-01-06T01:00:03Z,a,demote,1,,,,
+    2027-01-06T01:00:02Z,b,replicated,1,101,a,,
+    2027-01-06T01:00:14Z,b,promote,3,102,,,
+    2027-01-06T01:00:40Z,b,write,3,103,,Lab,B-3
+    2027-01-06T01:00:40Z,b,ack,3,103,,,
+    2027-01-06T01:00:08Z,c,promote,2,100,,,
+    2027-01-06T01:00:09Z,c,write,2,101,,Lab,C-1
+    2027-01-06T01:00:09Z,c,ack,2,101,,,
+    2027-01-06T01:00:20Z,c,write,2,102,,Lab,C-2
+    2027-01-06T01:00:20Z,c,ack,2,102,,,
+    2027-01-06T01:00:16Z,c,demote,2,,,,
+
+    """
+  with_tool(() => {
+    ran = run_within("5s", rows)
+    expect (ran.exit_code, ran.stderr) == (1, "")
+    expect ran.stdout == """
+      Surviving branch: b/3
+      Acknowledged writes: 5 (0 stranded, 4 undetermined, 1 surviving)
+      Periods with two leaders: 0 certain, 2 possible
+      Periods with no leader: 0 certain, 2 possible
+      Times are in UTC. Two servers' clocks may differ by up to 9s (5s stated, plus a step back of 4s).
+
+      BRANCHES
+        branch  promoted                  led until                            starts after
+        a/1     2027-01-06T01:00:00.000Z  2027-01-06T01:00:03.000Z (demoted)   #100, from before its log begins
+        c/2     2027-01-06T01:00:08.000Z  2027-01-06T01:00:20.000Z (demoted)   #100, from before its log begins
+        b/3     2027-01-06T01:00:14.000Z  2027-01-06T01:00:40.000Z (or later)  #102, last known to hold a/1 #101
+
+      PERIODS WITH TWO LEADERS OR NONE
+        2027-01-06T01:00:03.000Z to 2027-01-06T01:00:08.000Z (5s)  two leaders, a/1 and c/2  possible: within the clock uncertainty
+        2027-01-06T01:00:03.000Z to 2027-01-06T01:00:08.000Z (5s)  no leader                 possible: within the clock uncertainty
+        2027-01-06T01:00:14.000Z to 2027-01-06T01:00:20.000Z (6s)  two leaders, c/2 and b/3  possible: within the clock uncertainty
+        2027-01-06T01:00:14.000Z to 2027-01-06T01:00:20.000Z (6s)  no leader                 possible: within the clock uncertainty
+
+      STRANDED: these departments must resend these writes
+        none
+
+      UNDETERMINED: look for these in the database, and resend any that are missing
+      Lab: 4 writes
+        a/1 #101  2027-01-06T01:00:01.000Z  A-1  the survivor may hold this branch or another at this number
+        c/2 #101  2027-01-06T01:00:09.000Z  C-1  the survivor may hold this branch or another at this number
+        a/1 #102  2027-01-06T01:00:02.000Z  A-2  {unconfirmed}
+        c/2 #102  2027-01-06T01:00:20.000Z  C-2  {unconfirmed}
+
+      SURVIVING: nothing to do
+      Lab: 1 write
+        b/3 #103  2027-01-06T01:00:40.000Z  B-3
+
+      """
+  })
+}
+
+test "clocks that step back together make no overlap certain" with scenarios {
+  rows = promote(0, "a", 1, 0)
+    + write(20, "a", 1, 1)
+    + demote(16, "a", 1)
+    + promote(14, "b", 2, 0)
+    + write(40, "b", 2, 1)
+  with_tool(() => {
+    expect run_within("5s", rows).stdout.lines()[2..4] == [
+      "Periods with two leaders: 0 certain, 1 possible",
+      "Periods with no leader: 0 certain, 1 possible",
+    ]
+  })
+}
