@@ -69,6 +69,22 @@ test "each write has one fate, which is never wrong, and is known if the logs ar
   }
 }
 
+test "no fate is wrong if every clock steps back just before a promotion" {
+  faults = Faults {
+    late_confirmations: true,
+    unlogged_rewinds: true,
+    unsettled: each(false, true),
+    joint_step: true,
+  }
+
+  first_seed = each(0..5) * 2000
+  for seed in first_seed..first_seed + 2000 {
+    night = cluster.run_night(seed, faults)
+    found = examine(history_of(night.logs), samples.uncertainty)
+    expect_no_wrong_fate(found, night, seed, must_know: false)
+  }
+}
+
 test "a possible resend has the same department and reference, and the first stays stranded" {
   (first, second, resend) = each<(Str, Str, Position?)>(
     ("Lab,R1", "Lab,R1", Position { branch: 1, seq: 1 }),

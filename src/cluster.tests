@@ -11,8 +11,9 @@ pub data Faults {
   late_confirmations: Bool = false,  // A standby gets ahead of its log.
   unlogged_rewinds: Bool = false,    // A standby drops data, or changes leader, and doesn't log it.
   loss: Loss = :nothing,
-  unsettled: Bool = false,  // Servers die for good, and nobody tidies up in the morning.
-  old_writes: Size = 0,     // The first leader starts with this many, and a standby with any part.
+  unsettled: Bool = false,   // Servers die for good, and nobody tidies up in the morning.
+  old_writes: Size = 0,      // The first leader starts with this many, and a standby with any part.
+  joint_step: Bool = false,  // Clocks keep their skews, but may all step back before one promotion.
 }
 
 // No two writes have the same reference. `branch` is written as in "s0/1".
@@ -136,7 +137,9 @@ pub fn run_night(seed: Int, faults: Faults) -> Night {
     is_last_alive = nodes.count(node => not node.is_dead) == 1
     edit node = nodes[rng.below(nodes.size)]
     if node.is_dead { continue }
-    if rng.chance(0.1) { node.skew = rng.between(-1, 1) }  // Its clock is corrected, or drifts.
+
+    // Its clock is corrected, or drifts.
+    if not faults.joint_step and rng.chance(0.1) { node.skew = rng.between(-1, 1) }
     match rng.below(21) {
       0 => {
         // A leader that restarts may have lost its last write.
@@ -158,6 +161,7 @@ pub fn run_night(seed: Int, faults: Faults) -> Night {
   }
 
   rng.shuffle(edit nodes)
+  witness_log = if faults.joint_step { hand_over_in_a_step(edit nodes, now, faults) } else { [] }
   if faults.unsettled {
     leave_unsettled(edit nodes, edit rng, now)
   } else {
@@ -172,7 +176,7 @@ pub fn run_night(seed: Int, faults: Faults) -> Night {
   if is_misleading(given, survivor) { given = nodes }
   rows = subjects(given)
   Night {
-    logs: given.map(node => node.log.map(line => line.text).join("")),
+    logs: given.map(node => node.log.map(line => line.text).join("")) + witness_log,
     acknowledged: acknowledgements(rows),
     on_named_branches: acknowledgements(subjects(nodes))
       .filter(sent => is_named(sent.branch, rows)),
@@ -182,6 +186,19 @@ pub fn run_night(seed: Int, faults: Faults) -> Night {
     kept,
     old_writes: faults.old_writes,
   }
+}
+
+// A leader writes, and the first server copies that and is promoted, just as every clock steps back
+// by 2s. Returns the log of one more server, which has a row on each side of the step.
+fn hand_over_in_a_step(edit nodes: [Node], now: Int, faults: Faults) -> List<Text> {
+  leader = nodes.find_last_where(node => node.is_leader) else return []
+  if leader == 0 or nodes[0].is_dead { return [] }
+  nodes[leader].write(now, "Lab", "handed-over", true)
+  source = copy nodes[leader]
+  nodes[0].copy_from(now, source, source.stored.size, faults)
+  for edit node in nodes { node.skew -= 2 }
+  nodes[0].promote(now)
+  [now, now - 2].map(time => samples.replicated(time, "witness", "s0", 1, 0))
 }
 
 fn subjects(nodes: [Node]) -> List<Subject> {

@@ -1,3 +1,4 @@
+import ./audit
 import ./samples { at, demote, history_of, promote, replicated, write }
 import ./timeline { Seconds, Step, Term, Timeline }
 
@@ -151,10 +152,24 @@ test "they're right on many short nights too" {
   for seed in 0..1000 { expect_true_periods(timeline.draw(seed, doubt), doubt) }
 }
 
+test "an audit's periods are right even if every clock steps back at once" {
+  stated = each(0..=5)
+  uncertainty = Duration.from_seconds(stated)
+  for seed in 0..1000 {
+    played = timeline.draw_corrected(seed, stated)
+    found = audit.examine(history_of(played.lines, uncertainty), uncertainty).incidents
+    expect_true_of(played, found, stated + played.largest_step)
+  }
+}
+
 fn expect_true_periods(played: Timeline, doubt: Seconds) {
   if played.terms.is_empty() { return }
   uncertainty = Duration.from_seconds(doubt)
-  found = incidents(history_of(played.lines, uncertainty), uncertainty)
+  expect_true_of(played, incidents(history_of(played.lines, uncertainty), uncertainty), doubt)
+}
+
+// No clock was ever more than `doubt` seconds ahead.
+fn expect_true_of(played: Timeline, found: [Incident], doubt: Int) {
   for at, first in played.terms {
     for second in played.terms[at + 1..] {
       pair: [Leaders; 2] = [:two(first.name, second.name), :two(second.name, first.name)]
@@ -166,7 +181,7 @@ fn expect_true_periods(played: Timeline, doubt: Seconds) {
   expect_gaps(found.filter(it => it.leaders is :nobody).map(it => it.period), played, doubt)
   for incident in found {
     if incident.period.certainty is :certain and incident.period.end is some(end) {
-      expect end - incident.period.start > uncertainty
+      expect end - incident.period.start > Duration.from_seconds(doubt)
     }
   }
 }

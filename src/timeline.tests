@@ -34,6 +34,7 @@ pub data Timeline {
   lines: List<Text> = [],
   // The seconds between two terms of one server, if its clock stepped back and hid them all.
   hidden: List<Int> = [],
+  largest_step: Int = 0,  // The most by which a row's time is before an earlier one of its server.
 }
 
 data ServerClock { ahead: Int, highest: Int = 0, at_last_leading_row: Int = 0 }
@@ -41,19 +42,47 @@ data ServerClock { ahead: Int, highest: Int = 0, at_last_leading_row: Int = 0 }
 pub fn play(steps: [Step], skews: [Seconds; 3], uncertainty: Seconds) -> Timeline {
   var played = Timeline {}
   var clocks = skews.map(skew => ServerClock { ahead: skew % (uncertainty + 1) })
+  played.take_steps(steps, edit clocks, uncertainty)
+  played
+}
+
+fn Timeline.take_steps(edit self, steps: [Step], edit clocks: [ServerClock], uncertainty: Seconds) {
   for step in steps {
     edit clock = clocks[Int(step.node)]
     if step.action is :set_clock(skew) { clock.ahead = skew % (uncertainty + 1) }
-    played.act(step.node.name, step.action, edit clock)
-    played.now += step.pause
+    @act(step.node.name, step.action, edit clock)
+    @now += step.pause
   }
-
-  played
 }
 
 // A short night, in which one slip isn't covered up by all that follows it.
 pub fn draw(seed: Int, uncertainty: Seconds) -> Timeline {
-  var rng = random.new(seed), steps = List<Step>()
+  var rng = random.new(seed)
+  steps = draw_steps(edit rng)
+  play(steps, [rng.below(6), rng.below(6), rng.below(6)], uncertainty)
+}
+
+// A short night in which every clock is further ahead by `largest_step`, until they all step back
+// at once. A fourth server logs a row on each side of that.
+pub fn draw_corrected(seed: Int, uncertainty: Seconds) -> Timeline {
+  var rng = random.new(seed)
+  steps = draw_steps(edit rng).filter(step => step.action is not :set_clock(_))
+  (corrected_at, size) = (rng.between(1, steps.size), rng.between(0, uncertainty))
+  var played = Timeline { largest_step: size }, clocks = [ServerClock { ahead: size }; 3]
+  for edit clock in clocks { clock.ahead += rng.between(0, uncertainty) }
+  played.take_steps(steps[..corrected_at], edit clocks, uncertainty)
+  first = played.terms[0].name
+  for shown in [played.now + size, played.now] {
+    played.lines.push(samples.replicated(shown, "witness", first.server, first.term, 0))
+  }
+
+  for edit clock in clocks { clock.ahead -= size }
+  played.take_steps(steps[corrected_at..], edit clocks, uncertainty)
+  played
+}
+
+fn draw_steps(edit rng: random.Rng) -> List<Step> {
+  var steps = List<Step>()
   for count in 0..rng.between(1, 20) {
     actions: [Action; 7] = [
       :promote,
@@ -68,7 +97,7 @@ pub fn draw(seed: Int, uncertainty: Seconds) -> Timeline {
     steps.push(Step { node: Node.all[rng.below(3)], action, pause: rng.below(6) })
   }
 
-  play(steps, [rng.below(6), rng.below(6), rng.below(6)], uncertainty)
+  steps
 }
 
 fn Timeline.act(edit self, server: Str, action: Action, edit clock: ServerClock) {
@@ -112,6 +141,7 @@ fn Timeline.act(edit self, server: Str, action: Action, edit clock: ServerClock)
     :demote | :set_clock(_) => return
   }
 
+  @largest_step = max(@largest_step, clock.highest - shown)
   clock.highest = max(clock.highest, shown)
 }
 
