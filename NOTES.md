@@ -30,7 +30,10 @@ None.
 
 ## Other rules
 - The clock uncertainty is between any two clocks, so if each is within 1s of true time, it's 2s.
-  Clocks may step, but aren't expected to drift together by more than that during the night.
+  It also has to cover any correction, or drift of the clocks together, that the logs don't show.
+- A *step* is how far a row's time is before the latest earlier row of its server. One above the stated
+  uncertainty is refused. The largest in any log is added to what's stated, and "the uncertainty" below
+  is that sum, for every period, verdict and warning. The line about clocks then gives both parts.
 - A leader whose log stops or is missing isn't assumed dead. Its branch may be the survivor until a
   `demote` row or `--survivor` says otherwise.
 - Standbys are assumed to log each switch of branch, so one that's promoted at the very number that it
@@ -64,7 +67,6 @@ None.
   inside a character. One that's empty, or has just a byte-order mark, is refused for its header.
 - A line break at either end of a log's cell is trimmed like a space, unless the cell has a whole row's
   commas, as it does between two ditto marks. That's refused, as is a line break inside the text.
-- A server's clock may step back by up to the uncertainty. A larger step is refused.
 - An `ack` may be repeated, or follow a demotion. A `write` outside its server's term is refused.
 - Writes with no `ack` are listed apart with their fates. They aren't in the totals or the CSV, and
   only change the exit code by rule 8, or if one is resent and isn't stranded.

@@ -27,7 +27,8 @@ pub type Duty = resend | look_up | check_for_duplicate
 
 pub data Audit {
   history: History,
-  uncertainty: Uncertainty,
+  stated_uncertainty: Uncertainty,
+  uncertainty: Uncertainty,   // That, plus the largest step back in any log.
   survivors: List<BranchId>,  // There are several if the logs can't decide.
   is_survivor_stated: Bool,
   has_answers: Bool,  // There's a file of answers, even if it has no rows.
@@ -109,7 +110,7 @@ spec fn follows_answers(writes: Map<Position, Write>, given: Answers, entry: Ent
 
 pub fn examine(
   take logged: History,
-  uncertainty: Uncertainty,
+  stated_uncertainty: Uncertainty,
   stated: BranchId? = none,
   answered: Answers? = none,
 ) -> Audit {
@@ -133,12 +134,18 @@ pub fn examine(
   }
 
   claim if succeeds {
-    identical(result.history, old logged) and result.uncertainty == uncertainty
+    identical(result.history, old logged) and result.stated_uncertainty == stated_uncertainty
+  }
+
+  // Each claim below allows for the largest step back, on top of all that was stated.
+  claim if succeeds {
+    result.uncertainty == stated_uncertainty + (old logged).largest_step
+      and result.uncertainty >= stated_uncertainty
   }
 
   claim if succeeds {
     every id: BranchId {
-      result.survivors.has(id) == may_be_in_use(old logged, uncertainty, stated, id)
+      result.survivors.has(id) == may_be_in_use(old logged, result.uncertainty, stated, id)
     }
   }
 
@@ -175,7 +182,7 @@ pub fn examine(
   // that all is well.
   claim if succeeds and is_all_clear(result) and stated is none {
     any branch in result.history.branches {
-      survivor.may_be_in_charge(result.history, uncertainty, branch)
+      survivor.may_be_in_charge(result.history, result.uncertainty, branch)
     }
   }
 
@@ -188,15 +195,17 @@ pub fn examine(
   }
 
   claim if succeeds {
-    periods.misses_no_overlap(result.incidents, (old logged).branches, uncertainty)
+    periods.misses_no_overlap(result.incidents, (old logged).branches, result.uncertainty)
   }
 
   claim if succeeds {
     every incident in result.incidents {
-      periods.is_founded(incident, (old logged).branches, uncertainty)
+      periods.is_founded(incident, (old logged).branches, result.uncertainty)
     }
   }
 
+  // If clocks step back together, one's row from before the step may meet another's from after it.
+  uncertainty = stated_uncertainty + logged.largest_step
   candidates = survivor.candidates(logged, uncertainty)
   survivors: List<BranchId> = if stated is some(id) { [id] } else { candidates }
 
@@ -215,6 +224,7 @@ pub fn examine(
   add_surviving_references(edit surviving_references, acknowledged)
   is_survivor_stated = stated is not none
   found = Audit {
+    stated_uncertainty,
     uncertainty,
     survivors,
     is_survivor_stated,

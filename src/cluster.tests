@@ -260,11 +260,11 @@ fn is_misleading(given: [Node], survivor: Str) -> Bool {
 }
 
 // Leaves the first server in charge. It writes once more, late enough for any clock to show that it
-// outlived the others.
+// outlived the others: by more than their skew, the uncertainty and a step back, of 2s each.
 fn settle(edit nodes: [Node], now: Int) {
   for at in 1..nodes.size { nodes[at].demote(now) }
   if not nodes[0].is_leader { nodes[0].promote(now) }
-  nodes[0].write(now + 5, "Lab", "last", true)
+  nodes[0].write(now + 7, "Lab", "last", true)
 }
 
 // Each leader carries on, is demoted or dies. The server that's in use afterward is put first: any

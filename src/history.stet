@@ -30,11 +30,15 @@ pub data Confirmation { position: Position, time: Moment }
 
 pub data Server { last_time: Moment, holds: Position? = none }
 
+// How far a row's time is before the latest earlier row of its server.
+pub type StepBack = Duration where it >= 0s
+
 pub data History {
   branches: List<Branch> = [],
   writes: Map<Position, Write> = Map(),
   confirmations: List<Confirmation> = [],
   servers: Map<Text, Server> = Map(),
+  largest_step: StepBack = 0s,
 }
 
 // Whether only confirmations name this branch, and its server's log isn't given or may stop before

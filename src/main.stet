@@ -12,10 +12,11 @@ import ./rows { BadRow }
 // Rebuilds database failovers from the servers' logs, and lists the writes that were stranded.
 data Options {
   logs: Logs,
-  clock_uncertainty: Uncertainty,  // the most by which two servers' clocks differ, as in 2s
-  survivor: Text?,  // the branch that's in use now, if the logs can't tell
+  // the most by which two servers' clocks differ, as in 2s; it has to cover clock corrections too
+  clock_uncertainty: Uncertainty,
+  survivor: Text?,     // the branch that's in use now, if the logs can't tell
   answers: cli.File?,  // a CSV of the writes that were looked up or resent
-  csv: Bool,  // print the acknowledged writes as CSV, and the totals on standard error
+  csv: Bool,           // print the acknowledged writes as CSV, and the totals on standard error
 }
 
 type Logs = List<cli.File> where it.size > 0

@@ -212,11 +212,13 @@ test "with whole logs, the exit code is 0 just when nothing that may have been a
   })
 }
 
-test "each period is printed as it was found, under the stated uncertainty" with scenarios {
+test "each period is printed as it was found, under the stated uncertainty and any step"
+    with scenarios {
   seconds = each(0, 1, 5)
   uncertainty = Duration.from_seconds(seconds)
-  lines = timeline.draw(each(0..60), seconds).lines
-  found = periods.incidents(history_of(lines, uncertainty), uncertainty)
+  played = timeline.draw(each(0..60), seconds)
+  (lines, step) = (played.lines, Duration.from_seconds(played.largest_step))
+  found = periods.incidents(history_of(lines, uncertainty), uncertainty + step)
   with_tool(() => {
     write_file("log.csv", log_of(lines))
     printed = run_command("--clock-uncertainty {seconds}s log.csv").stdout
@@ -1604,5 +1606,31 @@ test "clocks that step back together make no overlap certain" with scenarios {
       "Periods with two leaders: 0 certain, 1 possible",
       "Periods with no leader: 0 certain, 1 possible",
     ]
+  })
+}
+
+test "just the largest step is added, and it never lets a larger one through" with scenarios {
+  // a's clock goes back by 1s and then by 500ms more, and b's by 1s.
+  rows = promote(10, "a", 1, 0)
+    + write(9, "a", 1, 1)
+    + "2027-01-06T02:00:08.500Z,a,ack,1,1,,,\n"
+    + replicated(12, "b", "a", 1, 1)
+    + replicated(11, "b", "a", 1, 1)
+  clocks = "Times are in UTC. Two servers' clocks may differ by up to"
+  with_tool(() => {
+    expect run_on([rows]).stdout.lines()[4]
+      == "{clocks} 3.5s (2s stated, plus a step back of 1.5s)."
+    expect run_on([rows], "--csv").stderr.lines()[4] == run_on([rows]).stdout.lines()[4]
+    expect run_on([rows, replicated(9, "b", "a", 1, 1)]).exit_code == 2
+  })
+}
+
+test "--help says that the uncertainty has to cover clock corrections" with scenarios {
+  with_tool(() => {
+    expect run_command("--help").stdout
+      .words()
+      .list()
+      .join(" ")
+      .contains("it has to cover clock corrections too")
   })
 }

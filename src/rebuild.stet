@@ -33,11 +33,13 @@ fn contradiction(row: Row, problem: Str) -> BadRow { BadRow { line: row.line, pr
 
 fn Rebuilder.add_row(edit self, row: Row) {
   var server = @history.servers.get(row.server) else Server { last_time: row.time }
-  if server.last_time - row.time > @uncertainty {
+  step = server.last_time - row.time
+  if step > @uncertainty {
     fail contradiction(row, "{row.server}'s time goes back by more than the clock uncertainty")
   }
 
   // A clock that's corrected may step back a little, but the row still came after the last one.
+  @history.largest_step = max(@history.largest_step, step)
   server.last_time = max(server.last_time, row.time)
   now = server.last_time
   id = @id_of(row.branch)

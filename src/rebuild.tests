@@ -184,6 +184,17 @@ test "a row is refused just if it can't be true, and no other is skipped" (drawn
 
   expect stored == expected
 
+  var largest_step = 0
+  for count, row in taken {
+    for earlier_count, earlier in taken[..count] {
+      if earlier.server == row.server {
+        largest_step = max(largest_step, earlier.time(earlier_count) - row.time(count))
+      }
+    }
+  }
+
+  expect rebuilder.history.largest_step == Duration.from_seconds(largest_step)
+
   // However odd the night, its report names a survivor and shows each write once.
   logged = rebuilder.finish() catch _ { return }
   found = audit.examine(logged, samples.uncertainty)

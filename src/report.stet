@@ -134,9 +134,15 @@ fn summary(found: Audit) -> Text {
     Acknowledged writes: {found.acknowledged.size} ({fate_counts(found.acknowledged)})
     {to_do_lines(found)}Periods with two leaders: {certainty_counts(two_leaders)}
     Periods with no leader: {certainty_counts(no_leader)}
-    Times are in UTC. Two servers' clocks may differ by up to {found.uncertainty}.
+    Times are in UTC. Two servers' clocks may differ by up to {uncertainty_text(found)}.
 
     """
+}
+
+fn uncertainty_text(found: Audit) -> Text {
+  step = found.history.largest_step
+  if step == 0s { return "{found.uncertainty}" }
+  "{found.uncertainty} ({found.stated_uncertainty} stated, plus a step back of {step})"
 }
 
 fn to_do_lines(found: Audit) -> Text {

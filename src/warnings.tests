@@ -46,6 +46,13 @@ test "that limit is the stated uncertainty" {
   expect audit.examine(logged, 3s).warnings == []
 }
 
+test "a step back in any log adds to that limit" {
+  (confirmed, expected) = each<(Int, List<Concern>)>((7, []), (6, [:confirmed_early(4s)]))
+  stepped = replicated(21, "c", "a", 1, 101) + replicated(20, "c", "a", 1, 101)
+  expect concerns([write(10, "a", 1, 101), replicated(confirmed, "b", "a", 1, 101), stepped])
+    == expected
+}
+
 test "a stated survivor is compared with the logs" {
   expect concerns([promote(9, "b", 2, 100)], stated: 1) == [:log_stops]
   expect concerns([demote(5, "a", 1), promote(9, "b", 2, 100)], stated: 0)
