@@ -49,6 +49,7 @@ pub fn spreadsheet(found: Audit) -> Text {
   var writer = csv.Writer.for_people(',', Column.all.map(column => column.format), line_ending: :lf)
   answer_columns: List<Text> = if found.has_answers { ["found", "resent"] } else { [] }
   writer.write_row(Column.all.map(column => "{column.name}") + answer_columns)
+  var out = "\u{feff}{writer.take_text()}"  // Excel needs this mark to read UTF-8.
   for entry in found.acknowledged {
     branch = found.history.branches[entry.position.branch].name
     var cells: List<Text> = [
@@ -63,9 +64,10 @@ pub fn spreadsheet(found: Audit) -> Text {
     ]
     if found.has_answers { cells += answer_cells(entry) }
     writer.write_row(cells)
+    out += writer.take_text()
   }
 
-  "\u{feff}{writer.take_text()}"  // Excel needs this mark to read UTF-8.
+  out
 }
 
 fn answer_cells(entry: Entry) -> List<Text> {
