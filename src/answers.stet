@@ -62,7 +62,7 @@ fn add_by_number(
   }
 }
 
-// Whether the answers strand this write, and whether they mark it resent.
+// Whether this write was answered `no`, and whether it's marked resent.
 spec fn no_and_resent(given: Answers, position: Position) -> (Bool, Bool) {
   (given.get(position)?.lookup?.is_found == false, given.get(position)?.is_resent == true)
 }
