@@ -1,9 +1,7 @@
 # Notes
 
 ## Open questions
-- Should a reply for `'007` be refused if that department has logged both `007` and `'007`? We take it to
-  name `007`, since that's how `--csv` writes it, and the other is `''007`. But the report prints the
-  other as `'007`, so a reply that's copied from there would reach the wrong write (rule 15).
+There are none.
 
 ## Rules that must always hold
 1. Every acknowledged write is listed exactly once, as surviving, stranded or undetermined.
