@@ -1,6 +1,5 @@
-import ./samples { acked_write, history_of, promote, write }
+import ./samples { acked_write, history_of, mixed_header, number_header, promote, write }
 
-const header = "server,term,seq,found,resent\n"
 const unnamed = "a row needs a server, term and seq, or a department and reference"
 
 // Branches 0, 1 and 2 are a/1, 01/1 and 'a/1.
@@ -18,12 +17,12 @@ fn refusal(text: Str) -> BadRow? {
   none
 }
 
-test "a file may have just a header" { expect parse(header, night()).is_empty() }
+test "a file may have just a header" { expect parse(number_header, night()).is_empty() }
 
 test "rows add up in any order and any letter case, and may name a write with no ack" {
   lines: List<Text> = ["a,1,2,,YES\n", " a , 1 , 2 , No ,\n", "a,1,2,,\n", "a,1,2,no,yes\n"]
   first = each(0..4)
-  given = parse(header + (lines[first..] + lines[..first]).join(""), night())
+  given = parse(number_header + (lines[first..] + lines[..first]).join(""), night())
   expect given.map((position, answer) => (position, answer.lookup?.is_found, answer.is_resent))
     == [(Position { branch: 0, seq: 2 }, false, true)]
 }
@@ -55,17 +54,23 @@ test "a bad row is refused with its line" {
     ("a,1,3,,", "no log shows this write"),
     ("a,1,2,no,", "this answer contradicts the one on line 2"),
   )
-  expect refusal("{header}a,1,2,yes,\n{cells}\n") == BadRow { line: 3, problem }
+  expect refusal("{number_header}a,1,2,yes,\n{cells}\n") == BadRow { line: 3, problem }
 }
 
 test "a missing header, and a missing, repeated or further column, are refused" {
-  text = each("", "server,term,seq,found\n", "found,{header}", "patient,{header}", ",{header}")
+  text = each(
+    "",
+    "server,term,seq,found\n",
+    "found,{number_header}",
+    "patient,{number_header}",
+    ",{number_header}",
+  )
   expect refusal(text)?.line == 1
 }
 
 test "a row that's short of a cell or of its line end is refused" {
-  expect refusal("{header}a,1,1,yes\n")?.line == 2
-  expect refusal("{header}a,1,1,yes,")?.problem.contains("may be truncated") == true
+  expect refusal("{number_header}a,1,1,yes\n")?.line == 2
+  expect refusal("{number_header}a,1,1,yes,")?.problem.contains("may be truncated") == true
 }
 
 test "a header needs all of a write's number, or none of it and both department and reference" {
@@ -77,8 +82,6 @@ test "a header needs all of a write's number, or none of it and both department 
   is_good = can_name and names.has("found") and names.has("resent") and not names.has("patient")
   expect (refusal("{names.join(",")}\n") is none) == is_good
 }
-
-const full_header = "server,term,seq,department,reference,found,resent\n"
 
 test "a bad row with a department and reference is refused with its line" {
   unknown = "no log shows a write with this department and reference"
@@ -98,18 +101,18 @@ test "a bad row with a department and reference is refused with its line" {
     (",,,Lab,R2,maybe,", "found must be yes, no or empty"),
     (" , , ,Lab,R2,no,", "this answer contradicts the one on line 2"),
   )
-  expect refusal("{full_header}a,1,2,,,yes,\n{cells}\n") == BadRow { line: 3, problem }
+  expect refusal("{mixed_header}a,1,2,,,yes,\n{cells}\n") == BadRow { line: 3, problem }
 }
 
 test "a row with no number is refused if the header lacks its department or reference" {
-  text = each("department,{header}Lab,,,,yes,\n", "reference,{header}R2,,,,yes,\n")
+  text = each("department,{number_header}Lab,,,,yes,\n", "reference,{number_header}R2,,,,yes,\n")
   expect refusal(text) == BadRow { line: 2, problem: unnamed }
 }
 
 test "a numbered row's department and reference aren't looked at" {
   sender = each("Lab,R2", "Nobody,R9", ",", "\u{1b},\u{1b}")
-  expect parse("{full_header}a,1,1,{sender},no,yes\n", night())
-    == parse("{header}a,1,1,no,yes\n", night())
+  expect parse("{mixed_header}a,1,1,{sender},no,yes\n", night())
+    == parse("{number_header}a,1,1,no,yes\n", night())
 }
 
 data Reply { seq: DrawnSeq, found: Bool?, is_resent: Bool, is_numbered: Bool }
@@ -123,7 +126,7 @@ fn Reply.cells(self) -> Text {
 type Outcome = accepted(Answers) | refused(BadRow)
 
 fn outcome(lines: [Text], logged: History) -> Outcome {
-  :accepted(parse(full_header + lines.join(""), logged) catch e { return :refused(e) })
+  :accepted(parse(mixed_header + lines.join(""), logged) catch e { return :refused(e) })
 }
 
 test "rows are read or refused alike, whichever way each names its write" (replies: List<Reply>) {
@@ -203,7 +206,7 @@ test "a reply is refused, or reaches the write that it's about and settles no ot
     }
   }
 
-  given = parse(full_header + lines.join(""), logged)
+  given = parse(mixed_header + lines.join(""), logged)
   for position, _ in logged.writes {
     expect (given.get(position) else Answer {}) == (meant.get(position.seq) else Answer {})
   }
@@ -235,6 +238,6 @@ test "a line break is refused in any cell, by the line on which its row begins" 
   edit broken = cells[each(0..cells.size)]
   line_break = each("\n", "\r\n", "\r")
   broken = `"` + each(line_break + broken, broken + line_break, broken + line_break + broken) + `"`
-  sheet = "{full_header.trim()},status,time,note\n\na,1,2,,,,,,,\n{cells.join(",")}\n"
+  sheet = "{mixed_header.trim()},status,time,note\n\na,1,2,,,,,,,\n{cells.join(",")}\n"
   expect refusal(sheet) is some(row) and row.line == 4 and row.problem.contains("line break")
 }

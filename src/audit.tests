@@ -1,6 +1,8 @@
 import random
 import ./cluster { Faults, Loss, Night }
-import ./samples { acked_write, demote, history_of, promote, replicated, write }
+import ./samples {
+  acked_write, demote, history_of, mixed_header, number_header, promote, replicated, write,
+}
 
 fn each_faults() -> Faults {
   Faults {
@@ -203,7 +205,7 @@ fn examine_answered(answer_rows: Str) -> Audit {
     write(1, "a", 1, 4) + replicated(20, "a", "b", 2, 4),
     replicated(1, "b", "a", 1, 1) + promote(9, "b", 2, 3) + write(10, "b", 2, 4),
   ])
-  given = answers.parse("server,term,seq,found,resent\n{answer_rows}", logged)
+  given = answers.parse(number_header + answer_rows, logged)
   examine(logged, samples.uncertainty, answered: given)
 }
 
@@ -222,7 +224,7 @@ test "so is one that only contradicts them by inference" {
   entries = examine(logged, samples.uncertainty).unacknowledged
   expect entries.filter(entry => entry.position.branch == 0).map(entry => entry.fate)
     == [:stranded, :undetermined(:unconfirmed)]
-  given = answers.parse("server,term,seq,found,resent\na,1,2,yes,\n", logged)
+  given = answers.parse("{number_header}a,1,2,yes,\n", logged)
   expect examine(logged, samples.uncertainty, answered: given) fails BadRow { line: 2, .. }
 }
 
@@ -238,8 +240,6 @@ test "the warning about lost acks goes by settled fates, and leaves out what's s
   expect found.warnings.size == warned_counts(found).size
   expect (warned_counts(found).get("a/1"), found.needs_attention()) == (in_doubt, needs_attention)
 }
-
-const mixed_header = "server,term,seq,department,reference,found,resent\n"
 
 fn entries_after(logged: History, answer_rows: Str) -> List<Entry> {
   given = answers.parse(mixed_header + answer_rows, logged)

@@ -4,7 +4,10 @@ import server/scenarios { CommandResult, run_command, write_file }
 import ./cluster { Faults, Loss, Night }
 import ./periods
 import ./timeline
-import ./samples { acked_write, demote, history_of, log_of, promote, replicated, write }
+import ./samples {
+  acked_write, demote, history_of, log_of, mixed_header, number_header, promote, reference_header,
+  replicated, write,
+}
 
 const log_a: Str = embed "../example/db-a.csv"
 const log_b: Str = embed "../example/db-b.csv"
@@ -539,10 +542,8 @@ const b_takes_over = """
 
   """
 
-const answers_header = "server,term,seq,found,resent\n"
-
 fn run_answered(lines: [Text], answer_rows: Str, options: Str = "") -> CommandResult {
-  write_file("answers.csv", answers_header + answer_rows)
+  write_file("answers.csv", number_header + answer_rows)
   run_on(lines, "--answers answers.csv {options}")
 }
 
@@ -926,7 +927,7 @@ test "README.md's follow-up goes from a header to the exit code 0" with scenario
     ("db-a,7,102,yes,\ndb-a,7,103,,yes\ndb-a,7,104,,yes\n", "0 to resend, 0 to look up", 0),
   )
   with_tool(() => {
-    write_file("answers.csv", answers_header + answer_rows)
+    write_file("answers.csv", number_header + answer_rows)
     ran = run_command("--clock-uncertainty 2s --answers answers.csv a.csv b.csv")
     expect ran.stdout.lines()[2] == "Still to do: {to_do}, 0 to check for a duplicate"
     expect ran.exit_code == exit_code
@@ -964,9 +965,6 @@ fn night_of_odd_references() -> Text {
     .replace("L-5", "007")
 }
 
-const replies_header = "department,reference,found,resent\n"
-const mixed_header = "server,term,seq,department,reference,found,resent\n"
-
 fn run_replied(log: Str, replies: Str, options: Str = "") -> CommandResult {
   write_file("answers.csv", replies)
   run_on([log], "--answers answers.csv {options}")
@@ -974,8 +972,7 @@ fn run_replied(log: Str, replies: Str, options: Str = "") -> CommandResult {
 
 test "a reply by department and reference settles other writes too" with scenarios {
   replies = """
-    department,reference,found,resent
-    Lab,L-2,yes,
+    {reference_header}Lab,L-2,yes,
     Pharmacy,RX-4,,yes
 
     """
@@ -1029,8 +1026,7 @@ test "a reply by department and reference settles other writes too" with scenari
 
 test "rows of both forms add up, and may name a write with no ack" with scenarios {
   replies = """
-    server,term,seq,department,reference,found,resent
-    ,,, Radiology , IMG-3 ,YES,
+    {mixed_header},,, Radiology , IMG-3 ,YES,
     a,1,104,Lab,L-2,no,
     ,,,Pharmacy,RX-4,,yes
     a,1,105,,,,yes
@@ -1112,7 +1108,7 @@ test "--csv repeats a reply, for just its own department's write" with scenarios
 test "replies are refused by their file and line, with no report and no cell" with scenarios {
   (replies, message) = each<(Text, Text)>(
     (
-      "{replies_header}Lab,L-2,yes,\nLab,RX-4,,yes\n",
+      "{reference_header}Lab,L-2,yes,\nLab,RX-4,,yes\n",
       "3: no log shows a write with this department and reference",
     ),
     ("{mixed_header},,,Lab,L-2,yes,\na,,,Pharmacy,RX-4,,yes\n", "3: term is empty"),
@@ -1121,7 +1117,7 @@ test "replies are refused by their file and line, with no report and no cell" wi
       "3: this answer contradicts the one on line 2",
     ),
     (
-      "seq,{replies_header},Lab,L-2,yes,\n",
+      "seq,{reference_header},Lab,L-2,yes,\n",
       "1: the header must have these columns, and no others but those of --csv: "
         + "server,term,seq,found,resent or department,reference,found,resent",
     ),
@@ -1135,8 +1131,10 @@ test "replies are refused by their file and line, with no report and no cell" wi
 test "a write with no reference can't be named by its department alone" with scenarios {
   problem = "a row needs a server, term and seq, or a department and reference"
   with_tool(() => {
-    expect run_replied(night_of_odd_references(), "{replies_header}Lab,L-2,yes,\nRadiology,,yes,\n")
-      == CommandResult { exit_code: 2, stderr: "failovers: answers.csv:3: {problem}\n" }
+    expect run_replied(
+      night_of_odd_references(),
+      "{reference_header}Lab,L-2,yes,\nRadiology,,yes,\n",
+    ) == CommandResult { exit_code: 2, stderr: "failovers: answers.csv:3: {problem}\n" }
   })
 }
 
@@ -1149,7 +1147,7 @@ test "a department and reference can be copied from a sheet, whatever marks they
     + promote(9, "b", 2, 0)
   with_tool(() => {
     cells = csv.rows(run_on([log], "--csv").stdout, ',')[1]
-    expect run_replied(log, "{replies_header}{cells[1]},{cells[2]},,yes\n").exit_code == 0
+    expect run_replied(log, "{reference_header}{cells[1]},{cells[2]},,yes\n").exit_code == 0
   })
 }
 
@@ -1166,7 +1164,7 @@ test "an empty reply or a yes about a shared reference answers for each of its w
   )
   (log, options) = (night_of_shared_references(), each("", "--csv"))
   with_tool(() => {
-    ran = run_replied(log, replies_header + replies, options)
+    ran = run_replied(log, reference_header + replies, options)
     expect ran.exit_code == 1
     expect ran == run_answered([log], numbered, options)
   })
@@ -1198,7 +1196,7 @@ test "a yes for a shared reference is refused unless each of its writes survives
 
 test "README.md's replies do the same as its rows by number" with scenarios {
   (replies, last_row, exit_code) = each<(Text, Str, Int)>(
-    ("{replies_header}Pharmacy,RX-502,,yes\nRadiology,IMG-77,yes,\n", "", 1),
+    ("{reference_header}Pharmacy,RX-502,,yes\nRadiology,IMG-77,yes,\n", "", 1),
     (
       "{mixed_header},,,Pharmacy,RX-502,,yes\n,,,Radiology,IMG-77,yes,\ndb-a,7,104,,,,yes\n",
       "db-a,7,104,,yes\n",
@@ -1210,7 +1208,7 @@ test "README.md's replies do the same as its rows by number" with scenarios {
     write_file("answers.csv", replies)
     ran = run_command(command)
     expect ran.exit_code == exit_code
-    write_file("answers.csv", "{answers_header}db-a,7,102,yes,\ndb-a,7,103,,yes\n{last_row}")
+    write_file("answers.csv", "{number_header}db-a,7,102,yes,\ndb-a,7,103,,yes\n{last_row}")
     expect ran == run_command(command)
   })
 }
@@ -1236,7 +1234,7 @@ test "a resent for a reference that two stranded writes share is refused" with s
 
     """
   with_tool(() => {
-    expect run_replied(rows, "{replies_header}Pharmacy,RX-1,,yes\n") == refusal_as_shared(2)
+    expect run_replied(rows, "{reference_header}Pharmacy,RX-1,,yes\n") == refusal_as_shared(2)
   })
 }
 
@@ -1253,7 +1251,7 @@ test "a no for a reference that its resent copy shares is refused" with scenario
 
     """
   with_tool(() => {
-    expect run_replied(rows, "{replies_header}Pharmacy,RX-9,,\nLab,L-1,no,\n")
+    expect run_replied(rows, "{reference_header}Pharmacy,RX-9,,\nLab,L-1,no,\n")
       == refusal_as_shared(3)
   })
 }
@@ -1268,7 +1266,7 @@ test "a no or a resent for a shared reference is refused, whatever else is answe
     ("Radiology,IMG-3,yes,\nPharmacy,RX-1,yes,\nPharmacy,RX-1,yes,yes\n", 4),
   )
   with_tool(() => {
-    expect run_replied(night_of_shared_references(), replies_header + replies, each("", "--csv"))
+    expect run_replied(night_of_shared_references(), reference_header + replies, each("", "--csv"))
       == refusal_as_shared(line)
   })
 }
@@ -1294,8 +1292,8 @@ fn refusal_as_repeated(option: Str) -> CommandResult {
 
 test "a second file of answers is refused" with scenarios {
   with_tool(() => {
-    write_file("pharmacy.csv", "{replies_header}Pharmacy,RX-2,,yes\n")
-    write_file("radiology.csv", "{replies_header}Radiology,IMG-1,yes,\n")
+    write_file("pharmacy.csv", "{reference_header}Pharmacy,RX-2,,yes\n")
+    write_file("radiology.csv", "{reference_header}Radiology,IMG-1,yes,\n")
     expect run_on([night_of_two_replies], "--answers pharmacy.csv --answers radiology.csv")
       == refusal_as_repeated("--answers")
   })
@@ -1318,7 +1316,7 @@ test "each option that takes a value is refused if it's repeated, however it's w
       if name.starts_with("--") and value == value.upper_ascii() { "{name}" } else { none }
     }) == values.keys()
 
-    write_file("answers.csv", answers_header)
+    write_file("answers.csv", number_header)
     expect run_command(once).exit_code == 1
     expect run_command("{repeat} {once}") == refusal_as_repeated(option)
     expect run_command("{once} --csv {repeat}") == refusal_as_repeated(option)

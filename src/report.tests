@@ -1,6 +1,6 @@
 import ./answers
 import ./audit
-import ./samples { ack, acked_write, demote, history_of, promote, replicated, write }
+import ./samples { ack, acked_write, demote, history_of, number_header, promote, replicated, write }
 
 type Department = lab | pharmacy
 
@@ -98,7 +98,7 @@ test "with answers, each write is listed once, and one that's resent is never to
     "{if write.is_looked_up { truth } else { "" }},{if write.is_resent { "yes" } else { "" }}"
   })
 
-  var sheet = "server,term,seq,found,resent\n"
+  var sheet: Text = number_header
   for at, cells in cells_given { sheet += "a,1,{at + 1},{cells}\n" }
   found = audit.examine(logged, samples.uncertainty, answered: answers.parse(sheet, logged))
   (printed, exported) = (text(found), csv.rows(spreadsheet(found), ','))
@@ -142,7 +142,7 @@ test "a write to resend says to check first just if another logged write has its
 ) {
   writes = drawn.sorted_by(((sent, _)) => -Int(sent.status))
   logged = history_with(writes.map(((sent, _)) => sent))
-  var sheet = "server,term,seq,found,resent\n"
+  var sheet: Text = number_header
   for at, (_, is_resent) in writes {
     if is_resent { sheet += "a,1,{at + 1},,yes\n" }
   }
@@ -200,7 +200,7 @@ test "notes line up after the widest reference of up to 64 characters" (drawn: L
 
 fn overview_after(lines: [Text], answer_rows: Str) -> List<Text> {
   logged = history_of(lines)
-  given = answers.parse("server,term,seq,found,resent\n{answer_rows}", logged)
+  given = answers.parse(number_header + answer_rows, logged)
   overview(audit.examine(logged, samples.uncertainty, answered: given))
     .lines()
     .map(line => "{line}")

@@ -1,8 +1,13 @@
-// Short ways to write logs in tests. Times are in seconds after 02:00.
+// Short ways to write logs and answers in tests. Times are in seconds after 02:00.
 import ./history { History }
 import ./rebuild { Rebuilder }
 
 pub const uncertainty = 2s
+
+// A file of answers names its writes by number, by department and reference, or in either way.
+pub const number_header = "server,term,seq,found,resent\n"
+pub const reference_header = "department,reference,found,resent\n"
+pub const mixed_header = "server,term,seq,department,reference,found,resent\n"
 
 pub fn at(second: Int) -> Moment { Moment.from_seconds(1_799_200_800 + second) }
 
