@@ -17,9 +17,23 @@ fn with_tool(scene: fn()) {
   scenarios.run(main, autostart: false, files: [("a.csv", log_a), ("b.csv", log_b)], scene)
 }
 
-fn run_on(lines: [Text], options: Str = "") -> CommandResult {
+// Runs the command on log.csv, which has these rows, and on answers.csv if there are answers.
+fn run_on(
+  lines: [Text],
+  options: Str = "",
+  answers: Str? = none,
+  uncertainty: Str = "2s",
+) -> CommandResult {
   write_file("log.csv", log_of(lines))
-  run_command("--clock-uncertainty 2s log.csv {options}")
+  command = "--clock-uncertainty {uncertainty} log.csv {options}"
+  sheet = answers else return run_command(command)
+  write_file("answers.csv", sheet)
+  run_command("{command} --answers answers.csv")
+}
+
+// A refusal prints one line, and no report.
+fn refusal(message: Str) -> CommandResult {
+  CommandResult { exit_code: 2, stderr: "failovers: {message}\n" }
 }
 
 test "the example's report, whichever log comes first" with scenarios {
@@ -223,8 +237,7 @@ test "each period is printed as it was found, under the stated uncertainty and a
   (lines, step) = (played.lines, Duration.from_seconds(played.largest_step))
   found = periods.incidents(history_of(lines, uncertainty), uncertainty + step)
   with_tool(() => {
-    write_file("log.csv", log_of(lines))
-    printed = run_command("--clock-uncertainty {seconds}s log.csv").stdout
+    printed = run_on(lines, uncertainty: "{seconds}s").stdout
     rows = lines_under("PERIODS", printed)
     expect rows.size == found.size
     for at, incident in found {
@@ -248,8 +261,10 @@ test "each period is printed as it was found, under the stated uncertainty and a
 test "a clock may step back by as much as the stated uncertainty" with scenarios {
   (uncertainty, exit_code) = each(("4s", 2), ("5s", 0))
   with_tool(() => {
-    write_file("log.csv", log_of([promote(10, "a", 1, 0), acked_write(5, "a", 1, 1)]))
-    expect run_command("--clock-uncertainty {uncertainty} log.csv").exit_code == exit_code
+    expect run_on(
+      [promote(10, "a", 1, 0), acked_write(5, "a", 1, 1)],
+      uncertainty: uncertainty,
+    ).exit_code == exit_code
   })
 }
 
@@ -260,8 +275,7 @@ test "a refusal prints its reason and no report" with scenarios {
     ("a.csv --survivor db-a", "--survivor must be a branch in the logs, as SERVER/TERM"),
   )
   with_tool(() => {
-    expect run_command("--clock-uncertainty 2s {arguments}")
-      == CommandResult { exit_code: 2, stderr: "failovers: {message}\n" }
+    expect run_command("--clock-uncertainty 2s {arguments}") == refusal(message)
   })
 }
 
@@ -274,9 +288,7 @@ test "logs with no rows, or that contradict each other, are refused" with scenar
     ("", "the logs have no rows"),
     (circular, "the logs contradict each other: b/2 descends from itself"),
   )
-  with_tool(() => {
-    expect run_on([lines]) == CommandResult { exit_code: 2, stderr: "failovers: {message}\n" }
-  })
+  with_tool(() => { expect run_on([lines]) == refusal(message) })
 }
 
 test "a log and a clock uncertainty that isn't negative are required" with scenarios {
@@ -370,7 +382,7 @@ test "stranded and undetermined writes with no ack are counted, unless a demotio
 
 fn refusal_as_truncated(file: Str, line: Int) -> CommandResult {
   problem = "the last line has no line end, so the file may be truncated; if it's whole, add one"
-  CommandResult { exit_code: 2, stderr: "failovers: {file}:{line}: {problem}\n" }
+  refusal("{file}:{line}: {problem}")
 }
 
 test "a log that's cut inside its last number is refused" with scenarios {
@@ -420,7 +432,7 @@ test "a log in another encoding is refused for that, and not as truncated" with 
   with_tool(() => {
     write_file("log.csv", utf16)
     expect run_command("--clock-uncertainty 2s log.csv")
-      == CommandResult { exit_code: 2, stderr: "failovers: \"log.csv\": it isn't UTF-8 text\n" }
+      == refusal("\"log.csv\": it isn't UTF-8 text")
   })
 }
 
@@ -542,11 +554,6 @@ const b_takes_over = """
 
   """
 
-fn run_answered(lines: [Text], answer_rows: Str, options: Str = "") -> CommandResult {
-  write_file("answers.csv", number_header + answer_rows)
-  run_on(lines, "--answers answers.csv {options}")
-}
-
 test "a saved sheet that settles everything gives the exit code 0" with scenarios {
   a_crashes = """
     2027-01-06T01:01:59Z,a,write,1,107,,Lab,L-7
@@ -561,8 +568,7 @@ test "a saved sheet that settles everything gives the exit code 0" with scenario
     ",,,a,1,107,,,yes,",
   ]
   with_tool(() => {
-    write_file("answers.csv", sheet.join("\r\n") + "\r\n")
-    ran = run_on([six_writes, a_crashes, b_takes_over], "--answers answers.csv")
+    ran = run_on([six_writes, a_crashes, b_takes_over], answers: sheet.join("\r\n") + "\r\n")
     expect (ran.exit_code, ran.stderr) == (0, "")
     expect ran.stdout == """
       Surviving branch: b/2
@@ -618,17 +624,20 @@ test "answers are refused by their file and line, with no report and no cell" wi
     ("a,1,104,Jane Doe,\n", "2: found must be yes, no or empty"),
   )
   with_tool(() => {
-    expect run_answered([six_writes, a_steps_down, b_takes_over], answer_rows, each("", "--csv"))
-      == CommandResult { exit_code: 2, stderr: "failovers: answers.csv:{message}\n" }
+    expect run_on(
+      [six_writes, a_steps_down, b_takes_over],
+      each("", "--csv"),
+      number_header + answer_rows,
+    ) == refusal("answers.csv:{message}")
   })
 }
 
 test "answers that are missing or cut short are refused as a log would be" with scenarios {
   with_tool(() => {
     lines: List<Text> = [six_writes, a_steps_down, b_takes_over]
-    expect run_on(lines, "--answers x")
-      == CommandResult { exit_code: 2, stderr: "failovers: \"x\": no such file or folder\n" }
-    expect run_answered(lines, "a,1,106,,") == refusal_as_truncated("answers.csv", 2)
+    expect run_on(lines, "--answers x") == refusal("\"x\": no such file or folder")
+    expect run_on(lines, answers: "{number_header}a,1,106,,")
+      == refusal_as_truncated("answers.csv", 2)
   })
 }
 
@@ -642,7 +651,7 @@ test "a resent write still counts toward a shared reference, and its notes keep 
   ]
   survives = "check first: the same reference survives as a/1 #1"
   with_tool(() => {
-    printed = run_answered(lines, "a,1,1,yes,\na,1,2,,yes\n").stdout
+    printed = run_on(lines, answers: "{number_header}a,1,1,yes,\na,1,2,,yes\n").stdout
     expect printed.lines()[2]
       == "Still to do: 1 to resend, 0 to look up, 1 to check for a duplicate"
     expect lines_under("UNDETERMINED", printed) == []
@@ -660,7 +669,7 @@ test "a resent write still counts toward a shared reference, and its notes keep 
 
 test "with only a header, the middle write is the one to look up" with scenarios {
   with_tool(() => {
-    ran = run_answered([six_writes, a_steps_down, b_takes_over], "")
+    ran = run_on([six_writes, a_steps_down, b_takes_over], answers: number_header)
     expect (ran.exit_code, ran.stderr) == (1, "")
     expect ran.stdout == """
       Surviving branch: b/2
@@ -705,9 +714,9 @@ test "with only a header, the middle write is the one to look up" with scenarios
 
 test "two lookups settle the writes on either side of them" with scenarios {
   with_tool(() => {
-    ran = run_answered(
+    ran = run_on(
       [six_writes, a_steps_down, b_takes_over],
-      "a,1,105,no,\na,1,102,yes,\na,1,105,,yes\n",
+      answers: "{number_header}a,1,105,no,\na,1,102,yes,\na,1,105,,yes\n",
     )
     expect (ran.exit_code, ran.stderr) == (1, "")
     expect ran.stdout == """
@@ -772,7 +781,7 @@ test "a write that's found strands its rival, and leaves the survivor open" with
 
     """
   with_tool(() => {
-    ran = run_answered([rows], "b,2,102,yes,\n")
+    ran = run_on([rows], answers: "{number_header}b,2,102,yes,\n")
     expect (ran.exit_code, ran.stderr) == (1, "")
     expect ran.stdout == """
       Surviving branch: undetermined, a/1 or b/2 (name it with --survivor)
@@ -824,7 +833,10 @@ test "a write that's found strands its rival, and leaves the survivor open" with
 test "a lookup that may have seen a copy settles only its own write" with scenarios {
   writes = six_writes.replace("Pharmacy,RX-3", "Lab,").replace("RX-6", "RX-5")
   with_tool(() => {
-    ran = run_answered([writes, a_steps_down, b_takes_over], "a,1,105,yes,\na,1,104,yes,yes\n")
+    ran = run_on(
+      [writes, a_steps_down, b_takes_over],
+      answers: "{number_header}a,1,105,yes,\na,1,104,yes,yes\n",
+    )
     expect (ran.exit_code, ran.stderr) == (1, "")
     expect ran.stdout == """
       Surviving branch: b/2
@@ -871,7 +883,7 @@ test "a lookup that may have seen a copy settles only its own write" with scenar
 test "--csv repeats just the answers that were given" with scenarios {
   answer_rows = "a,1,102,Yes,\na,1,104,no,\na,1,106,,yes\n"
   with_tool(() => {
-    ran = run_answered([six_writes, a_steps_down, b_takes_over], answer_rows, "--csv")
+    ran = run_on([six_writes, a_steps_down, b_takes_over], "--csv", number_header + answer_rows)
     expect ran.exit_code == 1
     expect ran.stdout == """
       \u{feff}status,department,reference,server,term,seq,time,note,found,resent
@@ -898,9 +910,9 @@ test "a sheet can be fed back as it is, whatever marks its names and numbers nee
     demote(2, server, 1) + promote(9, "b", 2, 0),
   ]
   with_tool(() => {
-    sheet = run_answered(lines, "", "--csv").stdout
-    write_file("sheet.csv", sheet.replace(`"",""` + "\n", `"","yes"` + "\n"))
-    expect run_on(lines, "--answers sheet.csv").exit_code == 0
+    sheet = run_on(lines, "--csv", number_header).stdout
+    filled_in = sheet.replace(`"",""` + "\n", `"","yes"` + "\n")
+    expect run_on(lines, answers: filled_in).exit_code == 0
   })
 }
 
@@ -915,7 +927,7 @@ test "a shared reference's note stays in its cell, even if an earlier note has a
   note = "check first: the same reference survives as b,c/2 #1; {shared_by_two}"
   with_tool(() => {
     expect csv.rows(run_on(lines, "--csv").stdout, ',')[1][7..] == [note]
-    expect csv.rows(run_answered(lines, "a,1,1,no,\n", "--csv").stdout, ',')[1][7..]
+    expect csv.rows(run_on(lines, "--csv", "{number_header}a,1,1,no,\n").stdout, ',')[1][7..]
       == [note, "no", ""]
   })
 }
@@ -965,11 +977,6 @@ fn night_of_odd_references() -> Text {
     .replace("L-5", "007")
 }
 
-fn run_replied(log: Str, replies: Str, options: Str = "") -> CommandResult {
-  write_file("answers.csv", replies)
-  run_on([log], "--answers answers.csv {options}")
-}
-
 test "a reply by department and reference settles other writes too" with scenarios {
   replies = """
     {reference_header}Lab,L-2,yes,
@@ -977,7 +984,7 @@ test "a reply by department and reference settles other writes too" with scenari
 
     """
   with_tool(() => {
-    ran = run_replied(replied_night, replies)
+    ran = run_on([replied_night], answers: replies)
     expect ran.exit_code == 1
     expect ran.stdout == """
       Surviving branch: b/2
@@ -1034,7 +1041,7 @@ test "rows of both forms add up, and may name a write with no ack" with scenario
 
     """
   with_tool(() => {
-    ran = run_replied(replied_night, replies)
+    ran = run_on([replied_night], answers: replies)
     expect ran.exit_code == 0
     expect ran.stdout == """
       Surviving branch: b/2
@@ -1090,7 +1097,7 @@ test "--csv repeats a reply, for just its own department's write" with scenarios
 
     """
   with_tool(() => {
-    ran = run_replied(night_of_odd_references(), replies, "--csv")
+    ran = run_on([night_of_odd_references()], "--csv", replies)
     expect ran.exit_code == 1
     expect ran.stdout == """
       \u{feff}status,department,reference,server,term,seq,time,note,found,resent
@@ -1123,18 +1130,17 @@ test "replies are refused by their file and line, with no report and no cell" wi
     ),
   )
   with_tool(() => {
-    expect run_replied(replied_night, replies)
-      == CommandResult { exit_code: 2, stderr: "failovers: answers.csv:{message}\n" }
+    expect run_on([replied_night], answers: replies) == refusal("answers.csv:{message}")
   })
 }
 
 test "a write with no reference can't be named by its department alone" with scenarios {
   problem = "a row needs a server, term and seq, or a department and reference"
   with_tool(() => {
-    expect run_replied(
-      night_of_odd_references(),
-      "{reference_header}Lab,L-2,yes,\nRadiology,,yes,\n",
-    ) == CommandResult { exit_code: 2, stderr: "failovers: answers.csv:3: {problem}\n" }
+    expect run_on(
+      [night_of_odd_references()],
+      answers: "{reference_header}Lab,L-2,yes,\nRadiology,,yes,\n",
+    ) == refusal("answers.csv:3: {problem}")
   })
 }
 
@@ -1147,7 +1153,7 @@ test "a department and reference can be copied from a sheet, whatever marks they
     + promote(9, "b", 2, 0)
   with_tool(() => {
     cells = csv.rows(run_on([log], "--csv").stdout, ',')[1]
-    expect run_replied(log, "{reference_header}{cells[1]},{cells[2]},,yes\n").exit_code == 0
+    expect run_on([log], answers: "{reference_header}{cells[1]},{cells[2]},,yes\n").exit_code == 0
   })
 }
 
@@ -1164,9 +1170,9 @@ test "an empty reply or a yes about a shared reference answers for each of its w
   )
   (log, options) = (night_of_shared_references(), each("", "--csv"))
   with_tool(() => {
-    ran = run_replied(log, reference_header + replies, options)
+    ran = run_on([log], options, reference_header + replies)
     expect ran.exit_code == 1
-    expect ran == run_answered([log], numbered, options)
+    expect ran == run_on([log], options, number_header + numbered)
   })
 }
 
@@ -1189,8 +1195,8 @@ test "a yes for a shared reference is refused unless each of its writes survives
     ),
   )
   with_tool(() => {
-    expect run_replied(night_of_shared_references(), mixed_header + replies)
-      == CommandResult { exit_code: 2, stderr: "failovers: answers.csv:{message}\n" }
+    expect run_on([night_of_shared_references()], answers: mixed_header + replies)
+      == refusal("answers.csv:{message}")
   })
 }
 
@@ -1216,7 +1222,7 @@ test "README.md's replies do the same as its rows by number" with scenarios {
 fn refusal_as_shared(line: Int) -> CommandResult {
   problem = "several writes have this department and reference, so a no or a resent can't say which"
   advice = "name the write by its server, term and seq"
-  CommandResult { exit_code: 2, stderr: "failovers: answers.csv:{line}: {problem}; {advice}\n" }
+  refusal("answers.csv:{line}: {problem}; {advice}")
 }
 
 test "a resent for a reference that two stranded writes share is refused" with scenarios {
@@ -1234,7 +1240,7 @@ test "a resent for a reference that two stranded writes share is refused" with s
 
     """
   with_tool(() => {
-    expect run_replied(rows, "{reference_header}Pharmacy,RX-1,,yes\n") == refusal_as_shared(2)
+    expect run_on([rows], answers: "{reference_header}Pharmacy,RX-1,,yes\n") == refusal_as_shared(2)
   })
 }
 
@@ -1251,7 +1257,7 @@ test "a no for a reference that its resent copy shares is refused" with scenario
 
     """
   with_tool(() => {
-    expect run_replied(rows, "{reference_header}Pharmacy,RX-9,,\nLab,L-1,no,\n")
+    expect run_on([rows], answers: "{reference_header}Pharmacy,RX-9,,\nLab,L-1,no,\n")
       == refusal_as_shared(3)
   })
 }
@@ -1266,7 +1272,7 @@ test "a no or a resent for a shared reference is refused, whatever else is answe
     ("Radiology,IMG-3,yes,\nPharmacy,RX-1,yes,\nPharmacy,RX-1,yes,yes\n", 4),
   )
   with_tool(() => {
-    expect run_replied(night_of_shared_references(), reference_header + replies, each("", "--csv"))
+    expect run_on([night_of_shared_references()], each("", "--csv"), reference_header + replies)
       == refusal_as_shared(line)
   })
 }
@@ -1287,7 +1293,7 @@ const night_of_two_replies = """
   """
 
 fn refusal_as_repeated(option: Str) -> CommandResult {
-  CommandResult { exit_code: 2, stderr: "failovers: {option} was given more than once\n" }
+  refusal("{option} was given more than once")
 }
 
 test "a second file of answers is refused" with scenarios {
@@ -1345,7 +1351,7 @@ test "a retry is marked if its first try has no ack and was resent" with scenari
 
     """
   with_tool(() => {
-    ran = run_answered([rows], "a,1,101,,yes\n")
+    ran = run_on([rows], answers: "{number_header}a,1,101,,yes\n")
     expect (ran.exit_code, ran.stderr) == (1, "")
     expect ran.stdout == """
       Surviving branch: b/2
@@ -1460,7 +1466,7 @@ test "the note about a write with no ack goes by settled verdicts, and stays on 
     ("a,1,2,yes,\n", "settled by lookup"),
   )
   with_tool(() => {
-    expect csv.rows(run_answered(lines, answer_rows, "--csv").stdout, ',')[1][7] == note
+    expect csv.rows(run_on(lines, "--csv", number_header + answer_rows).stdout, ',')[1][7] == note
   })
 }
 
@@ -1472,22 +1478,14 @@ test "ditto marks in a column that's ignored can't hide an answer" with scenario
     "{mixed_header}a,1,101,\",,yes,\na,1,102,\",,,yes\n",
   )
   with_tool(() => {
-    expect run_replied(night_of_two_replies, replies)
-      == CommandResult { exit_code: 2, stderr: "failovers: answers.csv:2: {broken_cell}\n" }
+    expect run_on([night_of_two_replies], answers: replies)
+      == refusal("answers.csv:2: {broken_cell}")
   })
 }
 
 test "nor can they hide a row of a log" with scenarios {
   lines = [promote(0, "a", 1, 0), write(1, "a", 1, 1, `Lab,"`), write(2, "a", 1, 2, `Lab,"`)]
-  with_tool(() => {
-    expect run_on(lines)
-      == CommandResult { exit_code: 2, stderr: "failovers: log.csv:3: {broken_cell}\n" }
-  })
-}
-
-fn run_within(uncertainty: Str, rows: Str) -> CommandResult {
-  write_file("log.csv", log_of([rows]))
-  run_command("--clock-uncertainty {uncertainty} log.csv")
+  with_tool(() => { expect run_on(lines) == refusal("log.csv:3: {broken_cell}") })
 }
 
 test "clocks that step back together make no gap certain" with scenarios {
@@ -1501,7 +1499,7 @@ test "clocks that step back together make no gap certain" with scenarios {
 
     """
   with_tool(() => {
-    ran = run_within("5s", rows)
+    ran = run_on([rows], uncertainty: "5s")
     expect (ran.exit_code, ran.stderr) == (0, "")
     expect ran.stdout == """
       Surviving branch: b/2
@@ -1554,7 +1552,7 @@ test "clocks that step back together make no lost write surviving" with scenario
 
     """
   with_tool(() => {
-    ran = run_within("5s", rows)
+    ran = run_on([rows], uncertainty: "5s")
     expect (ran.exit_code, ran.stderr) == (1, "")
     expect ran.stdout == """
       Surviving branch: b/3
@@ -1600,7 +1598,7 @@ test "clocks that step back together make no overlap certain" with scenarios {
     + promote(14, "b", 2, 0)
     + write(40, "b", 2, 1)
   with_tool(() => {
-    expect run_within("5s", rows).stdout.lines()[2..4] == [
+    expect run_on([rows], uncertainty: "5s").stdout.lines()[2..4] == [
       "Periods with two leaders: 0 certain, 1 possible",
       "Periods with no leader: 0 certain, 1 possible",
     ]
