@@ -1,4 +1,4 @@
-// These tests run the real main on a simulated machine.
+// Runs the real main on a simulated machine. The tests in command/ do that, a subject to a file.
 import csv
 import server/scenarios { CommandResult, run_command, write_file }
 import ./cluster { Faults, Loss, Night }
@@ -13,12 +13,13 @@ const log_a: Str = embed "../example/db-a.csv"
 const log_b: Str = embed "../example/db-b.csv"
 const example_report: Str = embed "../example/report.txt"
 
-fn with_tool(scene: fn()) {
+// The machine has README.md's example as a.csv and b.csv.
+pub fn with_tool(scene: fn()) {
   scenarios.run(main, autostart: false, files: [("a.csv", log_a), ("b.csv", log_b)], scene)
 }
 
 // Runs the command on log.csv, which has these rows, and on answers.csv if there are answers.
-fn run_on(
+pub fn run_on(
   lines: [Text],
   options: Str = "",
   answers: Str? = none,
@@ -32,8 +33,20 @@ fn run_on(
 }
 
 // A refusal prints one line, and no report.
-fn refusal(message: Str) -> CommandResult {
+pub fn refusal(message: Str) -> CommandResult {
   CommandResult { exit_code: 2, stderr: "failovers: {message}\n" }
+}
+
+pub fn refusal_as_truncated(file: Str, line: Int) -> CommandResult {
+  problem = "the last line has no line end, so the file may be truncated; if it's whole, add one"
+  refusal("{file}:{line}: {problem}")
+}
+
+// The lines of the section whose heading begins so.
+pub fn lines_under(heading: Str, printed: Str) -> List<Text> {
+  section = printed.split_text("\n\n").first_where(part => part.starts_with(heading))
+    else panic("the report has every heading")
+  section.lines()[1..].filter(line => line != "  none").map(line => "{line}")
 }
 
 test "the example's report, whichever log comes first" with scenarios {
@@ -88,8 +101,8 @@ test "--csv lists the acknowledged writes, and keeps the totals and warnings apa
     ran = run_on(lines, "--csv")
     expect ran.stdout.lines() == [
       "status,department,reference,server,term,seq,time,note",
-      `"stranded","Lab, north","'=1+1","a","1","1","2027-01-06T02:00:01.000Z",""`,
-      "surviving,Pharmacy,RX-1,b,2,1,2027-01-06T02:00:10.000Z,",
+      `"stranded","Lab, north","'=1+1","a","1","1","2027-01-06T01:00:01.000Z",""`,
+      "surviving,Pharmacy,RX-1,b,2,1,2027-01-06T01:00:10.000Z,",
     ]
     expect ran.exit_code == 1
     expect ran.stderr.starts_with("Surviving branch: b/2\n") and ran.stderr.contains("WARNINGS")
@@ -125,12 +138,6 @@ test "--survivor decides between two leaders" with scenarios {
       Acknowledged writes: 3 (1 stranded, 0 undetermined, 2 surviving)
       """)
   })
-}
-
-fn lines_under(heading: Str, printed: Str) -> List<Text> {
-  section = printed.split_text("\n\n").first_where(part => part.starts_with(heading))
-    else panic("the report has every heading")
-  section.lines()[1..].filter(line => line != "  none").map(line => "{line}")
 }
 
 // One write, as the output shows it. `label` is as in "s0/1 #3".
@@ -268,29 +275,6 @@ test "a clock may step back by as much as the stated uncertainty" with scenarios
   })
 }
 
-test "a refusal prints its reason and no report" with scenarios {
-  (arguments, message) = each(
-    ("a.csv x", `"x": no such file or folder`),
-    ("a.csv a.csv", "a.csv:2: db-a's time goes back by more than the clock uncertainty"),
-    ("a.csv --survivor db-a", "--survivor must be a branch in the logs, as SERVER/TERM"),
-  )
-  with_tool(() => {
-    expect run_command("--clock-uncertainty 2s {arguments}") == refusal(message)
-  })
-}
-
-test "logs with no rows, or that contradict each other, are refused" with scenarios {
-  circular = replicated(0, "a", "b", 2, 5)
-    + promote(1, "a", 1, 5)
-    + replicated(0, "b", "a", 1, 5)
-    + promote(1, "b", 2, 5)
-  (lines, message) = each<(Text, Str)>(
-    ("", "the logs have no rows"),
-    (circular, "the logs contradict each other: b/2 descends from itself"),
-  )
-  with_tool(() => { expect run_on([lines]) == refusal(message) })
-}
-
 test "a log and a clock uncertainty that isn't negative are required" with scenarios {
   arguments = each("a.csv", "--clock-uncertainty 2s", "--clock-uncertainty=-1s a.csv")
   with_tool(() => { expect run_command(arguments).exit_code == 2 })
@@ -377,62 +361,6 @@ test "stranded and undetermined writes with no ack are counted, unless a demotio
       "  a/1: its log stops while it's leading, so later writes may be missing",
     ]
     expect run_on(lines + [demote(4, "a", 1)]).exit_code == 0
-  })
-}
-
-fn refusal_as_truncated(file: Str, line: Int) -> CommandResult {
-  problem = "the last line has no line end, so the file may be truncated; if it's whole, add one"
-  refusal("{file}:{line}: {problem}")
-}
-
-test "a log that's cut inside its last number is refused" with scenarios {
-  with_tool(() => {
-    write_file("a.csv", log_of([
-      "2027-01-06T01:00:00Z,a,promote,1,100,,,\n",
-      "2027-01-06T01:01:00Z,a,write,1,101,,Pharmacy,RX-1\n",
-      "2027-01-06T01:01:00Z,a,ack,1,101,,,\n",
-      "2027-01-06T01:03:00Z,a,demote,1,,,,\n",
-    ]))
-    write_file(
-      "b.csv",
-      """
-        time,server,event,term,source,department,reference,seq
-        2027-01-06T01:01:01Z,b,replicated,1,a,,,101
-        2027-01-06T01:04:00Z,b,promote,2,,,,10
-        """,
-    )
-    expect run_command("--clock-uncertainty 2s a.csv b.csv") == refusal_as_truncated("b.csv", 3)
-  })
-}
-
-test "wherever a copy stops, it's read as whole rows or refused as truncated" with scenarios {
-  whole = csv.rows(log_of([promote(0, "a", 17, 100), write(1, "a", 17, 101, "Röntgen,€-10")]), ',')
-  first_column = each(0..8)  // Each column gets a turn at being the last.
-  line_end = each("\n", "\r\n")
-  with_tool(() => {
-    var copied = List<u8>()
-    for at, cells in whole {
-      line = (cells[first_column..] + cells[..first_column]).join(",") + line_end
-      for byte in line.bytes {
-        copied.push(byte)
-        write_file("log.csv", copied)
-        ran = run_command("--clock-uncertainty 2s log.csv")
-        if byte == '\n' {
-          expect ran == run_on(whole[1..=at].map(row => "{row.join(",")}\n"))
-        } else {
-          expect ran == refusal_as_truncated("log.csv", at + 1)
-        }
-      }
-    }
-  })
-}
-
-test "a log in another encoding is refused for that, and not as truncated" with scenarios {
-  utf16: List<u8> = [0xff, 0xfe, 't', 0, '\n', 0]
-  with_tool(() => {
-    write_file("log.csv", utf16)
-    expect run_command("--clock-uncertainty 2s log.csv")
-      == refusal("\"log.csv\": it isn't UTF-8 text")
   })
 }
 
@@ -1609,7 +1537,7 @@ test "just the largest step is added, and it never lets a larger one through" wi
   // a's clock goes back by 1s and then by 500ms more, and b's by 1s.
   rows = promote(10, "a", 1, 0)
     + write(9, "a", 1, 1)
-    + "2027-01-06T02:00:08.500Z,a,ack,1,1,,,\n"
+    + "2027-01-06T01:00:08.500Z,a,ack,1,1,,,\n"
     + replicated(12, "b", "a", 1, 1)
     + replicated(11, "b", "a", 1, 1)
   clocks = "Times are in UTC. Two servers' clocks may differ by up to"

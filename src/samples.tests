@@ -1,4 +1,4 @@
-// Short ways to write logs and answers in tests. Times are in seconds after 02:00.
+// Short ways to write logs and answers in tests. Times are in seconds after 01:00.
 import ./history { History }
 import ./rebuild { Rebuilder }
 
@@ -9,7 +9,7 @@ pub const number_header = "server,term,seq,found,resent\n"
 pub const reference_header = "department,reference,found,resent\n"
 pub const mixed_header = "server,term,seq,department,reference,found,resent\n"
 
-pub fn at(second: Int) -> Moment { Moment.from_seconds(1_799_200_800 + second) }
+pub fn at(second: Int) -> Moment { Moment.from_seconds(1_799_197_200 + second) }
 
 pub fn promote(second: Int, server: Str, term: Int, seq: Int) -> Text {
   "{at(second)},{server},promote,{term},{seq},,,\n"
