@@ -2,8 +2,7 @@
 import csv
 import server/scenarios { CommandResult, run_command, write_file }
 import ./cluster { Faults, Loss, Night }
-import ./periods
-import ./timeline
+import ./command/expected { unconfirmed }
 import ./samples {
   acked_write, demote, history_of, log_of, mixed_header, number_header, promote, reference_header,
   replicated, write,
@@ -185,51 +184,11 @@ test "with whole logs, the exit code is 0 just when nothing that may have been a
   })
 }
 
-test "each period is printed as it was found, under the stated uncertainty and any step"
-    with scenarios {
-  seconds = each(0, 1, 5)
-  uncertainty = Duration.from_seconds(seconds)
-  played = timeline.draw(each(0..60), seconds)
-  (lines, step) = (played.lines, Duration.from_seconds(played.largest_step))
-  found = periods.incidents(history_of(lines, uncertainty), uncertainty + step)
-  with_tool(() => {
-    printed = run_on(lines, uncertainty: "{seconds}s").stdout
-    rows = lines_under("PERIODS", printed)
-    expect rows.size == found.size
-    for at, incident in found {
-      period = incident.period
-      until = if period.end is some(end) { "{end}" } else { "the end of the logs" }
-      who = if incident.leaders is :two(a, b) { "two leaders, {a} and {b}" } else { "no leader" }
-      expect rows[at].starts_with("  {period.start} to {until} ") and rows[at].contains(" {who} ")
-      expect rows[at].ends_with(" certain") == (period.certainty is :certain)
-      expect rows[at].contains(" possible: ") == (period.certainty is :possible(_))
-    }
-
-    for (heading, is_gap) in [("two leaders", false), ("no leader", true)] {
-      kind = found.filter(incident => (incident.leaders is :nobody) == is_gap)
-      certain = kind.count(incident => incident.period.certainty is :certain)
-      possible = kind.count(incident => incident.period.certainty is :possible(_))
-      expect printed.contains("Periods with {heading}: {certain} certain, {possible} possible\n")
-    }
-  })
-}
-
-test "a clock may step back by as much as the stated uncertainty" with scenarios {
-  (uncertainty, exit_code) = each(("4s", 2), ("5s", 0))
-  with_tool(() => {
-    expect run_on(
-      [promote(10, "a", 1, 0), acked_write(5, "a", 1, 1)],
-      uncertainty: uncertainty,
-    ).exit_code == exit_code
-  })
-}
-
 test "a log and a clock uncertainty that isn't negative are required" with scenarios {
   arguments = each("a.csv", "--clock-uncertainty 2s", "--clock-uncertainty=-1s a.csv")
   with_tool(() => { expect run_command(arguments).exit_code == 2 })
 }
 
-const unconfirmed = "no confirmation shows whose write the survivor holds at this number"
 const shared_by_two = "check first: 2 stranded or undetermined writes share this reference"
 const shared_with_no_ack = "check first: a write with no ack shares this reference"
 
@@ -1279,139 +1238,6 @@ test "ditto marks in a column that's ignored can't hide an answer" with scenario
 test "nor can they hide a row of a log" with scenarios {
   lines = [promote(0, "a", 1, 0), write(1, "a", 1, 1, `Lab,"`), write(2, "a", 1, 2, `Lab,"`)]
   with_tool(() => { expect run_on(lines) == refusal("log.csv:3: {broken_cell}") })
-}
-
-test "clocks that step back together make no gap certain" with scenarios {
-  rows = """
-    2027-01-06T01:00:00Z,a,promote,1,100,,,
-    2027-01-06T01:00:14Z,a,demote,1,,,,
-    2027-01-06T01:00:20Z,b,replicated,1,100,a,,
-    2027-01-06T01:00:16Z,b,promote,2,100,,,
-    2027-01-06T01:00:40Z,b,write,2,101,,Lab,L-1
-    2027-01-06T01:00:40Z,b,ack,2,101,,,
-
-    """
-  with_tool(() => {
-    ran = run_on([rows], uncertainty: "5s")
-    expect (ran.exit_code, ran.stderr) == (0, "")
-    expect ran.stdout == """
-      Surviving branch: b/2
-      Acknowledged writes: 1 (0 stranded, 0 undetermined, 1 surviving)
-      Periods with two leaders: 0 certain, 1 possible
-      Periods with no leader: 0 certain, 1 possible
-      Times are in UTC. Two servers' clocks may differ by up to 9s (5s stated, plus a step back of 4s).
-
-      BRANCHES
-        branch  promoted                  led until                            starts after
-        a/1     2027-01-06T01:00:00.000Z  2027-01-06T01:00:14.000Z (demoted)   #100, from before its log begins
-        b/2     2027-01-06T01:00:20.000Z  2027-01-06T01:00:40.000Z (or later)  a/1 #100
-
-      PERIODS WITH TWO LEADERS OR NONE
-        2027-01-06T01:00:14.000Z to 2027-01-06T01:00:20.000Z (6s)  two leaders, a/1 and b/2  possible: within the clock uncertainty
-        2027-01-06T01:00:14.000Z to 2027-01-06T01:00:20.000Z (6s)  no leader                 possible: within the clock uncertainty
-
-      STRANDED: these departments must resend these writes
-        none
-
-      UNDETERMINED: look for these in the database, and resend any that are missing
-        none
-
-      SURVIVING: nothing to do
-      Lab: 1 write
-        b/2 #101  2027-01-06T01:00:40.000Z  L-1
-
-      """
-  })
-}
-
-test "clocks that step back together make no lost write surviving" with scenarios {
-  rows = """
-    2027-01-06T01:00:00Z,a,promote,1,100,,,
-    2027-01-06T01:00:01Z,a,write,1,101,,Lab,A-1
-    2027-01-06T01:00:01Z,a,ack,1,101,,,
-    2027-01-06T01:00:02Z,a,write,1,102,,Lab,A-2
-    2027-01-06T01:00:02Z,a,ack,1,102,,,
-    2027-01-06T01:00:03Z,a,demote,1,,,,
-    2027-01-06T01:00:02Z,b,replicated,1,101,a,,
-    2027-01-06T01:00:14Z,b,promote,3,102,,,
-    2027-01-06T01:00:40Z,b,write,3,103,,Lab,B-3
-    2027-01-06T01:00:40Z,b,ack,3,103,,,
-    2027-01-06T01:00:08Z,c,promote,2,100,,,
-    2027-01-06T01:00:09Z,c,write,2,101,,Lab,C-1
-    2027-01-06T01:00:09Z,c,ack,2,101,,,
-    2027-01-06T01:00:20Z,c,write,2,102,,Lab,C-2
-    2027-01-06T01:00:20Z,c,ack,2,102,,,
-    2027-01-06T01:00:16Z,c,demote,2,,,,
-
-    """
-  with_tool(() => {
-    ran = run_on([rows], uncertainty: "5s")
-    expect (ran.exit_code, ran.stderr) == (1, "")
-    expect ran.stdout == """
-      Surviving branch: b/3
-      Acknowledged writes: 5 (0 stranded, 4 undetermined, 1 surviving)
-      Periods with two leaders: 0 certain, 2 possible
-      Periods with no leader: 0 certain, 2 possible
-      Times are in UTC. Two servers' clocks may differ by up to 9s (5s stated, plus a step back of 4s).
-
-      BRANCHES
-        branch  promoted                  led until                            starts after
-        a/1     2027-01-06T01:00:00.000Z  2027-01-06T01:00:03.000Z (demoted)   #100, from before its log begins
-        c/2     2027-01-06T01:00:08.000Z  2027-01-06T01:00:20.000Z (demoted)   #100, from before its log begins
-        b/3     2027-01-06T01:00:14.000Z  2027-01-06T01:00:40.000Z (or later)  #102, last known to hold a/1 #101
-
-      PERIODS WITH TWO LEADERS OR NONE
-        2027-01-06T01:00:03.000Z to 2027-01-06T01:00:08.000Z (5s)  two leaders, a/1 and c/2  possible: within the clock uncertainty
-        2027-01-06T01:00:03.000Z to 2027-01-06T01:00:08.000Z (5s)  no leader                 possible: within the clock uncertainty
-        2027-01-06T01:00:14.000Z to 2027-01-06T01:00:20.000Z (6s)  two leaders, c/2 and b/3  possible: within the clock uncertainty
-        2027-01-06T01:00:14.000Z to 2027-01-06T01:00:20.000Z (6s)  no leader                 possible: within the clock uncertainty
-
-      STRANDED: these departments must resend these writes
-        none
-
-      UNDETERMINED: look for these in the database, and resend any that are missing
-      Lab: 4 writes
-        a/1 #101  2027-01-06T01:00:01.000Z  A-1  the survivor may hold this branch or another at this number
-        c/2 #101  2027-01-06T01:00:09.000Z  C-1  the survivor may hold this branch or another at this number
-        a/1 #102  2027-01-06T01:00:02.000Z  A-2  {unconfirmed}
-        c/2 #102  2027-01-06T01:00:20.000Z  C-2  {unconfirmed}
-
-      SURVIVING: nothing to do
-      Lab: 1 write
-        b/3 #103  2027-01-06T01:00:40.000Z  B-3
-
-      """
-  })
-}
-
-test "clocks that step back together make no overlap certain" with scenarios {
-  rows = promote(0, "a", 1, 0)
-    + write(20, "a", 1, 1)
-    + demote(16, "a", 1)
-    + promote(14, "b", 2, 0)
-    + write(40, "b", 2, 1)
-  with_tool(() => {
-    expect run_on([rows], uncertainty: "5s").stdout.lines()[2..4] == [
-      "Periods with two leaders: 0 certain, 1 possible",
-      "Periods with no leader: 0 certain, 1 possible",
-    ]
-  })
-}
-
-test "just the largest step is added, and it never lets a larger one through" with scenarios {
-  // a's clock goes back by 1s and then by 500ms more, and b's by 1s.
-  rows = promote(10, "a", 1, 0)
-    + write(9, "a", 1, 1)
-    + "2027-01-06T01:00:08.500Z,a,ack,1,1,,,\n"
-    + replicated(12, "b", "a", 1, 1)
-    + replicated(11, "b", "a", 1, 1)
-  clocks = "Times are in UTC. Two servers' clocks may differ by up to"
-  with_tool(() => {
-    expect run_on([rows]).stdout.lines()[4]
-      == "{clocks} 3.5s (2s stated, plus a step back of 1.5s)."
-    expect run_on([rows], "--csv").stderr.lines()[4] == run_on([rows]).stdout.lines()[4]
-    expect run_on([rows, replicated(9, "b", "a", 1, 1)]).exit_code == 2
-  })
 }
 
 test "--help says that the uncertainty has to cover clock corrections" with scenarios {
