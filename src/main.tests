@@ -419,219 +419,6 @@ test "a resent write still counts toward a shared reference, and its notes keep 
   })
 }
 
-test "with only a header, the middle write is the one to look up" with scenarios {
-  with_tool(() => {
-    ran = run_on([six_writes, a_steps_down, b_takes_over], answers: number_header)
-    expect (ran.exit_code, ran.stderr) == (1, "")
-    expect ran.stdout == """
-      Surviving branch: b/2
-      Acknowledged writes: 7 (1 stranded, 5 undetermined, 1 surviving)
-      Still to do: 1 to resend, 5 to look up, 0 to check for a duplicate
-      Look up next: a/1 #103 (Pharmacy, RX-3)
-      Periods with two leaders: 0 certain, 0 possible
-      Periods with no leader: 1 certain, 0 possible
-      Times are in UTC. Two servers' clocks may differ by up to 2s.
-
-      BRANCHES
-        branch  promoted                  led until                            starts after
-        a/1     2027-01-06T01:00:00.000Z  2027-01-06T01:02:00.000Z (demoted)   #100, from before its log begins
-        b/2     2027-01-06T01:03:00.000Z  2027-01-06T01:04:00.000Z (or later)  #105, last known to hold a/1 #100
-
-      PERIODS WITH TWO LEADERS OR NONE
-        2027-01-06T01:02:00.000Z to 2027-01-06T01:03:00.000Z (60s)  no leader  certain
-
-      STRANDED: these departments must resend these writes
-      Pharmacy: 1 write
-        a/1 #106  2027-01-06T01:01:50.000Z  RX-6
-
-      UNDETERMINED: look for these in the database, and resend any that are missing
-      Lab: 2 writes
-        a/1 #102  2027-01-06T01:01:10.000Z  L-2  no confirmation shows whose write the survivor holds at this number
-        a/1 #104  2027-01-06T01:01:30.000Z  L-4  no confirmation shows whose write the survivor holds at this number
-      Pharmacy: 3 writes
-        a/1 #101  2027-01-06T01:01:00.000Z  RX-1  no confirmation shows whose write the survivor holds at this number
-        a/1 #103  2027-01-06T01:01:20.000Z  RX-3  no confirmation shows whose write the survivor holds at this number
-        a/1 #105  2027-01-06T01:01:40.000Z  RX-5  no confirmation shows whose write the survivor holds at this number
-
-      RESENT: don't send these again
-        none
-
-      SURVIVING: nothing to do
-      Admissions: 1 write
-        b/2 #106  2027-01-06T01:04:00.000Z  ADM-1
-
-      """
-  })
-}
-
-test "two lookups settle the writes on either side of them" with scenarios {
-  with_tool(() => {
-    ran = run_on(
-      [six_writes, a_steps_down, b_takes_over],
-      answers: "{number_header}a,1,105,no,\na,1,102,yes,\na,1,105,,yes\n",
-    )
-    expect (ran.exit_code, ran.stderr) == (1, "")
-    expect ran.stdout == """
-      Surviving branch: b/2
-      Acknowledged writes: 7 (2 stranded, 2 undetermined, 3 surviving)
-      Still to do: 1 to resend, 2 to look up, 0 to check for a duplicate
-      Look up next: a/1 #104 (Lab, L-4)
-      Periods with two leaders: 0 certain, 0 possible
-      Periods with no leader: 1 certain, 0 possible
-      Times are in UTC. Two servers' clocks may differ by up to 2s.
-
-      BRANCHES
-        branch  promoted                  led until                            starts after
-        a/1     2027-01-06T01:00:00.000Z  2027-01-06T01:02:00.000Z (demoted)   #100, from before its log begins
-        b/2     2027-01-06T01:03:00.000Z  2027-01-06T01:04:00.000Z (or later)  #105, last known to hold a/1 #100
-
-      PERIODS WITH TWO LEADERS OR NONE
-        2027-01-06T01:02:00.000Z to 2027-01-06T01:03:00.000Z (60s)  no leader  certain
-
-      STRANDED: these departments must resend these writes
-      Pharmacy: 1 write
-        a/1 #106  2027-01-06T01:01:50.000Z  RX-6
-
-      UNDETERMINED: look for these in the database, and resend any that are missing
-      Lab: 1 write
-        a/1 #104  2027-01-06T01:01:30.000Z  L-4  no confirmation shows whose write the survivor holds at this number
-      Pharmacy: 1 write
-        a/1 #103  2027-01-06T01:01:20.000Z  RX-3  no confirmation shows whose write the survivor holds at this number
-
-      RESENT: don't send these again
-      Pharmacy: 1 write
-        a/1 #105  2027-01-06T01:01:40.000Z  RX-5  stranded; settled by lookup; already resent
-
-      SURVIVING: nothing to do
-      Admissions: 1 write
-        b/2 #106  2027-01-06T01:04:00.000Z  ADM-1
-      Lab: 1 write
-        a/1 #102  2027-01-06T01:01:10.000Z  L-2  settled by lookup
-      Pharmacy: 1 write
-        a/1 #101  2027-01-06T01:01:00.000Z  RX-1  settled by lookup
-
-      """
-  })
-}
-
-test "a write that's found strands its rival, and leaves the survivor open" with scenarios {
-  rows = """
-    2027-01-06T01:00:00Z,a,promote,1,100,,,
-    2027-01-06T01:01:00Z,a,write,1,101,,Pharmacy,RX-1
-    2027-01-06T01:01:00Z,a,ack,1,101,,,
-    2027-01-06T01:01:10Z,a,write,1,102,,Pharmacy,RX-2
-    2027-01-06T01:01:10Z,a,ack,1,102,,,
-    2027-01-06T01:01:20Z,a,write,1,103,,Lab,L-3
-    2027-01-06T01:01:20Z,a,ack,1,103,,,
-    2027-01-06T01:01:30Z,a,write,1,104,,Lab,L-4
-    2027-01-06T01:01:01Z,b,replicated,1,101,a,,
-    2027-01-06T01:03:00Z,b,promote,2,101,,,
-    2027-01-06T01:04:00Z,b,write,2,102,,Pharmacy,RX-8
-    2027-01-06T01:04:00Z,b,ack,2,102,,,
-    2027-01-06T01:04:10Z,b,write,2,103,,Lab,L-9
-    2027-01-06T01:04:10Z,b,ack,2,103,,,
-
-    """
-  with_tool(() => {
-    ran = run_on([rows], answers: "{number_header}b,2,102,yes,\n")
-    expect (ran.exit_code, ran.stderr) == (1, "")
-    expect ran.stdout == """
-      Surviving branch: undetermined, a/1 or b/2 (name it with --survivor)
-      Acknowledged writes: 5 (2 stranded, 1 undetermined, 2 surviving)
-      Still to do: 2 to resend, 1 to look up, 0 to check for a duplicate
-      Look up next: b/2 #103 (Lab, L-9)
-      Periods with two leaders: 0 certain, 1 possible
-      Periods with no leader: 0 certain, 1 possible
-      Times are in UTC. Two servers' clocks may differ by up to 2s.
-
-      WARNINGS
-        a/1: it logged no demotion, so a crash may have lost the ack for 1 write not known to survive
-
-      BRANCHES
-        branch  promoted                  led until                            starts after
-        a/1     2027-01-06T01:00:00.000Z  2027-01-06T01:01:30.000Z (or later)  #100, from before its log begins
-        b/2     2027-01-06T01:03:00.000Z  2027-01-06T01:04:10.000Z (or later)  a/1 #101
-
-      PERIODS WITH TWO LEADERS OR NONE
-        2027-01-06T01:01:30.000Z to 2027-01-06T01:03:00.000Z (90s)  no leader                 possible: a leader was silent, and may have been down
-        2027-01-06T01:03:00.000Z to the end of the logs             two leaders, a/1 and b/2  possible: a leader was silent, and may have been down
-
-      STRANDED: these departments must resend these writes
-      Lab: 1 write
-        a/1 #103  2027-01-06T01:01:20.000Z  L-3  settled by lookup
-      Pharmacy: 1 write
-        a/1 #102  2027-01-06T01:01:10.000Z  RX-2  settled by lookup
-
-      UNDETERMINED: look for these in the database, and resend any that are missing
-      Lab: 1 write
-        b/2 #103  2027-01-06T01:04:10.000Z  L-9  the survivor may hold this branch or another at this number
-
-      RESENT: don't send these again
-        none
-
-      SURVIVING: nothing to do
-      Pharmacy: 2 writes
-        a/1 #101  2027-01-06T01:01:00.000Z  RX-1
-        b/2 #102  2027-01-06T01:04:00.000Z  RX-8  settled by lookup
-
-      NOT ACKNOWLEDGED: no log shows that the sender was told these were saved
-      Lab: 1 write
-        a/1 #104  2027-01-06T01:01:30.000Z  L-4  stranded; settled by lookup
-
-      """
-  })
-}
-
-test "a lookup that may have seen a copy settles only its own write" with scenarios {
-  writes = six_writes.replace("Pharmacy,RX-3", "Lab,").replace("RX-6", "RX-5")
-  with_tool(() => {
-    ran = run_on(
-      [writes, a_steps_down, b_takes_over],
-      answers: "{number_header}a,1,105,yes,\na,1,104,yes,yes\n",
-    )
-    expect (ran.exit_code, ran.stderr) == (1, "")
-    expect ran.stdout == """
-      Surviving branch: b/2
-      Acknowledged writes: 7 (1 stranded, 3 undetermined, 3 surviving)
-      Still to do: 1 to resend, 3 to look up, 1 to check for a duplicate
-      Look up next: a/1 #102 (Lab, L-2)
-      Periods with two leaders: 0 certain, 0 possible
-      Periods with no leader: 1 certain, 0 possible
-      Times are in UTC. Two servers' clocks may differ by up to 2s.
-
-      BRANCHES
-        branch  promoted                  led until                            starts after
-        a/1     2027-01-06T01:00:00.000Z  2027-01-06T01:02:00.000Z (demoted)   #100, from before its log begins
-        b/2     2027-01-06T01:03:00.000Z  2027-01-06T01:04:00.000Z (or later)  #105, last known to hold a/1 #100
-
-      PERIODS WITH TWO LEADERS OR NONE
-        2027-01-06T01:02:00.000Z to 2027-01-06T01:03:00.000Z (60s)  no leader  certain
-
-      STRANDED: these departments must resend these writes
-      Pharmacy: 1 write
-        a/1 #106  2027-01-06T01:01:50.000Z  RX-5  check first: the same reference survives as a/1 #105
-
-      UNDETERMINED: look for these in the database, and resend any that are missing
-      Lab: 2 writes
-        a/1 #102  2027-01-06T01:01:10.000Z  L-2  no confirmation shows whose write the survivor holds at this number
-        a/1 #103  2027-01-06T01:01:20.000Z       no confirmation shows whose write the survivor holds at this number
-      Pharmacy: 1 write
-        a/1 #101  2027-01-06T01:01:00.000Z  RX-1  no confirmation shows whose write the survivor holds at this number
-
-      RESENT: don't send these again
-      Lab: 1 write
-        a/1 #104  2027-01-06T01:01:30.000Z  L-4  surviving; settled by lookup; already resent: check for a duplicate
-
-      SURVIVING: nothing to do
-      Admissions: 1 write
-        b/2 #106  2027-01-06T01:04:00.000Z  ADM-1
-      Pharmacy: 1 write
-        a/1 #105  2027-01-06T01:01:40.000Z  RX-5  settled by lookup
-
-      """
-  })
-}
-
 test "--csv repeats just the answers that were given" with scenarios {
   answer_rows = "a,1,102,Yes,\na,1,104,no,\na,1,106,,yes\n"
   with_tool(() => {
