@@ -56,38 +56,6 @@ test "the example's report, whichever log comes first" with scenarios {
   })
 }
 
-test "--csv lists the acknowledged writes, and keeps the totals and warnings apart" with scenarios {
-  lines = [
-    promote(0, "a", 1, 0) + acked_write(1, "a", 1, 1, `"Lab, north",=1+1`),
-    write(2, "a", 1, 3) + demote(3, "a", 1),
-    promote(9, "b", 2, 0) + acked_write(10, "b", 2, 1, "Pharmacy,RX-1"),
-  ]
-  with_tool(() => {
-    ran = run_on(lines, "--csv")
-    expect ran.stdout.lines() == [
-      "status,department,reference,server,term,seq,time,note",
-      `"stranded","Lab, north","'=1+1","a","1","1","2027-01-06T01:00:01.000Z",""`,
-      "surviving,Pharmacy,RX-1,b,2,1,2027-01-06T01:00:10.000Z,",
-    ]
-    expect ran.exit_code == 1
-    expect ran.stderr.starts_with("Surviving branch: b/2\n") and ran.stderr.contains("WARNINGS")
-  })
-}
-
-test "--csv keeps a spreadsheet from changing a name, a reference or a number" with scenarios {
-  lines = [
-    promote(0, "01", 1, 400_638_133_392),
-    acked_write(1, "01", 1, 400_638_133_393, "Röntgen,007"),
-    acked_write(1, "01", 1, 400_638_133_394, "3-4,1234567890123456"),
-  ]
-  with_tool(() => {
-    printed = run_on(lines, "--csv").stdout
-    expect printed.starts_with("\u{feff}status,")  // Without this mark, Excel garbles the ö.
-    expect csv.rows(printed, ',')[1..].map(cells => cells[1..6].join(" "))
-      == ["Röntgen '007 '01 1 '400638133393", "'3-4 '1234567890123456 '01 1 '400638133394"]
-  })
-}
-
 // One write, as the output shows it. `label` is as in "s0/1 #3".
 data Listed { reference: Text, department: Text, label: Text, status: Text }
 
@@ -306,68 +274,6 @@ const b_takes_over = """
 
   """
 
-test "a saved sheet that settles everything gives the exit code 0" with scenarios {
-  a_crashes = """
-    2027-01-06T01:01:59Z,a,write,1,107,,Lab,L-7
-    2027-01-06T01:10:00Z,a,replicated,2,106,b,,
-
-    """
-  sheet: List<Text> = [
-    "\u{feff}status,department,reference,server,term,seq,time,note,resent,found",
-    "undetermined,Lab,L-4,a,1,104,2027-01-06T01:01:30.000Z,{unconfirmed},,",
-    "undetermined,Pharmacy,RX-5,a,1,105,2027-01-06T01:01:40.000Z,{unconfirmed},,Yes",
-    "stranded,Pharmacy,RX-6,a,1,106,2027-01-06T01:01:50.000Z,,YES,",
-    ",,,a,1,107,,,yes,",
-  ]
-  with_tool(() => {
-    ran = run_on([six_writes, a_crashes, b_takes_over], answers: sheet.join("\r\n") + "\r\n")
-    expect (ran.exit_code, ran.stderr) == (0, "")
-    expect ran.stdout == """
-      Surviving branch: b/2
-      Acknowledged writes: 7 (1 stranded, 0 undetermined, 6 surviving)
-      Still to do: 0 to resend, 0 to look up, 0 to check for a duplicate
-      Periods with two leaders: 0 certain, 1 possible
-      Periods with no leader: 0 certain, 1 possible
-      Times are in UTC. Two servers' clocks may differ by up to 2s.
-
-      BRANCHES
-        branch  promoted                  led until                            starts after
-        a/1     2027-01-06T01:00:00.000Z  2027-01-06T01:01:59.000Z (or later)  #100, from before its log begins
-        b/2     2027-01-06T01:03:00.000Z  2027-01-06T01:04:00.000Z (or later)  #105, last known to hold a/1 #100
-
-      PERIODS WITH TWO LEADERS OR NONE
-        2027-01-06T01:01:59.000Z to 2027-01-06T01:03:00.000Z (61s)   no leader                 possible: a leader was silent, and may have been down
-        2027-01-06T01:03:00.000Z to 2027-01-06T01:10:00.000Z (420s)  two leaders, a/1 and b/2  possible: a leader was silent, and may have been down
-
-      STRANDED: these departments must resend these writes
-        none
-
-      UNDETERMINED: look for these in the database, and resend any that are missing
-        none
-
-      RESENT: don't send these again
-      Pharmacy: 1 write
-        a/1 #106  2027-01-06T01:01:50.000Z  RX-6  stranded; already resent
-
-      SURVIVING: nothing to do
-      Admissions: 1 write
-        b/2 #106  2027-01-06T01:04:00.000Z  ADM-1
-      Lab: 2 writes
-        a/1 #102  2027-01-06T01:01:10.000Z  L-2  settled by lookup
-        a/1 #104  2027-01-06T01:01:30.000Z  L-4  settled by lookup
-      Pharmacy: 3 writes
-        a/1 #101  2027-01-06T01:01:00.000Z  RX-1  settled by lookup
-        a/1 #103  2027-01-06T01:01:20.000Z  RX-3  settled by lookup
-        a/1 #105  2027-01-06T01:01:40.000Z  RX-5  settled by lookup
-
-      NOT ACKNOWLEDGED: no log shows that the sender was told these were saved
-      Lab: 1 write
-        a/1 #107  2027-01-06T01:01:59.000Z  L-7  stranded; already resent
-
-      """
-  })
-}
-
 test "answers are refused by their file and line, with no report and no cell" with scenarios {
   (answer_rows, message) = each(
     ("a,1,104,yes,\na,1,102,no,\n", "3: this answer contradicts the one on line 2"),
@@ -416,42 +322,6 @@ test "a resent write still counts toward a shared reference, and its notes keep 
         survives,
         shared_by_two,
       ].join("; ")
-  })
-}
-
-test "--csv repeats just the answers that were given" with scenarios {
-  answer_rows = "a,1,102,Yes,\na,1,104,no,\na,1,106,,yes\n"
-  with_tool(() => {
-    ran = run_on([six_writes, a_steps_down, b_takes_over], "--csv", number_header + answer_rows)
-    expect ran.exit_code == 1
-    expect ran.stdout == """
-      \u{feff}status,department,reference,server,term,seq,time,note,found,resent
-      surviving,Pharmacy,RX-1,a,1,101,2027-01-06T01:01:00.000Z,settled by lookup,,
-      surviving,Lab,L-2,a,1,102,2027-01-06T01:01:10.000Z,settled by lookup,yes,
-      undetermined,Pharmacy,RX-3,a,1,103,2027-01-06T01:01:20.000Z,{unconfirmed},,
-      stranded,Lab,L-4,a,1,104,2027-01-06T01:01:30.000Z,settled by lookup,no,
-      stranded,Pharmacy,RX-5,a,1,105,2027-01-06T01:01:40.000Z,settled by lookup,,
-      stranded,Pharmacy,RX-6,a,1,106,2027-01-06T01:01:50.000Z,already resent,,yes
-      surviving,Admissions,ADM-1,b,2,106,2027-01-06T01:04:00.000Z,,,
-
-      """
-    expect ran.stderr.lines()[2..4] == [
-      "Still to do: 2 to resend, 1 to look up, 0 to check for a duplicate",
-      "Look up next: a/1 #103 (Pharmacy, RX-3)",
-    ]
-  })
-}
-
-test "a sheet can be fed back as it is, whatever marks its names and numbers need" with scenarios {
-  server = each("01", "'01", "'a", "db-1", "=a", "a;=b", "true")
-  lines = [
-    promote(0, server, 1, 400_638_133_392) + acked_write(1, server, 1, 400_638_133_393),
-    demote(2, server, 1) + promote(9, "b", 2, 0),
-  ]
-  with_tool(() => {
-    sheet = run_on(lines, "--csv", number_header).stdout
-    filled_in = sheet.replace(`"",""` + "\n", `"","yes"` + "\n")
-    expect run_on(lines, answers: filled_in).exit_code == 0
   })
 }
 
@@ -628,29 +498,6 @@ test "rows of both forms add up, and may name a write with no ack" with scenario
   })
 }
 
-test "--csv repeats a reply, for just its own department's write" with scenarios {
-  replies = """
-    resent,reference,note,department,found
-    yes,'007,by phone,Lab,
-    ,RX-1,,Pharmacy,yes
-
-    """
-  with_tool(() => {
-    ran = run_on([night_of_odd_references()], "--csv", replies)
-    expect ran.exit_code == 1
-    expect ran.stdout == """
-      \u{feff}status,department,reference,server,term,seq,time,note,found,resent
-      surviving,Pharmacy,RX-1,a,1,101,2027-01-06T01:01:00.000Z,settled by lookup,yes,
-      undetermined,Lab,L-2,a,1,102,2027-01-06T01:01:10.000Z,{unconfirmed},,
-      undetermined,Radiology,,a,1,103,2027-01-06T01:01:20.000Z,{unconfirmed},,
-      "stranded","Pharmacy","'007","a","1","104","2027-01-06T01:01:30.000Z","","",""
-      surviving,Admissions,ADM-1,b,2,104,2027-01-06T01:04:00.000Z,,,
-      "stranded","Lab","'007","a","1","105","2027-01-06T01:01:40.000Z","already resent","","yes"
-
-      """
-  })
-}
-
 test "replies are refused by their file and line, with no report and no cell" with scenarios {
   (replies, message) = each<(Text, Text)>(
     (
@@ -680,19 +527,6 @@ test "a write with no reference can't be named by its department alone" with sce
       [night_of_odd_references()],
       answers: "{reference_header}Lab,L-2,yes,\nRadiology,,yes,\n",
     ) == refusal("answers.csv:3: {problem}")
-  })
-}
-
-test "a department and reference can be copied from a sheet, whatever marks they need"
-    with scenarios {
-  name = each("007", "'007", "'R2", "'a", "=a", "'=a", "a;=b", "true", "3-4", "'")
-  log = promote(0, "a", 1, 0)
-    + acked_write(1, "a", 1, 1, "{name},{name}")
-    + demote(2, "a", 1)
-    + promote(9, "b", 2, 0)
-  with_tool(() => {
-    cells = csv.rows(run_on([log], "--csv").stdout, ',')[1]
-    expect run_on([log], answers: "{reference_header}{cells[1]},{cells[2]},,yes\n").exit_code == 0
   })
 }
 

@@ -43,11 +43,38 @@ pub fn handover(writes: Str, base: Int, demoted: Int = 150) -> Failover {
   }
 }
 
-pub const six_writes = a_writes([
+const six_writes = a_writes([
   "Pharmacy,RX-1", "Lab,L-2", "Pharmacy,RX-3", "Lab,L-4", "Pharmacy,RX-5", "Pharmacy,RX-6",
 ])
 
 pub const five_undetermined_one_stranded = handover(six_writes, base: 105, demoted: 120)
+
+// #101 to #103 are undetermined, #103 has no reference, and two departments use 007.
+pub const blank_and_007_references = handover(
+  a_writes(["Pharmacy,RX-1", "Lab,L-2", "Radiology,", "Pharmacy,007", "Lab,007"]),
+  base: 103,
+)
+
+// a/1 makes a seventh write and crashes before its ack, and comes back later as b/2's standby.
+pub const crash_after_six_writes = Failover {
+  lines: [
+    six_writes + write(119, "a", 1, 107, "Lab,L-7") + replicated(600, "a", "b", 2, 106),
+    b_takes_over(105) + acked_write(240, "b", 2, 106, "Admissions,ADM-1"),
+  ],
+  leadership: Leadership {
+    survivor: "b/2",
+    two_leaders: "0 certain, 1 possible",
+    no_leader: "0 certain, 1 possible",
+    branches: [
+      "a/1     {at(0)}  {at(119)} (or later)  #100, from before its log begins",
+      "b/2     {at(180)}  {at(240)} (or later)  #105, last known to hold a/1 #100",
+    ],
+    periods: [
+      "{at(119)} to {at(180)} (61s)   no leader                 {silent}",
+      "{at(180)} to {at(600)} (420s)  two leaders, a/1 and b/2  {silent}",
+    ],
+  },
+}
 
 // Neither leader logs a demotion, and both write after #101. a/1's last write has no ack.
 pub const both_left_leading = Failover {
