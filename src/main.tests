@@ -246,59 +246,6 @@ test "a reference of 65 characters doesn't widen its column" with scenarios {
   })
 }
 
-const six_writes = """
-  2027-01-06T01:00:00Z,a,promote,1,100,,,
-  2027-01-06T01:01:00Z,a,write,1,101,,Pharmacy,RX-1
-  2027-01-06T01:01:00Z,a,ack,1,101,,,
-  2027-01-06T01:01:10Z,a,write,1,102,,Lab,L-2
-  2027-01-06T01:01:10Z,a,ack,1,102,,,
-  2027-01-06T01:01:20Z,a,write,1,103,,Pharmacy,RX-3
-  2027-01-06T01:01:20Z,a,ack,1,103,,,
-  2027-01-06T01:01:30Z,a,write,1,104,,Lab,L-4
-  2027-01-06T01:01:30Z,a,ack,1,104,,,
-  2027-01-06T01:01:40Z,a,write,1,105,,Pharmacy,RX-5
-  2027-01-06T01:01:40Z,a,ack,1,105,,,
-  2027-01-06T01:01:50Z,a,write,1,106,,Pharmacy,RX-6
-  2027-01-06T01:01:50Z,a,ack,1,106,,,
-
-  """
-
-const a_steps_down = "2027-01-06T01:02:00Z,a,demote,1,,,,\n"
-
-// No confirmation covers #101 to #105.
-const b_takes_over = """
-  2027-01-06T01:00:01Z,b,replicated,1,100,a,,
-  2027-01-06T01:03:00Z,b,promote,2,105,,,
-  2027-01-06T01:04:00Z,b,write,2,106,,Admissions,ADM-1
-  2027-01-06T01:04:00Z,b,ack,2,106,,,
-
-  """
-
-test "answers are refused by their file and line, with no report and no cell" with scenarios {
-  (answer_rows, message) = each(
-    ("a,1,104,yes,\na,1,102,no,\n", "3: this answer contradicts the one on line 2"),
-    ("a,1,106,yes,\n", "2: this answer, or what follows from it, contradicts the logs"),
-    ("b,2,103,yes,\n", "2: no log shows this write"),
-    ("a,1,104,Jane Doe,\n", "2: found must be yes, no or empty"),
-  )
-  with_tool(() => {
-    expect run_on(
-      [six_writes, a_steps_down, b_takes_over],
-      each("", "--csv"),
-      number_header + answer_rows,
-    ) == refusal("answers.csv:{message}")
-  })
-}
-
-test "answers that are missing or cut short are refused as a log would be" with scenarios {
-  with_tool(() => {
-    lines: List<Text> = [six_writes, a_steps_down, b_takes_over]
-    expect run_on(lines, "--answers x") == refusal("\"x\": no such file or folder")
-    expect run_on(lines, answers: "{number_header}a,1,106,,")
-      == refusal_as_truncated("answers.csv", 2)
-  })
-}
-
 test "a resent write still counts toward a shared reference, and its notes keep their order"
     with scenarios {
   lines = [
@@ -376,159 +323,6 @@ const replied_night = """
   2027-01-06T01:04:00Z,b,ack,2,104,,,
 
   """
-
-// The same night without #106. #103 has no reference, and two departments use 007.
-fn night_of_odd_references() -> Text {
-  replied_night
-    .replace("2027-01-06T01:01:50Z,a,write,1,106,,Pharmacy,RX-6\n", "")
-    .replace("IMG-3", "")
-    .replace("RX-4", "007")
-    .replace("L-5", "007")
-}
-
-test "a reply by department and reference settles other writes too" with scenarios {
-  replies = """
-    {reference_header}Lab,L-2,yes,
-    Pharmacy,RX-4,,yes
-
-    """
-  with_tool(() => {
-    ran = run_on([replied_night], answers: replies)
-    expect ran.exit_code == 1
-    expect ran.stdout == """
-      Surviving branch: b/2
-      Acknowledged writes: 6 (2 stranded, 1 undetermined, 3 surviving)
-      Still to do: 1 to resend, 1 to look up, 0 to check for a duplicate
-      Look up next: a/1 #103 (Radiology, IMG-3)
-      Periods with two leaders: 0 certain, 0 possible
-      Periods with no leader: 1 certain, 0 possible
-      Times are in UTC. Two servers' clocks may differ by up to 2s.
-
-      BRANCHES
-        branch  promoted                  led until                            starts after
-        a/1     2027-01-06T01:00:00.000Z  2027-01-06T01:02:30.000Z (demoted)   #100, from before its log begins
-        b/2     2027-01-06T01:03:00.000Z  2027-01-06T01:04:00.000Z (or later)  #103, last known to hold a/1 #100
-
-      PERIODS WITH TWO LEADERS OR NONE
-        2027-01-06T01:02:30.000Z to 2027-01-06T01:03:00.000Z (30s)  no leader  certain
-
-      STRANDED: these departments must resend these writes
-      Lab: 1 write
-        a/1 #105  2027-01-06T01:01:40.000Z  L-5
-
-      UNDETERMINED: look for these in the database, and resend any that are missing
-      Radiology: 1 write
-        a/1 #103  2027-01-06T01:01:20.000Z  IMG-3  {unconfirmed}
-
-      RESENT: don't send these again
-      Pharmacy: 1 write
-        a/1 #104  2027-01-06T01:01:30.000Z  RX-4  stranded; already resent
-
-      SURVIVING: nothing to do
-      Admissions: 1 write
-        b/2 #104  2027-01-06T01:04:00.000Z  ADM-1
-      Lab: 1 write
-        a/1 #102  2027-01-06T01:01:10.000Z  L-2  settled by lookup
-      Pharmacy: 1 write
-        a/1 #101  2027-01-06T01:01:00.000Z  RX-1  settled by lookup
-
-      NOT ACKNOWLEDGED: no log shows that the sender was told these were saved
-      Pharmacy: 1 write
-        a/1 #106  2027-01-06T01:01:50.000Z  RX-6  stranded
-
-      """
-  })
-}
-
-test "rows of both forms add up, and may name a write with no ack" with scenarios {
-  replies = """
-    {mixed_header},,, Radiology , IMG-3 ,YES,
-    a,1,104,Lab,L-2,no,
-    ,,,Pharmacy,RX-4,,yes
-    a,1,105,,,,yes
-    ,,,Pharmacy,RX-6,,yes
-
-    """
-  with_tool(() => {
-    ran = run_on([replied_night], answers: replies)
-    expect ran.exit_code == 0
-    expect ran.stdout == """
-      Surviving branch: b/2
-      Acknowledged writes: 6 (2 stranded, 0 undetermined, 4 surviving)
-      Still to do: 0 to resend, 0 to look up, 0 to check for a duplicate
-      Periods with two leaders: 0 certain, 0 possible
-      Periods with no leader: 1 certain, 0 possible
-      Times are in UTC. Two servers' clocks may differ by up to 2s.
-
-      BRANCHES
-        branch  promoted                  led until                            starts after
-        a/1     2027-01-06T01:00:00.000Z  2027-01-06T01:02:30.000Z (demoted)   #100, from before its log begins
-        b/2     2027-01-06T01:03:00.000Z  2027-01-06T01:04:00.000Z (or later)  #103, last known to hold a/1 #100
-
-      PERIODS WITH TWO LEADERS OR NONE
-        2027-01-06T01:02:30.000Z to 2027-01-06T01:03:00.000Z (30s)  no leader  certain
-
-      STRANDED: these departments must resend these writes
-        none
-
-      UNDETERMINED: look for these in the database, and resend any that are missing
-        none
-
-      RESENT: don't send these again
-      Lab: 1 write
-        a/1 #105  2027-01-06T01:01:40.000Z  L-5  stranded; already resent
-      Pharmacy: 1 write
-        a/1 #104  2027-01-06T01:01:30.000Z  RX-4  stranded; already resent
-
-      SURVIVING: nothing to do
-      Admissions: 1 write
-        b/2 #104  2027-01-06T01:04:00.000Z  ADM-1
-      Lab: 1 write
-        a/1 #102  2027-01-06T01:01:10.000Z  L-2  settled by lookup
-      Pharmacy: 1 write
-        a/1 #101  2027-01-06T01:01:00.000Z  RX-1  settled by lookup
-      Radiology: 1 write
-        a/1 #103  2027-01-06T01:01:20.000Z  IMG-3  settled by lookup
-
-      NOT ACKNOWLEDGED: no log shows that the sender was told these were saved
-      Pharmacy: 1 write
-        a/1 #106  2027-01-06T01:01:50.000Z  RX-6  stranded; already resent
-
-      """
-  })
-}
-
-test "replies are refused by their file and line, with no report and no cell" with scenarios {
-  (replies, message) = each<(Text, Text)>(
-    (
-      "{reference_header}Lab,L-2,yes,\nLab,RX-4,,yes\n",
-      "3: no log shows a write with this department and reference",
-    ),
-    ("{mixed_header},,,Lab,L-2,yes,\na,,,Pharmacy,RX-4,,yes\n", "3: term is empty"),
-    (
-      "{mixed_header}a,1,101,,,no,\n,,,Radiology,IMG-3,yes,\n",
-      "3: this answer contradicts the one on line 2",
-    ),
-    (
-      "seq,{reference_header},Lab,L-2,yes,\n",
-      "1: the header must have these columns, and no others but those of --csv: "
-        + "server,term,seq,found,resent or department,reference,found,resent",
-    ),
-  )
-  with_tool(() => {
-    expect run_on([replied_night], answers: replies) == refusal("answers.csv:{message}")
-  })
-}
-
-test "a write with no reference can't be named by its department alone" with scenarios {
-  problem = "a row needs a server, term and seq, or a department and reference"
-  with_tool(() => {
-    expect run_on(
-      [night_of_odd_references()],
-      answers: "{reference_header}Lab,L-2,yes,\nRadiology,,yes,\n",
-    ) == refusal("answers.csv:3: {problem}")
-  })
-}
 
 // Pharmacy's RX-1 is on #101 and #102, and its RX-4 is on #104 and on #106, which has no ack.
 fn night_of_shared_references() -> Text {
@@ -841,24 +635,6 @@ test "the note about a write with no ack goes by settled verdicts, and stays on 
   with_tool(() => {
     expect csv.rows(run_on(lines, "--csv", number_header + answer_rows).stdout, ',')[1][7] == note
   })
-}
-
-const broken_cell = "a cell has a line break, so a stray quote or a ditto mark may be hiding rows"
-
-test "ditto marks in a column that's ignored can't hide an answer" with scenarios {
-  replies = each(
-    "department,reference,found,resent,note\nRadiology,IMG-1,yes,,\"\nPharmacy,RX-2,,yes,\"\n",
-    "{mixed_header}a,1,101,\",,yes,\na,1,102,\",,,yes\n",
-  )
-  with_tool(() => {
-    expect run_on([night_of_two_replies], answers: replies)
-      == refusal("answers.csv:2: {broken_cell}")
-  })
-}
-
-test "nor can they hide a row of a log" with scenarios {
-  lines = [promote(0, "a", 1, 0), write(1, "a", 1, 1, `Lab,"`), write(2, "a", 1, 2, `Lab,"`)]
-  with_tool(() => { expect run_on(lines) == refusal("log.csv:3: {broken_cell}") })
 }
 
 test "--help says that the uncertainty has to cover clock corrections" with scenarios {

@@ -3,6 +3,7 @@ import csv
 import server/scenarios { run_command, write_file }
 import ../main { refusal, refusal_as_truncated, run_on, with_tool }
 import ../samples { acked_write, demote, log_of, promote, replicated, write }
+import ./expected { broken_cell }
 
 test "a refusal prints its reason and no report" with scenarios {
   (arguments, message) = each(
@@ -73,4 +74,9 @@ test "wherever a copy stops, it's read as whole rows or refused as truncated" wi
       }
     }
   })
+}
+
+test "ditto marks can't hide a row of a log" with scenarios {
+  lines = [promote(0, "a", 1, 0), write(1, "a", 1, 1, `Lab,"`), write(2, "a", 1, 2, `Lab,"`)]
+  with_tool(() => { expect run_on(lines) == refusal("log.csv:3: {broken_cell}") })
 }

@@ -2,9 +2,12 @@
 // lines that it's about. It shares nothing with the code that prints the real one.
 import server/scenarios { CommandResult }
 
-// These notes are too long to repeat on every line that has them.
+// These are too long to repeat on every line that has them.
 pub const unconfirmed = "no confirmation shows whose write the survivor holds at this number"
 pub const rivals = "the survivor may hold this branch or another at this number"
+
+pub const broken_cell =
+  "a cell has a line break, so a stray quote or a ditto mark may be hiding rows"
 
 // What a report says about who led, which no answer changes.
 pub data Leadership {

@@ -49,6 +49,17 @@ const six_writes = a_writes([
 
 pub const five_undetermined_one_stranded = handover(six_writes, base: 105, demoted: 120)
 
+pub const one_undetermined_one_stranded =
+  handover(a_writes(["Radiology,IMG-1", "Pharmacy,RX-2"]), base: 101)
+
+pub const three_undetermined_three_stranded = handover(
+  a_writes(
+    ["Pharmacy,RX-1", "Lab,L-2", "Radiology,IMG-3", "Pharmacy,RX-4", "Lab,L-5", "Pharmacy,RX-6"],
+    without_ack: [106],
+  ),
+  base: 103,
+)
+
 // #101 to #103 are undetermined, #103 has no reference, and two departments use 007.
 pub const blank_and_007_references = handover(
   a_writes(["Pharmacy,RX-1", "Lab,L-2", "Radiology,", "Pharmacy,007", "Lab,007"]),
