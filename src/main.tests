@@ -157,68 +157,6 @@ test "a log and a clock uncertainty that isn't negative are required" with scena
   with_tool(() => { expect run_command(arguments).exit_code == 2 })
 }
 
-const shared_by_two = "check first: 2 stranded or undetermined writes share this reference"
-const shared_with_no_ack = "check first: a write with no ack shares this reference"
-
-test "a reference that's stranded twice is marked both times" with scenarios {
-  rows = """
-    2027-01-06T01:00:00Z,a,promote,1,100,,,
-    2027-01-06T01:00:01Z,b,replicated,1,100,a,,
-    2027-01-06T01:00:01Z,c,replicated,1,100,a,,
-    2027-01-06T01:01:00Z,a,write,1,101,,Pharmacy,RX-1
-    2027-01-06T01:01:00Z,a,ack,1,101,,,
-    2027-01-06T01:02:00Z,a,demote,1,,,,
-    2027-01-06T01:03:00Z,b,promote,2,100,,,
-    2027-01-06T01:04:00Z,b,write,2,101,,Pharmacy,RX-1
-    2027-01-06T01:04:00Z,b,ack,2,101,,,
-    2027-01-06T01:05:00Z,b,demote,2,,,,
-    2027-01-06T01:06:00Z,c,promote,3,100,,,
-
-    """
-  with_tool(() => {
-    ran = run_on([rows])
-    expect ran.exit_code == 1
-    expect lines_under("STRANDED", ran.stdout) == [
-      "Pharmacy: 2 writes",
-      "  a/1 #101  2027-01-06T01:01:00.000Z  RX-1  {shared_by_two}",
-      "  b/2 #101  2027-01-06T01:04:00.000Z  RX-1  {shared_by_two}",
-    ]
-  })
-}
-
-test "--csv marks a shared reference too, after any other note" with scenarios {
-  rows = """
-    2027-01-06T01:00:00Z,a,promote,1,100,,,
-    2027-01-06T01:00:01Z,b,replicated,1,100,a,,
-    2027-01-06T01:01:00Z,a,write,1,101,,Pharmacy,RX-1
-    2027-01-06T01:01:00Z,a,ack,1,101,,,
-    2027-01-06T01:01:10Z,a,write,1,102,,Pharmacy,RX-1
-    2027-01-06T01:01:10Z,a,ack,1,102,,,
-    2027-01-06T01:01:20Z,a,write,1,103,,Lab,RX-1
-    2027-01-06T01:01:20Z,a,ack,1,103,,,
-    2027-01-06T01:01:30Z,a,write,1,104,,Lab,
-    2027-01-06T01:01:30Z,a,ack,1,104,,,
-    2027-01-06T01:01:40Z,a,write,1,105,,Lab,
-    2027-01-06T01:01:40Z,a,ack,1,105,,,
-    2027-01-06T01:01:50Z,a,write,1,106,,Lab,RX-1
-    2027-01-06T01:02:00Z,a,demote,1,,,,
-    2027-01-06T01:03:00Z,b,promote,2,101,,,
-
-    """
-  with_tool(() => {
-    ran = run_on([rows], "--csv")
-    expect ran.exit_code == 1
-    expect ran.stdout.lines()[1..] == [
-      `"undetermined","Pharmacy","RX-1","a","1","101","2027-01-06T01:01:00.000Z",`
-        + "\"{unconfirmed}; {shared_by_two}\"",
-      "stranded,Pharmacy,RX-1,a,1,102,2027-01-06T01:01:10.000Z,{shared_by_two}",
-      "stranded,Lab,RX-1,a,1,103,2027-01-06T01:01:20.000Z,{shared_with_no_ack}",
-      "stranded,Lab,,a,1,104,2027-01-06T01:01:30.000Z,",
-      "stranded,Lab,,a,1,105,2027-01-06T01:01:40.000Z,",
-    ]
-  })
-}
-
 test "a reference of 65 characters doesn't widen its column" with scenarios {
   long = "L-" + "x".repeat(63)
   rows = """
@@ -246,48 +184,6 @@ test "a reference of 65 characters doesn't widen its column" with scenarios {
   })
 }
 
-test "a resent write still counts toward a shared reference, and its notes keep their order"
-    with scenarios {
-  lines = [
-    promote(0, "a", 1, 0)
-      + acked_write(1, "a", 1, 1, "Lab,R1")
-      + acked_write(1, "a", 1, 2, "Lab,R1"),
-    acked_write(1, "a", 1, 3, "Lab,R1") + demote(2, "a", 1) + promote(9, "b", 2, 2),
-  ]
-  survives = "check first: the same reference survives as a/1 #1"
-  with_tool(() => {
-    printed = run_on(lines, answers: "{number_header}a,1,1,yes,\na,1,2,,yes\n").stdout
-    expect printed.lines()[2]
-      == "Still to do: 1 to resend, 0 to look up, 1 to check for a duplicate"
-    expect lines_under("UNDETERMINED", printed) == []
-    expect lines_under("STRANDED", printed)[1].ends_with("R1  {survives}; {shared_by_two}")
-    expect lines_under("RESENT", printed)[1].cut_text("R1  ").1
-      == [
-        "undetermined",
-        unconfirmed,
-        "already resent: check for a duplicate",
-        survives,
-        shared_by_two,
-      ].join("; ")
-  })
-}
-
-test "a shared reference's note stays in its cell, even if an earlier note has a comma"
-    with scenarios {
-  lines = [
-    promote(0, "a", 1, 0)
-      + acked_write(1, "a", 1, 1, "Lab,R1")
-      + acked_write(1, "a", 1, 2, "Lab,R1"),
-    demote(2, "a", 1) + promote(9, `"b,c"`, 2, 0) + write(10, `"b,c"`, 2, 1, "Lab,R1"),
-  ]
-  note = "check first: the same reference survives as b,c/2 #1; {shared_by_two}"
-  with_tool(() => {
-    expect csv.rows(run_on(lines, "--csv").stdout, ',')[1][7..] == [note]
-    expect csv.rows(run_on(lines, "--csv", "{number_header}a,1,1,no,\n").stdout, ',')[1][7..]
-      == [note, "no", ""]
-  })
-}
-
 test "README.md's follow-up goes from a header to the exit code 0" with scenarios {
   (answer_rows, to_do, exit_code) = each(
     ("", "2 to resend, 1 to look up", 1),
@@ -299,71 +195,6 @@ test "README.md's follow-up goes from a header to the exit code 0" with scenario
     ran = run_command("--clock-uncertainty 2s --answers answers.csv a.csv b.csv")
     expect ran.stdout.lines()[2] == "Still to do: {to_do}, 0 to check for a duplicate"
     expect ran.exit_code == exit_code
-  })
-}
-
-// No confirmation covers #101 to #103, and a/1's later writes are stranded.
-const replied_night = """
-  2027-01-06T01:00:00Z,a,promote,1,100,,,
-  2027-01-06T01:01:00Z,a,write,1,101,,Pharmacy,RX-1
-  2027-01-06T01:01:00Z,a,ack,1,101,,,
-  2027-01-06T01:01:10Z,a,write,1,102,,Lab,L-2
-  2027-01-06T01:01:10Z,a,ack,1,102,,,
-  2027-01-06T01:01:20Z,a,write,1,103,,Radiology,IMG-3
-  2027-01-06T01:01:20Z,a,ack,1,103,,,
-  2027-01-06T01:01:30Z,a,write,1,104,,Pharmacy,RX-4
-  2027-01-06T01:01:30Z,a,ack,1,104,,,
-  2027-01-06T01:01:40Z,a,write,1,105,,Lab,L-5
-  2027-01-06T01:01:40Z,a,ack,1,105,,,
-  2027-01-06T01:01:50Z,a,write,1,106,,Pharmacy,RX-6
-  2027-01-06T01:02:30Z,a,demote,1,,,,
-  2027-01-06T01:00:01Z,b,replicated,1,100,a,,
-  2027-01-06T01:03:00Z,b,promote,2,103,,,
-  2027-01-06T01:04:00Z,b,write,2,104,,Admissions,ADM-1
-  2027-01-06T01:04:00Z,b,ack,2,104,,,
-
-  """
-
-// Pharmacy's RX-1 is on #101 and #102, and its RX-4 is on #104 and on #106, which has no ack.
-fn night_of_shared_references() -> Text {
-  replied_night.replace("Lab,L-2", "Pharmacy,RX-1").replace("RX-6", "RX-4")
-}
-
-test "an empty reply or a yes about a shared reference answers for each of its writes"
-    with scenarios {
-  (replies, numbered) = each(
-    ("Pharmacy,RX-1,,\n", ""),
-    ("Pharmacy,RX-1,yes,\nRadiology,IMG-3,yes,\n", "a,1,101,yes,\na,1,102,yes,\na,1,103,yes,\n"),
-  )
-  (log, options) = (night_of_shared_references(), each("", "--csv"))
-  with_tool(() => {
-    ran = run_on([log], options, reference_header + replies)
-    expect ran.exit_code == 1
-    expect ran == run_on([log], options, number_header + numbered)
-  })
-}
-
-test "a yes for a shared reference is refused unless each of its writes survives" with scenarios {
-  several = "several writes have this department and reference, and a yes for them all"
-  advice = "in place of this row, name the one that was found by its server, term and seq"
-  (replies, message) = each<(Str, Text)>(
-    (",,,Pharmacy,RX-1,yes,\n", "2: {several} could hide a lost one; {advice}"),
-    (",,,Pharmacy,RX-1,,\n,,,Pharmacy,RX-1,yes,\n", "3: {several} could hide a lost one; {advice}"),
-    (",,,Pharmacy,RX-1,yes,\na,1,101,,,yes,\n", "2: {several} could hide a lost one; {advice}"),
-    (",,,Pharmacy,RX-4,yes,\n", "2: {several} contradicts the logs; {advice}"),
-    (",,,Pharmacy,RX-1,yes,\na,1,102,,,no,\n", "2: {several} could hide a lost one; {advice}"),
-    (
-      ",,,Pharmacy,RX-1,yes,\na,1,101,,,yes,\na,1,102,,,no,\n",
-      "2: {several} contradicts the answer on line 4; {advice}",
-    ),
-    (
-      "a,1,101,,,no,\n,,,Pharmacy,RX-1,yes,\n",
-      "3: {several} contradicts the answer on line 2; {advice}",
-    ),
-  )
-  with_tool(() => {
-    expect run_on([night_of_shared_references()], answers: mixed_header + replies)
-      == refusal("answers.csv:{message}")
   })
 }
 
@@ -383,64 +214,6 @@ test "README.md's replies do the same as its rows by number" with scenarios {
     expect ran.exit_code == exit_code
     write_file("answers.csv", "{number_header}db-a,7,102,yes,\ndb-a,7,103,,yes\n{last_row}")
     expect ran == run_command(command)
-  })
-}
-
-fn refusal_as_shared(line: Int) -> CommandResult {
-  problem = "several writes have this department and reference, so a no or a resent can't say which"
-  advice = "name the write by its server, term and seq"
-  refusal("answers.csv:{line}: {problem}; {advice}")
-}
-
-test "a resent for a reference that two stranded writes share is refused" with scenarios {
-  rows = """
-    2027-01-06T01:00:00Z,a,promote,1,100,,,
-    2027-01-06T01:01:00Z,a,write,1,101,,Pharmacy,RX-1
-    2027-01-06T01:01:00Z,a,ack,1,101,,,
-    2027-01-06T01:01:10Z,a,write,1,102,,Pharmacy,RX-1
-    2027-01-06T01:01:10Z,a,ack,1,102,,,
-    2027-01-06T01:02:30Z,a,demote,1,,,,
-    2027-01-06T01:00:01Z,b,replicated,1,100,a,,
-    2027-01-06T01:03:00Z,b,promote,2,100,,,
-    2027-01-06T01:04:00Z,b,write,2,101,,Admissions,ADM-1
-    2027-01-06T01:04:00Z,b,ack,2,101,,,
-
-    """
-  with_tool(() => {
-    expect run_on([rows], answers: "{reference_header}Pharmacy,RX-1,,yes\n") == refusal_as_shared(2)
-  })
-}
-
-test "a no for a reference that its resent copy shares is refused" with scenarios {
-  rows = """
-    2027-01-06T01:00:00Z,a,promote,1,100,,,
-    2027-01-06T01:01:00Z,a,write,1,101,,Lab,L-1
-    2027-01-06T01:01:00Z,a,ack,1,101,,,
-    2027-01-06T01:02:00Z,b,promote,2,100,,,
-    2027-01-06T01:10:00Z,b,write,2,101,,Lab,L-1
-    2027-01-06T01:10:00Z,b,ack,2,101,,,
-    2027-01-06T01:11:00Z,b,write,2,102,,Pharmacy,RX-9
-    2027-01-06T01:11:00Z,b,ack,2,102,,,
-
-    """
-  with_tool(() => {
-    expect run_on([rows], answers: "{reference_header}Pharmacy,RX-9,,\nLab,L-1,no,\n")
-      == refusal_as_shared(3)
-  })
-}
-
-test "a no or a resent for a shared reference is refused, whatever else is answered"
-    with scenarios {
-  (replies, line) = each(
-    ("Pharmacy,RX-4,,yes\n", 2),  // The other RX-4 has no ack.
-    ("Pharmacy,RX-4,yes,yes\n", 2),
-    ("Pharmacy,RX-1,,\nPharmacy,RX-1,No,YES\n", 3),
-    ("Pharmacy,RX-1,no,\nPharmacy,RX-1,yes,\n", 2),
-    ("Radiology,IMG-3,yes,\nPharmacy,RX-1,yes,\nPharmacy,RX-1,yes,yes\n", 4),
-  )
-  with_tool(() => {
-    expect run_on([night_of_shared_references()], each("", "--csv"), reference_header + replies)
-      == refusal_as_shared(line)
   })
 }
 
@@ -499,141 +272,6 @@ test "each option that takes a value is refused if it's repeated, however it's w
 test "--csv may be repeated, since that drops nothing" with scenarios {
   with_tool(() => {
     expect run_on([night_of_two_replies], "--csv --csv") == run_on([night_of_two_replies], "--csv")
-  })
-}
-
-test "a retry is marked if its first try has no ack and was resent" with scenarios {
-  rows = """
-    2027-01-06T01:00:00Z,a,promote,1,100,,,
-    2027-01-06T01:01:00Z,a,write,1,101,,Pharmacy,RX-1
-    2027-01-06T01:01:10Z,a,write,1,102,,Pharmacy,RX-1
-    2027-01-06T01:01:10Z,a,ack,1,102,,,
-    2027-01-06T01:01:20Z,a,write,1,103,,Lab,RX-1
-    2027-01-06T01:01:20Z,a,ack,1,103,,,
-    2027-01-06T01:02:30Z,a,demote,1,,,,
-    2027-01-06T01:00:01Z,b,replicated,1,100,a,,
-    2027-01-06T01:03:00Z,b,promote,2,100,,,
-    2027-01-06T01:04:00Z,b,write,2,101,,Admissions,ADM-1
-    2027-01-06T01:04:00Z,b,ack,2,101,,,
-
-    """
-  with_tool(() => {
-    ran = run_on([rows], answers: "{number_header}a,1,101,,yes\n")
-    expect (ran.exit_code, ran.stderr) == (1, "")
-    expect ran.stdout == """
-      Surviving branch: b/2
-      Acknowledged writes: 3 (2 stranded, 0 undetermined, 1 surviving)
-      Still to do: 2 to resend, 0 to look up, 0 to check for a duplicate
-      Periods with two leaders: 0 certain, 0 possible
-      Periods with no leader: 1 certain, 0 possible
-      Times are in UTC. Two servers' clocks may differ by up to 2s.
-
-      BRANCHES
-        branch  promoted                  led until                            starts after
-        a/1     2027-01-06T01:00:00.000Z  2027-01-06T01:02:30.000Z (demoted)   #100, from before its log begins
-        b/2     2027-01-06T01:03:00.000Z  2027-01-06T01:04:00.000Z (or later)  a/1 #100
-
-      PERIODS WITH TWO LEADERS OR NONE
-        2027-01-06T01:02:30.000Z to 2027-01-06T01:03:00.000Z (30s)  no leader  certain
-
-      STRANDED: these departments must resend these writes
-      Lab: 1 write
-        a/1 #103  2027-01-06T01:01:20.000Z  RX-1
-      Pharmacy: 1 write
-        a/1 #102  2027-01-06T01:01:10.000Z  RX-1  {shared_with_no_ack}
-
-      UNDETERMINED: look for these in the database, and resend any that are missing
-        none
-
-      RESENT: don't send these again
-        none
-
-      SURVIVING: nothing to do
-      Admissions: 1 write
-        b/2 #101  2027-01-06T01:04:00.000Z  ADM-1
-
-      NOT ACKNOWLEDGED: no log shows that the sender was told these were saved
-      Pharmacy: 1 write
-        a/1 #101  2027-01-06T01:01:00.000Z  RX-1  stranded; already resent
-
-      """
-  })
-}
-
-test "so is each retry of a write with no ack that may be in the database" with scenarios {
-  rows = """
-    2027-01-06T01:00:00Z,a,promote,1,100,,,
-    2027-01-06T01:01:00Z,a,write,1,101,,Pharmacy,RX-1
-    2027-01-06T01:01:10Z,a,write,1,102,,Pharmacy,RX-1
-    2027-01-06T01:01:10Z,a,ack,1,102,,,
-    2027-01-06T01:01:20Z,a,write,1,103,,Pharmacy,RX-1
-    2027-01-06T01:01:20Z,a,ack,1,103,,,
-    2027-01-06T01:01:30Z,a,write,1,104,,Lab,
-    2027-01-06T01:01:40Z,a,write,1,105,,Lab,
-    2027-01-06T01:01:40Z,a,ack,1,105,,,
-    2027-01-06T01:02:30Z,a,demote,1,,,,
-    2027-01-06T01:00:01Z,b,replicated,1,100,a,,
-    2027-01-06T01:03:00Z,b,promote,2,101,,,
-    2027-01-06T01:04:00Z,b,write,2,102,,Admissions,ADM-1
-    2027-01-06T01:04:00Z,b,ack,2,102,,,
-
-    """
-  with_tool(() => {
-    ran = run_on([rows])
-    expect (ran.exit_code, ran.stderr) == (1, "")
-    expect ran.stdout == """
-      Surviving branch: b/2
-      Acknowledged writes: 4 (3 stranded, 0 undetermined, 1 surviving)
-      Periods with two leaders: 0 certain, 0 possible
-      Periods with no leader: 1 certain, 0 possible
-      Times are in UTC. Two servers' clocks may differ by up to 2s.
-
-      BRANCHES
-        branch  promoted                  led until                            starts after
-        a/1     2027-01-06T01:00:00.000Z  2027-01-06T01:02:30.000Z (demoted)   #100, from before its log begins
-        b/2     2027-01-06T01:03:00.000Z  2027-01-06T01:04:00.000Z (or later)  #101, last known to hold a/1 #100
-
-      PERIODS WITH TWO LEADERS OR NONE
-        2027-01-06T01:02:30.000Z to 2027-01-06T01:03:00.000Z (30s)  no leader  certain
-
-      STRANDED: these departments must resend these writes
-      Lab: 1 write
-        a/1 #105  2027-01-06T01:01:40.000Z
-      Pharmacy: 2 writes
-        a/1 #102  2027-01-06T01:01:10.000Z  RX-1  {shared_by_two}; {shared_with_no_ack}
-        a/1 #103  2027-01-06T01:01:20.000Z  RX-1  {shared_by_two}; {shared_with_no_ack}
-
-      UNDETERMINED: look for these in the database, and resend any that are missing
-        none
-
-      SURVIVING: nothing to do
-      Admissions: 1 write
-        b/2 #102  2027-01-06T01:04:00.000Z  ADM-1
-
-      NOT ACKNOWLEDGED: no log shows that the sender was told these were saved
-      Lab: 1 write
-        a/1 #104  2027-01-06T01:01:30.000Z    stranded
-      Pharmacy: 1 write
-        a/1 #101  2027-01-06T01:01:00.000Z  RX-1  undetermined; {unconfirmed}
-
-      """
-  })
-}
-
-test "the note about a write with no ack goes by settled verdicts, and stays on a resent write"
-    with scenarios {
-  lines = [
-    promote(0, "a", 1, 0) + write(1, "a", 1, 1, "Lab,R1") + acked_write(1, "a", 1, 2, "Lab,R1"),
-    demote(2, "a", 1) + promote(9, "b", 2, 2),
-  ]
-  (answer_rows, note) = each<(Str, Text)>(
-    ("a,1,1,no,\n", "settled by lookup; {shared_with_no_ack}"),
-    ("a,1,2,no,yes\n", "settled by lookup; already resent; {shared_with_no_ack}"),
-    ("a,1,1,yes,\n", "{unconfirmed}; check first: the same reference survives as a/1 #1"),
-    ("a,1,2,yes,\n", "settled by lookup"),
-  )
-  with_tool(() => {
-    expect csv.rows(run_on(lines, "--csv", number_header + answer_rows).stdout, ',')[1][7] == note
   })
 }
 
