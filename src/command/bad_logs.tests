@@ -80,3 +80,11 @@ test "ditto marks can't hide a row of a log" with scenarios {
   lines = [promote(0, "a", 1, 0), write(1, "a", 1, 1, `Lab,"`), write(2, "a", 1, 2, `Lab,"`)]
   with_tool(() => { expect run_on(lines) == refusal("log.csv:3: {broken_cell}") })
 }
+
+test "ditto marks are refused by the line of the first, after whole rows too" with scenarios {
+  lines = [
+    promote(0, "a", 1, 100) + acked_write(50, "a", 1, 101, "Lab,L-1"),
+    write(60, "a", 1, 102, `Lab,"`) + write(70, "a", 1, 103, `Lab,"`),
+  ]
+  with_tool(() => { expect run_on(lines) == refusal("log.csv:5: {broken_cell}") })
+}

@@ -1,10 +1,51 @@
 // The periods with two leaders or none, and clocks that step back.
 import server/scenarios
 import ../main { lines_under, run_on, with_tool }
-import ../samples { acked_write, at, demote, history_of, promote, replicated, write }
 import ../periods
+import ../samples { acked_write, at, demote, history_of, promote, replicated, write }
 import ../timeline
 import ./expected { Leadership, Report, rivals, unconfirmed }
+
+const too_close = "possible: within the clock uncertainty"
+
+test "an overlap is certain if it's longer than the uncertainty, and possible if it's equal"
+    with scenarios {
+  lines = [
+    promote(0, "a", 1, 100) + acked_write(60, "a", 1, 101, "Pharmacy,RX-1"),
+    acked_write(130, "a", 1, 102, "Pharmacy,RX-2") + demote(150, "a", 1),
+    replicated(61, "b", "a", 1, 101) + promote(120, "b", 2, 101),
+    acked_write(140, "b", 2, 102, "Lab,L-1") + demote(300, "b", 2),
+    replicated(141, "c", "b", 2, 102) + promote(298, "c", 3, 102),
+    acked_write(360, "c", 3, 103, "Radiology,IMG-1"),
+  ]
+  report = Report {
+    leadership: Leadership {
+      survivor: "c/3",
+      two_leaders: "1 certain, 1 possible",
+      branches: [
+        "a/1     {at(0)}  {at(150)} (demoted)   #100, from before its log begins",
+        "b/2     {at(120)}  {at(300)} (demoted)   a/1 #101",
+        "c/3     {at(298)}  {at(360)} (or later)  b/2 #102",
+      ],
+      periods: [
+        "{at(120)} to {at(150)} (30s)  two leaders, a/1 and b/2  certain",
+        "{at(298)} to {at(300)} (2s)   two leaders, b/2 and c/3  {too_close}",
+      ],
+    },
+    totals: "4 (1 stranded, 0 undetermined, 3 surviving)",
+    stranded: ["Pharmacy: 1 write", "  a/1 #102  {at(130)}  RX-2"],
+    surviving: [
+      "Lab: 1 write",
+      "  b/2 #102  {at(140)}  L-1",
+      "Pharmacy: 1 write",
+      "  a/1 #101  {at(60)}  RX-1",
+      "Radiology: 1 write",
+      "  c/3 #103  {at(360)}  IMG-1",
+    ],
+  }
+
+  with_tool(() => { expect run_on(lines) == report.in_full() })
+}
 
 test "each period is printed as it was found, under the stated uncertainty and any step"
     with scenarios {
@@ -62,7 +103,6 @@ test "just the largest step is added, and it never lets a larger one through" wi
 }
 
 const with_step = "9s (5s stated, plus a step back of 4s)"
-const too_close = "possible: within the clock uncertainty"
 
 test "clocks that step back together make no gap certain" with scenarios {
   lines = [

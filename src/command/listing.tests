@@ -1,10 +1,10 @@
 // How the writes are listed, mostly on simulated nights.
 import csv
 import server/scenarios
+import ../audit
 import ../cluster { Faults, Loss, Night }
 import ../main { lines_under, run_on, with_tool }
 import ../samples { at, demote, history_of }
-import ../audit
 import ./expected { unconfirmed }
 import ./nights { a_writes, b_takes_over }
 

@@ -1,8 +1,8 @@
 // What answers by number settle, and what's left to do.
 import server/scenarios
 import ../main { run_on, with_tool }
-import ../samples { at, number_header }
-import ./expected { Report, rivals, unconfirmed }
+import ../samples { acked_write, at, demote, number_header, promote }
+import ./expected { Leadership, Report, rivals, unconfirmed }
 import ./nights { a_writes, five_undetermined_one_stranded, handover }
 
 test "with only a header, the middle write is the one to look up" with scenarios {
@@ -26,6 +26,43 @@ test "with only a header, the middle write is the one to look up" with scenarios
         ],
         surviving: ["Admissions: 1 write", "  b/2 #106  {at(240)}  ADM-1"],
       }.in_full()
+  })
+}
+
+test "each branch has a write to look up, and a/10's comes before a/1's" with scenarios {
+  lines = [
+    a_writes(["Pharmacy,RX-1"]) + demote(80, "a", 1),
+    promote(120, "a", 10, 101) + acked_write(130, "a", 10, 102, "Lab,L-2") + demote(140, "a", 10),
+    promote(200, "b", 11, 102) + acked_write(210, "b", 11, 103, "Lab,L-3"),
+  ]
+  report = Report {
+    leadership: Leadership {
+      survivor: "b/11",
+      no_leader: "2 certain, 0 possible",
+      branches: [
+        "a/1     {at(0)}  {at(80)} (demoted)   #100, from before its log begins",
+        "a/10    {at(120)}  {at(140)} (demoted)   a/1 #101",
+        "b/11    {at(200)}  {at(210)} (or later)  #102, from before its log begins",
+      ],
+      periods: [
+        "{at(80)} to {at(120)} (40s)  no leader  certain",
+        "{at(140)} to {at(200)} (60s)  no leader  certain",
+      ],
+    },
+    totals: "3 (0 stranded, 2 undetermined, 1 surviving)",
+    to_do: "0 to resend, 2 to look up, 0 to check for a duplicate",
+    look_up_next: ["a/10 #102 (Lab, L-2)", "a/1 #101 (Pharmacy, RX-1)"],
+    undetermined: [
+      "Lab: 1 write",
+      "  a/10 #102  {at(130)}  L-2  {unconfirmed}",
+      "Pharmacy: 1 write",
+      "  a/1 #101  {at(60)}  RX-1  {unconfirmed}",
+    ],
+    surviving: ["Lab: 1 write", "  b/11 #103  {at(210)}  L-3"],
+  }
+
+  with_tool(() => {
+    expect run_on(lines, answers: number_header) == report.in_full()
   })
 }
 

@@ -7,7 +7,7 @@ import ../samples {
   acked_write, at, demote, mixed_header, number_header, promote, reference_header, replicated,
   write,
 }
-import ./expected { Report, unconfirmed }
+import ./expected { Leadership, Report, unconfirmed }
 import ./nights { a_writes, b_takes_over, handover }
 
 const shared_by_two = "check first: 2 stranded or undetermined writes share this reference"
@@ -156,6 +156,40 @@ test "the note about a write with no ack goes by settled verdicts, and stays on 
   })
 }
 
+test "a write may have all three notes, and one with no ack has only the first" with scenarios {
+  lines = [
+    a_writes(["Pharmacy,RX-1"; 3], without_ack: [101]) + demote(90, "a", 1),
+    replicated(1, "b", "a", 1, 100) + promote(120, "b", 2, 100),
+    acked_write(180, "b", 2, 101, "Pharmacy,RX-1"),
+  ]
+  survives = "check first: the same reference survives as b/2 #101"
+  all_three = "{survives}; {shared_by_two}; {shared_with_no_ack}"
+  report = Report {
+    leadership: Leadership {
+      survivor: "b/2",
+      no_leader: "1 certain, 0 possible",
+      branches: [
+        "a/1     {at(0)}  {at(90)} (demoted)   #100, from before its log begins",
+        "b/2     {at(120)}  {at(180)} (or later)  a/1 #100",
+      ],
+      periods: ["{at(90)} to {at(120)} (30s)  no leader  certain"],
+    },
+    totals: "3 (2 stranded, 0 undetermined, 1 surviving)",
+    to_do: "1 to resend, 0 to look up, 0 to check for a duplicate",
+    stranded: ["Pharmacy: 1 write", "  a/1 #102  {at(70)}  RX-1  {all_three}"],
+    resent: [
+      "Pharmacy: 1 write",
+      "  a/1 #103  {at(80)}  RX-1  stranded; already resent; {all_three}",
+    ],
+    surviving: ["Pharmacy: 1 write", "  b/2 #101  {at(180)}  RX-1"],
+    unacknowledged: ["Pharmacy: 1 write", "  a/1 #101  {at(60)}  RX-1  stranded; {survives}"],
+  }
+
+  with_tool(() => {
+    expect run_on(lines, answers: "{number_header}a,1,103,,yes\n") == report.in_full()
+  })
+}
+
 // Pharmacy's RX-1 is on two undetermined writes, and its RX-4 on two stranded ones.
 const two_reused_references = handover(
   a_writes(
@@ -182,27 +216,36 @@ test "an empty reply or a yes about a shared reference answers for each of its w
   })
 }
 
+const several = "several writes have this department and reference, and a yes for them all"
+const name_the_one = "in place of this row, name the one that was found by its server, term and seq"
+
+test "a yes for a reference that two undetermined writes share is refused" with scenarios {
+  lines = [
+    a_writes(["Pharmacy,RX-1", "Pharmacy,RX-1"]) + demote(90, "a", 1),
+    replicated(1, "b", "a", 1, 100) + promote(120, "b", 2, 102),
+  ]
+  with_tool(() => {
+    expect run_on(lines, answers: "{reference_header}Pharmacy,RX-1,yes,\n")
+      == refusal("answers.csv:2: {several} could hide a lost one; {name_the_one}")
+  })
+}
+
 test "a yes for a shared reference is refused unless each of its writes survives" with scenarios {
-  several = "several writes have this department and reference, and a yes for them all"
-  advice = "in place of this row, name the one that was found by its server, term and seq"
   (replies, message) = each<(Str, Text)>(
-    (",,,Pharmacy,RX-1,yes,\n", "2: {several} could hide a lost one; {advice}"),
-    (",,,Pharmacy,RX-1,,\n,,,Pharmacy,RX-1,yes,\n", "3: {several} could hide a lost one; {advice}"),
-    (",,,Pharmacy,RX-1,yes,\na,1,101,,,yes,\n", "2: {several} could hide a lost one; {advice}"),
-    (",,,Pharmacy,RX-4,yes,\n", "2: {several} contradicts the logs; {advice}"),
-    (",,,Pharmacy,RX-1,yes,\na,1,102,,,no,\n", "2: {several} could hide a lost one; {advice}"),
+    (",,,Pharmacy,RX-1,yes,\n", "2: {several} could hide a lost one"),
+    (",,,Pharmacy,RX-1,,\n,,,Pharmacy,RX-1,yes,\n", "3: {several} could hide a lost one"),
+    (",,,Pharmacy,RX-1,yes,\na,1,101,,,yes,\n", "2: {several} could hide a lost one"),
+    (",,,Pharmacy,RX-4,yes,\n", "2: {several} contradicts the logs"),
+    (",,,Pharmacy,RX-1,yes,\na,1,102,,,no,\n", "2: {several} could hide a lost one"),
     (
       ",,,Pharmacy,RX-1,yes,\na,1,101,,,yes,\na,1,102,,,no,\n",
-      "2: {several} contradicts the answer on line 4; {advice}",
+      "2: {several} contradicts the answer on line 4",
     ),
-    (
-      "a,1,101,,,no,\n,,,Pharmacy,RX-1,yes,\n",
-      "3: {several} contradicts the answer on line 2; {advice}",
-    ),
+    ("a,1,101,,,no,\n,,,Pharmacy,RX-1,yes,\n", "3: {several} contradicts the answer on line 2"),
   )
   with_tool(() => {
     expect run_on(two_reused_references.lines, answers: mixed_header + replies)
-      == refusal("answers.csv:{message}")
+      == refusal("answers.csv:{message}; {name_the_one}")
   })
 }
 

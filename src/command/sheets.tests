@@ -2,7 +2,10 @@
 import csv
 import server/scenarios
 import ../main { run_on, with_tool }
-import ../samples { acked_write, at, demote, number_header, promote, reference_header, write }
+import ../samples {
+  acked_write, at, demote, mixed_header, number_header, promote, reference_header, replicated,
+  write,
+}
 import ./expected { Report, unconfirmed }
 import ./nights
 
@@ -140,5 +143,27 @@ test "a department and reference can be copied from a sheet, whatever marks they
   with_tool(() => {
     cells = csv.rows(run_on([log], "--csv").stdout, ',')[1]
     expect run_on([log], answers: "{reference_header}{cells[1]},{cells[2]},,yes\n").exit_code == 0
+  })
+}
+
+test "a reply keeps a ' that --csv wouldn't add, but a server's name loses it" with scenarios {
+  lines = [
+    promote(0, "db-1", 1, 100) + acked_write(60, "db-1", 1, 101, "Lab,R2"),
+    acked_write(70, "db-1", 1, 102, "Lab,'R2") + acked_write(80, "db-1", 1, 103, "Lab,007"),
+    acked_write(90, "db-1", 1, 104, "Lab,L-4") + demote(100, "db-1", 1),
+    replicated(1, "db-2", "db-1", 1, 100) + promote(120, "db-2", 2, 100),
+  ]
+  answers = "{mixed_header},,,Lab,'R2,,yes\n,,,Lab,'007,,yes\n'db-1,1,104,,,no,yes\n"
+  with_tool(() => {
+    ran = run_on(lines, "--csv", answers)
+    expect ran.exit_code == 1
+    expect ran.stdout == """
+      \u{feff}status,department,reference,server,term,seq,time,note,found,resent
+      stranded,Lab,R2,db-1,1,101,{at(60)},,,
+      "stranded","Lab","''R2","db-1","1","102","{at(70)}","already resent","","yes"
+      "stranded","Lab","'007","db-1","1","103","{at(80)}","already resent","","yes"
+      stranded,Lab,L-4,db-1,1,104,{at(90)},already resent,no,yes
+
+      """
   })
 }

@@ -1,7 +1,9 @@
 // The survivor, the warnings and the exit code that they bring.
 import server/scenarios { run_command, write_file }
 import ../main { lines_under, run_on, with_tool }
-import ../samples { acked_write, demote, log_of, promote, replicated, write }
+import ../samples { acked_write, at, demote, log_of, promote, replicated, write }
+import ./expected { Leadership, Report, unconfirmed }
+import ./nights { a_writes }
 
 test "the exit code is 0 if every write survived" with scenarios {
   with_tool(() => {
@@ -35,6 +37,76 @@ test "a missing log leaves the survivor open, and every warning is printed" with
         c/3: its log stops while it's leading, so later writes may be missing
       """
   })
+}
+
+test "a leader that only a confirmation names is listed as unknown" with scenarios {
+  lines = [
+    a_writes(["Pharmacy,RX-1"]) + acked_write(70, "a", 1, 103, "Lab,L-3") + demote(80, "a", 1),
+    replicated(55, "c", "a", 1, 101) + replicated(200, "c", "b", 2, 105),
+    promote(300, "c", 3, 107) + acked_write(310, "c", 3, 108, "Lab,L-8"),
+  ]
+  report = Report {
+    leadership: Leadership {
+      survivor: "c/3 (as stated by --survivor)",
+      no_leader: "0 certain, 1 possible",
+      branches: [
+        "a/1     {at(0)}  {at(80)} (demoted)   #100, from before its log begins",
+        "b/2     unknown                   unknown                              unknown",
+        "c/3     {at(300)}  {at(310)} (or later)  #107, last known to hold b/2 #105",
+      ],
+      periods: [
+        "{at(80)} to {at(300)} (220s)  no leader  possible: a leader's log is missing or incomplete",
+      ],
+    },
+    totals: "3 (0 stranded, 2 undetermined, 1 surviving)",
+    warnings: [
+      "a/1: a confirmation is 5s early, so the clocks differ more than stated",
+      "a/1: no row shows 1 of its writes, starting with #102",
+      "b/2: its leader's log is missing, so its writes and overlaps can't be listed",
+      "c/3: it starts after #107, which no log shows being written by then",
+    ],
+    undetermined: [
+      "Lab: 1 write",
+      "  a/1 #103  {at(70)}  L-3  {unconfirmed}",
+      "Pharmacy: 1 write",
+      "  a/1 #101  {at(60)}  RX-1  {unconfirmed}",
+    ],
+    surviving: ["Lab: 1 write", "  c/3 #108  {at(310)}  L-8"],
+  }
+
+  with_tool(() => { expect run_on(lines, "--survivor c/3") == report.in_full() })
+}
+
+test "a stated survivor's write is undetermined if no server still holds it" with scenarios {
+  lines = [
+    a_writes(["Pharmacy,RX-1", "Pharmacy,RX-2"]) + demote(80, "a", 1),
+    replicated(200, "a", "b", 2, 102),
+    replicated(61, "b", "a", 1, 101) + promote(120, "b", 2, 101),
+    acked_write(180, "b", 2, 102, "Lab,L-1"),
+    replicated(61, "c", "a", 1, 101),
+  ]
+  not_held = "no server is known to still hold the surviving branch as far as this number"
+  report = Report {
+    leadership: Leadership {
+      survivor: "a/1 (as stated by --survivor)",
+      no_leader: "1 certain, 0 possible",
+      branches: [
+        "a/1     {at(0)}  {at(80)} (demoted)   #100, from before its log begins",
+        "b/2     {at(120)}  {at(180)} (or later)  a/1 #101",
+      ],
+      periods: ["{at(80)} to {at(120)} (40s)  no leader  certain"],
+    },
+    totals: "3 (1 stranded, 1 undetermined, 1 surviving)",
+    warnings: [
+      "a/1: it's the stated survivor, but the logs point to another branch",
+      "b/2: its log stops while it's leading, so later writes may be missing",
+    ],
+    stranded: ["Lab: 1 write", "  b/2 #102  {at(180)}  L-1"],
+    undetermined: ["Pharmacy: 1 write", "  a/1 #102  {at(70)}  RX-2  {not_held}"],
+    surviving: ["Pharmacy: 1 write", "  a/1 #101  {at(60)}  RX-1"],
+  }
+
+  with_tool(() => { expect run_on(lines, "--survivor a/1") == report.in_full() })
 }
 
 test "--survivor decides between two leaders" with scenarios {
