@@ -157,7 +157,7 @@ fn Made.server(self) -> Text {
   if @is_on_a { "a" } else { "b" }
 }
 
-fn history_with(writes: [Made]) -> History {
+fn history_of_two_branches(writes: [Made]) -> History {
   var log = promote(0, "a", 1, 0) + promote(0, "b", 1, 0)
   for at, made in writes {
     log += write(1, made.server(), 1, at + 1, made.pair.cells)
@@ -172,7 +172,7 @@ test "a reply is refused, or reaches the write that it's about and settles no ot
   writes: [Made; 4],
   replies: List<Reply>,
 ) {
-  logged = history_with(writes)
+  logged = history_of_two_branches(writes)
   var lines = List<Text>(), meant = Map<Int, Answer>()
   for reply in replies {
     made = writes[reply.seq - 1]
@@ -217,7 +217,7 @@ test "wherever two stray quotes fall, the file is refused by the line of the fir
   first_column = each(0..names.size)  // Each column gets a turn at being the first and the last.
   (opened, closed) = each((1, 2), (1, 3), (2, 3))
   line_end = each("\n", "\r\n")
-  logged = history_with([Made { pair: :first, is_on_a: true, is_acknowledged: true }; 3])
+  logged = history_of_two_branches([Made { pair: :first, is_on_a: true, is_acknowledged: true }; 3])
   for opening in 0..names.size {
     for closing in 0..names.size {
       var sheet = (names[first_column..] + names[..first_column]).join(",") + line_end

@@ -28,7 +28,8 @@ fn draw(seed: Int) -> List<Asked> {
   drawn
 }
 
-// The ticket's words: whether the lookup of `asked` says that `write` is in the database.
+// Whether the lookup of `asked` says that `write` is in the database, by the rules under "The
+// morning's follow-up" in README.md. It shares no helper with the code.
 fn model(all: [Asked], asked: Asked, write: Position) -> Bool? {
   at = asked.position
   if not try asked.found {

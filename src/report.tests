@@ -10,50 +10,66 @@ table Reference | text: Str {
   second        | "=R2"  // The CSV quotes a row that has this.
 }
 
-data Sent { status: Status, department: Department, reference: Reference, is_acknowledged: Bool }
+// A write, and the status that it should end with.
+data Planned { status: Status, department: Department, reference: Reference, is_acknowledged: Bool }
 
-fn Sent.has_pair_of(self, other: Sent) -> Bool {
+fn Planned.has_pair_of(self, other: Planned) -> Bool {
   @reference is not :blank and (@department, @reference) == (other.department, other.reference)
 }
 
 // A night in which these writes are numbered from 1, and each ends with its status. The surviving
 // ones have to come first, and the stranded ones last.
-fn history_with(writes: [Sent]) -> History {
+fn history_as_planned(writes: [Planned]) -> History {
   var log = promote(0, "a", 1, 0)
-  for at, sent in writes {
-    log += write(1, "a", 1, at + 1, "{sent.department.name},{sent.reference.text}")
-    if sent.is_acknowledged { log += ack(1, "a", 1, at + 1) }
+  for at, planned in writes {
+    log += write(1, "a", 1, at + 1, "{planned.department.name},{planned.reference.text}")
+    if planned.is_acknowledged { log += ack(1, "a", 1, at + 1) }
   }
 
   log += demote(2, "a", 1)
-  log += replicated(2, "b", "a", 1, writes.count(sent => sent.status is :surviving))
-  log += promote(9, "b", 2, writes.count(sent => sent.status is not :stranded))
+  log += replicated(2, "b", "a", 1, writes.count(planned => planned.status is :surviving))
+  log += promote(9, "b", 2, writes.count(planned => planned.status is not :stranded))
   history_of([log])
 }
 
+// The heading of each section that lists this write, and its notes there.
+fn listings(printed: Str, planned: Planned, seq: Int) -> List<(Text, Text)> {
+  var heading = "", listed = List<(Text, Text)>()
+  for line in printed.lines() {
+    title = line.cut(':').0
+    if title == title.upper_ascii() and not line.starts_with(" ") { heading = title }
+    if line.starts_with("  a/1 #{seq} ") {
+      // The notes follow the branch, the number, the time and any reference.
+      notes = line.words().list()[if planned.reference is :blank { 3 } else { 4 }..].join(" ")
+      listed.push((heading, notes))
+    }
+  }
+
+  listed
+}
+
 test "a write is marked just if its department may be told to resend its reference twice" (
-  drawn: List<Sent>,
+  drawn: List<Planned>,
 ) {
-  writes = drawn.sorted_by(sent => -Int(sent.status))
-  to_resend = writes.filter(sent => sent.is_acknowledged and sent.status is not :surviving)
-  unacknowledged = writes.filter(sent => not sent.is_acknowledged and sent.status is not :surviving)
-  found = audit.examine(history_with(writes), samples.uncertainty)
+  writes = drawn.sorted_by(planned => -Int(planned.status))
+  to_resend = writes.filter(planned => planned.is_acknowledged and planned.status is not :surviving)
+  unacknowledged =
+    writes.filter(planned => not planned.is_acknowledged and planned.status is not :surviving)
+  found = audit.examine(history_as_planned(writes), samples.uncertainty)
   (printed, exported) = (text(found), csv.rows(spreadsheet(found), ','))
-  for at, sent in writes {
-    line = printed.lines().first_where(it => it.starts_with("  a/1 #{at + 1} "))
-      else panic("the report lists every write")
-    notes = line.words().list()[if sent.reference is :blank { 3 } else { 4 }..].join(" ")
+  for at, planned in writes {
+    [(_, notes)] = listings(printed, planned, at + 1) else panic("it's listed once")
     expect exported.filter(cells => cells[5] == "{at + 1}").map(cells => cells[7])
-      == if sent.is_acknowledged { [notes] } else { [] }
+      == if planned.is_acknowledged { [notes] } else { [] }
 
     var last_notes = List<Text>()
-    if to_resend.has(sent) {
-      count = to_resend.count(other => other.has_pair_of(sent))
+    if to_resend.has(planned) {
+      count = to_resend.count(other => other.has_pair_of(planned))
       if count >= 2 {
         last_notes.push("check first: {count} stranded or undetermined writes share this reference")
       }
 
-      if unacknowledged.any(other => other.has_pair_of(sent)) {
+      if unacknowledged.any(other => other.has_pair_of(planned)) {
         last_notes.push("check first: a write with no ack shares this reference")
       }
     }
@@ -70,31 +86,17 @@ test "a write is marked just if its department may be told to resend its referen
   }
 }
 
-// The heading of each section that lists this write, and its notes there.
-fn listings(printed: Str, sent: Sent, seq: Int) -> List<(Text, Text)> {
-  var heading = "", listed = List<(Text, Text)>()
-  for line in printed.lines() {
-    title = line.cut(':').0
-    if title == title.upper_ascii() and not line.starts_with(" ") { heading = title }
-    if line.starts_with("  a/1 #{seq} ") {
-      notes = line.words().list()[if sent.reference is :blank { 3 } else { 4 }..].join(" ")
-      listed.push((heading, notes))
-    }
-  }
+// The planned `status` is a write's real fate here, and the logs leave every write undetermined.
+data Followed { planned: Planned, is_looked_up: Bool, is_resent: Bool }
 
-  listed
-}
-
-// A write's `status` is its real fate here, and the logs leave every write undetermined.
-data Followed { sent: Sent, is_looked_up: Bool, is_resent: Bool }
-
-test "with answers, each write is listed once, and one that's resent is never to be sent again" (
+test "with answers, each write is listed once, and one that's resent is never to be planned again" (
   drawn: List<Followed>,
 ) {
-  writes = drawn.sorted_by(write => write.sent.status is not :surviving)
-  logged = history_with(writes.map(write => Sent { ..write.sent, status: :undetermined }))
+  writes = drawn.sorted_by(write => write.planned.status is not :surviving)
+  logged =
+    history_as_planned(writes.map(write => Planned { ..write.planned, status: :undetermined }))
   cells_given = writes.map(write => {
-    truth = if write.sent.status is :surviving { "yes" } else { "no" }
+    truth = if write.planned.status is :surviving { "yes" } else { "no" }
     "{if write.is_looked_up { truth } else { "" }},{if write.is_resent { "yes" } else { "" }}"
   })
 
@@ -104,8 +106,8 @@ test "with answers, each write is listed once, and one that's resent is never to
   (printed, exported) = (text(found), csv.rows(spreadsheet(found), ','))
   var to_resend = 0, to_look_up = 0, to_check = 0
   for at, write in writes {
-    [(heading, notes)] = listings(printed, write.sent, at + 1) else panic("it's listed once")
-    if not write.sent.is_acknowledged {
+    [(heading, notes)] = listings(printed, write.planned, at + 1) else panic("it's listed once")
+    if not write.planned.is_acknowledged {
       expect heading == "NOT ACKNOWLEDGED"
     } else {
       expect (heading == "RESENT") == write.is_resent
@@ -117,14 +119,14 @@ test "with answers, each write is listed once, and one that's resent is never to
       (heading.lower_ascii(), notes)
     }
 
-    expect status != if write.sent.status is :surviving { "stranded" } else { "surviving" }
+    expect status != if write.planned.status is :surviving { "stranded" } else { "surviving" }
     expect notes.contains("settled by lookup") == (status != "undetermined")
     expect notes.contains("already resent") == write.is_resent
     expect notes.contains("check for a duplicate") == (write.is_resent and status != "stranded")
     expect exported
         .filter(cells => cells[5] == "{at + 1}")
         .map(cells => "{cells[0]},{cells[7..].join(",")}")
-      == if write.sent.is_acknowledged { ["{status},{remarked},{cells_given[at]}"] } else { [] }
+      == if write.planned.is_acknowledged { ["{status},{remarked},{cells_given[at]}"] } else { [] }
 
     if heading == "STRANDED" { to_resend += 1 }
     if heading == "UNDETERMINED" { to_look_up += 1 }
@@ -136,12 +138,13 @@ test "with answers, each write is listed once, and one that's resent is never to
   expect found.needs_attention() == (to_resend + to_look_up + to_check > 0)
 }
 
-// Any other write with the reference may be in the database, or be sent again, whatever its fate.
+// Any other write with the reference may be in the database, or be planned again, whatever its
+// fate.
 test "a write to resend says to check first just if another logged write has its reference" (
-  drawn: List<(Sent, Bool)>,
+  drawn: List<(Planned, Bool)>,
 ) {
-  writes = drawn.sorted_by(((sent, _)) => -Int(sent.status))
-  logged = history_with(writes.map(((sent, _)) => sent))
+  writes = drawn.sorted_by(((planned, _)) => -Int(planned.status))
+  logged = history_as_planned(writes.map(((planned, _)) => planned))
   var sheet: Text = number_header
   for at, (_, is_resent) in writes {
     if is_resent { sheet += "a,1,{at + 1},,yes\n" }
@@ -149,10 +152,10 @@ test "a write to resend says to check first just if another logged write has its
 
   found = audit.examine(logged, samples.uncertainty, answered: answers.parse(sheet, logged))
   (printed, exported) = (text(found), csv.rows(spreadsheet(found), ','))
-  for at, (sent, _) in writes {
-    [(heading, notes)] = listings(printed, sent, at + 1) else panic("it's listed once")
+  for at, (planned, _) in writes {
+    [(heading, notes)] = listings(printed, planned, at + 1) else panic("it's listed once")
     if heading is not "STRANDED" | "UNDETERMINED" { continue }
-    count = writes.count(((other, _)) => other.has_pair_of(sent))
+    count = writes.count(((other, _)) => other.has_pair_of(planned))
     expect notes.contains("check first") == (count > 1)
     expect exported.filter(cells => cells[5] == "{at + 1}").map(cells => cells[7]) == [notes]
   }
