@@ -1,6 +1,6 @@
 import ./audit
 import ./samples { at, demote, history_of, promote, replicated, write }
-import ./timeline { Seconds, Step, Term, Timeline }
+import ./timeline { Node, Seconds, Step, Term, Timeline }
 
 // Each incident as "two 10..20 certain", with the samples' uncertainty of two seconds.
 fn found_in(lines: [Text]) -> List<Text> {
@@ -92,51 +92,27 @@ test "an uncertainty below a second is kept exactly" {
     == [Period { start: at(9), end: at(10), certainty }]
 }
 
-type Node = a | b | c
 type Pause = Int where 1 <= it <= 5
-type Skew = Int where -1 <= it <= 1
+type Skew = Int where 0 <= it <= 2
 
-// Each step promotes or demotes one server. The model counts the true leaders in every second.
-test "the periods agree with what really happened" (steps: List<(Node, Pause)>, skews: [Skew; 3]) {
-  var lines = List<Text>(), terms = Map<Node, Int>(), leader_counts = List<Int>()
-  for term, (node, pause) in steps {
-    clock = leader_counts.size + skews[Int(node)]
-    if terms.swap_remove(node) is some(led) {
-      lines.push(demote(clock, node.name, led))
-    } else {
-      terms[node] = term
-      lines.push(promote(clock, node.name, term, 0))
-    }
+// Each turn promotes or demotes one server. The clocks are steady and every term ends with a
+// demotion, so `expect_gaps` excuses no second without a leader.
+test "the periods agree with what really happened" (turns: List<(Node, Pause)>, skews: [Skew; 3]) {
+  var steps = List<Step>(), leading = Set<Node>()
+  for (node, pause) in turns {
+    is_promoted = leading.add(node)
+    if not is_promoted { _ = leading.swap_remove(node) }
+    steps.push(Step { node, action: if is_promoted { :promote } else { :demote }, pause })
 
     // The first reign is a long one, since nothing is reported before the first promotion.
-    leader_counts.grow_by(if term == 0 { 9 } else { pause }, terms.size)
-  }
-
-  if lines.is_empty() { return }
-  for node, term in terms {
-    lines.push(demote(leader_counts.size + skews[Int(node)], node.name, term))
-  }
-
-  leader_counts.grow_by(3, 0)
-  found = incidents(history_of(lines), samples.uncertainty)
-  for second, count in leader_counts {
-    now = at(second) + 500ms
-    if count != 1 {
-      expect found.any(
-        it => it.period.has(now, margin: 1s) and (it.leaders is :nobody) == (count == 0)
-      )
-    }
-
-    for incident in found {
-      if incident.period.certainty is :certain and incident.period.has(now, margin: -1s) {
-        expect if incident.leaders is :nobody { count == 0 } else { count >= 2 }
-      }
+    // Setting its clock to what it already shows just lets time pass.
+    if steps.size == 1 {
+      steps.push(Step { node, action: :set_clock(skews[Int(node)]), pause: 5 })
     }
   }
-}
 
-fn Period.has(self, moment: Moment, margin: Duration) -> Bool {
-  @start - margin < moment and (@end is not some(end) or moment < end + margin)
+  for node in leading { steps.push(Step { node, action: :demote, pause: 0 }) }
+  expect_true_periods(timeline.play(steps, [skews[0], skews[1], skews[2]], 2), doubt: 2)
 }
 
 test "the periods are right despite crashes, silence and clocks that step" (
