@@ -2,12 +2,12 @@
 part proofs/audit
 
 import ./ancestry
-import ./answers { Answer, Answers, Lookup }
+import ./answers { Answer, Answers }
 import ./fates { Evidence, Fate, Finding }
 import ./history { BranchId, History, Position, Write }
 import ./lookups { Conclusions }
 import ./periods { Incident }
-import ./rows { BadRow, Sender }
+import ./rows { Sender }
 import ./survivor
 import ./warnings { Warning }
 
@@ -365,51 +365,6 @@ fn add_surviving_references(edit references: Map<Sender, Position>, judged: [Ent
   }
 }
 
-fn settle(logged_fate: Fate, conclusion: Lookup?) -> Fate {
-  lookup = conclusion else return logged_fate
-  if lookup.is_found { :surviving } else { :stranded }
-}
-
-// A lookup may only change a fate that the logs left undetermined.
-fn refuse_contradictions(findings: [Finding], conclusions: Conclusions) {
-  claim fails == any finding in findings {
-    finding.fate is not :undetermined(_)
-      and conclusions.get(finding.position) is some(lookup)
-      and lookup.is_found != (finding.fate is :surviving)
-  }
-
-  for finding in findings {
-    lookup = conclusions.get(finding.position) else continue
-    if finding.fate is not :undetermined(_) and settle(finding.fate, lookup) != finding.fate {
-      problem = "this answer, or what follows from it, contradicts the logs"
-      fail BadRow { line: lookup.line, problem }
-    }
-  }
-}
-
-// Believing a `yes` of every write with a shared reference could call a lost one surviving.
-fn refuse_ambiguous_lookups(findings: [Finding], given: Answers, conclusions: Conclusions) {
-  claim fails == any finding in findings {
-    given.get(finding.position)?.shared_yes is not none
-      and settle(finding.fate, conclusions.get(finding.position)) is not :surviving
-  }
-
-  for finding in findings {
-    yes = given.get(finding.position)?.shared_yes else continue
-    conclusion = conclusions.get(finding.position)
-    harm = match (settle(finding.fate, conclusion), conclusion) {
-      (:surviving, _) => continue
-      (:stranded, some(no)) => "contradicts the answer on line {no.line}"
-      (:stranded, none) => "contradicts the logs"
-      (:undetermined(_), _) => "could hide a lost one"
-    }
-
-    problem = "several writes have this department and reference, and a yes for them all {harm}"
-    advice = "in place of this row, name the one that was found by its server, term and seq"
-    fail BadRow { line: yes.line, problem: "{problem}; {advice}" }
-  }
-}
-
 fn entries(
   writes: Map<Position, Write>,
   evidence: Evidence,
@@ -440,8 +395,8 @@ fn entries(
 
   positions = writes.keys().filter(position => writes[position].is_acknowledged == is_acknowledged)
   findings = fates.judge(evidence, positions)
-  refuse_contradictions(findings, conclusions)
-  refuse_ambiguous_lookups(findings, given, conclusions)
+  lookups.refuse_contradictions(findings, conclusions)
+  lookups.refuse_ambiguous_lookups(findings, given, conclusions)
   found = findings.map(finding => {
     position = finding.position
     answer = given.get(position) else Answer {}
@@ -449,7 +404,7 @@ fn entries(
       position,
       write: writes[position],
       logged_fate: finding.fate,
-      fate: settle(finding.fate, conclusions.get(position)),
+      fate: lookups.settle(finding.fate, conclusions.get(position)),
       was_found: (answer.lookup else answer.shared_yes)?.is_found,
       is_resent: answer.is_resent,
     }

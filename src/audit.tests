@@ -1,5 +1,7 @@
 import random
+import ./answers { Lookup }
 import ./cluster { Faults, Loss, Night }
+import ./rows { BadRow }
 import ./samples {
   acked_write, demote, history_of, mixed_header, number_header, promote, replicated, write,
 }

@@ -1,8 +1,10 @@
-// Works out what follows from the lookups. The database holds one write at each number, and holds
-// a branch's writes from its first on, so one lookup can settle many.
+// Works out what follows from the lookups, and refuses those that can't be believed. The database
+// holds one write at each number, and holds a branch's writes from its first on, so one lookup can
+// settle many.
 import ./answers { Answers, Lookup }
+import ./fates { Fate, Finding }
 import ./history { BranchId, Position, Write }
-import ./rows { Sender, Seq }
+import ./rows { BadRow, Sender, Seq }
 
 // For each write that's settled, whether it's in the database, and the line from which that
 // follows.
@@ -133,6 +135,52 @@ pub fn conclude(writes: Map<Position, Write>, given: Answers) -> Conclusions {
   }
 
   conclusions
+}
+
+// A write's fate by the logs and the lookups together.
+pub fn settle(logged_fate: Fate, conclusion: Lookup?) -> Fate {
+  lookup = conclusion else return logged_fate
+  if lookup.is_found { :surviving } else { :stranded }
+}
+
+// A lookup may only change a fate that the logs left undetermined.
+pub fn refuse_contradictions(findings: [Finding], conclusions: Conclusions) {
+  claim fails == any finding in findings {
+    finding.fate is not :undetermined(_)
+      and conclusions.get(finding.position) is some(lookup)
+      and lookup.is_found != (finding.fate is :surviving)
+  }
+
+  for finding in findings {
+    lookup = conclusions.get(finding.position) else continue
+    if finding.fate is not :undetermined(_) and settle(finding.fate, lookup) != finding.fate {
+      problem = "this answer, or what follows from it, contradicts the logs"
+      fail BadRow { line: lookup.line, problem }
+    }
+  }
+}
+
+// Believing a `yes` of every write with a shared reference could call a lost one surviving.
+pub fn refuse_ambiguous_lookups(findings: [Finding], given: Answers, conclusions: Conclusions) {
+  claim fails == any finding in findings {
+    given.get(finding.position)?.shared_yes is not none
+      and settle(finding.fate, conclusions.get(finding.position)) is not :surviving
+  }
+
+  for finding in findings {
+    yes = given.get(finding.position)?.shared_yes else continue
+    conclusion = conclusions.get(finding.position)
+    harm = match (settle(finding.fate, conclusion), conclusion) {
+      (:surviving, _) => continue
+      (:stranded, some(no)) => "contradicts the answer on line {no.line}"
+      (:stranded, none) => "contradicts the logs"
+      (:undetermined(_), _) => "could hide a lost one"
+    }
+
+    problem = "several writes have this department and reference, and a yes for them all {harm}"
+    advice = "in place of this row, name the one that was found by its server, term and seq"
+    fail BadRow { line: yes.line, problem: "{problem}; {advice}" }
+  }
 }
 
 // The nonempty references that a department has given to several logged writes. A search for one of
