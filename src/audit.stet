@@ -3,27 +3,16 @@ part proofs/audit
 
 import ./ancestry
 import ./answers { Answer, Answers }
-import ./fates { Evidence, Fate, Finding }
+import ./entries { Duty, Entry }
+import ./fates { Evidence, Finding }
 import ./history { BranchId, History, Position, Write }
 import ./lookups { Conclusions }
 import ./periods { Incident }
-import ./rows { Sender }
 import ./survivor
+import ./twins { Twins }
 import ./warnings { Warning }
 
 pub type Uncertainty = Duration where it >= 0s, "can't be negative"
-
-pub data Entry {
-  position: Position,
-  write: Write,
-  logged_fate: Fate,  // By the logs alone.
-  fate: Fate,         // By the logs and the lookups.
-  was_found: Bool?,   // Just what was answered about this write, with nothing inferred.
-  is_resent: Bool,
-}
-
-// What the staff may still have to do about a write.
-pub type Duty = resend | look_up | check_for_duplicate
 
 pub data Audit {
   history: History,
@@ -36,9 +25,7 @@ pub data Audit {
   warnings: List<Warning>,
   acknowledged: List<Entry>,
   unacknowledged: List<Entry>,
-  surviving_references: Map<Sender, Position>,
-  resend_counts: Map<Sender, Int>,  // Counts the acknowledged writes that may have to be resent.
-  unacknowledged_counts: Map<Sender, Int>,  // Counts the others that aren't known to survive.
+  twins: Twins,
 }
 
 spec fn may_be_in_use(logged: History, uncertainty: Duration, stated: BranchId?, id: Int) -> Bool {
@@ -217,11 +204,8 @@ pub fn examine(
 
   given = answered else Map()
   conclusions = lookups.conclude(logged.writes, given)
-  acknowledged = entries(logged.writes, evidence, given, conclusions, is_acknowledged: true)
-  unacknowledged = entries(logged.writes, evidence, given, conclusions, is_acknowledged: false)
-  var surviving_references = Map<Sender, Position>()
-  add_surviving_references(edit surviving_references, unacknowledged)
-  add_surviving_references(edit surviving_references, acknowledged)
+  acknowledged = list_entries(logged.writes, evidence, given, conclusions, is_acknowledged: true)
+  unacknowledged = list_entries(logged.writes, evidence, given, conclusions, is_acknowledged: false)
   is_survivor_stated = stated is not none
   found = Audit {
     stated_uncertainty,
@@ -240,9 +224,7 @@ pub fn examine(
         .filter(entry => not (entry.fate is :stranded and entry.is_resent))
         .map(entry => Finding { position: entry.position, fate: entry.fate }),
     ),
-    surviving_references,
-    resend_counts: count_possible_losses(acknowledged),
-    unacknowledged_counts: count_possible_losses(unacknowledged),
+    twins: Twins.new(acknowledged, unacknowledged),
     acknowledged,
     unacknowledged,
     history: logged,
@@ -293,22 +275,6 @@ pub fn Audit.duty_count(self, duty: Duty) -> Int {
     + @unacknowledged.count(entry => entry.duty() == duty)
 }
 
-pub fn Entry.duty(self) -> Duty? {
-  // Nobody is asked to send a write for a second time, or one that's known to have survived.
-  claim if @is_resent or @fate is :surviving { result is not :resend | :look_up }
-
-  if @is_resent {
-    return if @fate is :stranded { none } else { :check_for_duplicate }
-  }
-
-  if not @write.is_acknowledged { return none }
-  match @fate {
-    :stranded => :resend
-    :undetermined(_) => :look_up
-    :surviving => none
-  }
-}
-
 // For each branch, the write whose lookup settles about half of those that are left, whatever the
 // answer. It has to have a reference of its own, or a `yes` would settle nothing else.
 pub fn Audit.next_lookups(self) -> List<Entry> {
@@ -322,50 +288,7 @@ pub fn Audit.next_lookups(self) -> List<Entry> {
     .map((_, choices) => choices[choices.size / 2])
 }
 
-// A write that isn't known to survive may have been sent again during the night, and a third copy
-// could do harm. It keeps its own fate, since a department may use one reference for several
-// writes.
-pub fn Audit.possible_resend(self, entry: Entry) -> Position? {
-  if entry.fate is :surviving { none } else { @surviving_references.get(entry.write.sender) }
-}
-
-// How many writes with this one's reference its department may be told to resend, if there are
-// several. One may itself be a resend of another.
-pub fn Audit.shared_reference_count(self, entry: Entry) -> Int? {
-  if entry.fate is :surviving or not entry.write.is_acknowledged { return none }
-  count = try @resend_counts.get(entry.write.sender)
-  if count > 1 { count } else { none }
-}
-
-// Whether this write may be the retry of one with no ack, or the other way round. That one may be
-// in the database, or have been sent again.
-pub fn Audit.has_unacknowledged_twin(self, entry: Entry) -> Bool {
-  entry.write.is_acknowledged
-    and entry.fate is not :surviving
-    and @unacknowledged_counts.has(entry.write.sender)
-}
-
-// For each nonempty reference, how many of these writes are stranded or undetermined.
-fn count_possible_losses(judged: [Entry]) -> Map<Sender, Int> {
-  var counts = Map<Sender, Int>()
-  for entry in judged {
-    if entry.fate is not :surviving and not entry.write.sender.reference.is_empty() {
-      counts.increment(entry.write.sender)
-    }
-  }
-
-  counts
-}
-
-fn add_surviving_references(edit references: Map<Sender, Position>, judged: [Entry]) {
-  for entry in judged {
-    if entry.fate is :surviving and not entry.write.sender.reference.is_empty() {
-      references[entry.write.sender] = entry.position
-    }
-  }
-}
-
-fn entries(
+fn list_entries(
   writes: Map<Position, Write>,
   evidence: Evidence,
   given: Answers,

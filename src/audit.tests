@@ -1,7 +1,8 @@
 import random
 import ./answers { Lookup }
 import ./cluster { Faults, Loss, Night }
-import ./rows { BadRow }
+import ./fates { Fate }
+import ./rows { BadRow, Sender }
 import ./samples {
   acked_write, demote, history_of, mixed_header, number_header, promote, replicated, write,
 }
@@ -87,31 +88,6 @@ test "no fate is wrong if every clock steps back just before a promotion" {
     found = examine(history_of(night.logs), samples.uncertainty)
     expect_no_wrong_fate(found, night, seed, must_know: false)
   }
-}
-
-test "a possible resend has the same department and reference, and the first stays stranded" {
-  (first, second, resend) = each<(Str, Str, Position?)>(
-    ("Lab,R1", "Lab,R1", Position { branch: 1, seq: 1 }),
-    ("Lab,R1", "Lab,R2", none),
-    ("Lab,R1", "Pharmacy,R1", none),
-    ("Lab,", "Lab,", none),
-  )
-  logged = history_of([
-    promote(0, "a", 1, 0) + acked_write(1, "a", 1, 1, first) + demote(2, "a", 1),
-    promote(9, "b", 2, 0) + acked_write(10, "b", 2, 1, second),
-  ])
-  found = examine(logged, samples.uncertainty)
-  expect found.acknowledged.map(entry => entry.fate) == [:stranded, :surviving]
-  expect found.acknowledged.map(entry => found.possible_resend(entry)) == [resend, none]
-}
-
-test "a resend counts even if it was never acknowledged" {
-  logged = history_of([
-    promote(0, "a", 1, 0) + acked_write(1, "a", 1, 1, "Lab,R1") + demote(2, "a", 1),
-    promote(9, "b", 2, 0) + write(10, "b", 2, 1, "Lab,R1"),
-  ])
-  found = examine(logged, samples.uncertainty)
-  expect found.possible_resend(found.acknowledged[0]) == Position { branch: 1, seq: 1 }
 }
 
 // The fate of each acknowledged write, by its name in the report.

@@ -1,10 +1,12 @@
 // Writes an audit as a report, or as a spreadsheet of its writes.
 import csv
 import unicode
-import ./audit { Audit, Duty, Entry }
+import ./audit { Audit }
+import ./entries { Duty, Entry }
 import ./fates { Fate, Reason }
 import ./history { Branch, BranchId, History, Leader }
 import ./periods { Certainty, Incident }
+import ./twins { Caution }
 import ./warnings { Warning }
 
 // In characters. A longer reference would pad every row of its department.
@@ -292,17 +294,17 @@ fn remarks(found: Audit, entry: Entry) -> List<Text> {
     parts.push("already resent")
   }
 
-  if found.possible_resend(entry) is some(position) {
-    parts.push("check first: the same reference survives as {found.history.label(position)}")
-  }
-
-  if found.shared_reference_count(entry) is some(count) {
-    parts.push("check first: {count} stranded or undetermined writes share this reference")
-  }
-
-  if found.has_unacknowledged_twin(entry) {
-    parts.push("check first: a write with no ack shares this reference")
-  }
+  for caution in found.twins.cautions(entry) { parts.push(caution_text(found.history, caution)) }
 
   parts
+}
+
+fn caution_text(logged: History, caution: Caution) -> Text {
+  reason = match caution {
+    :twin_survives(position) => "the same reference survives as {logged.label(position)}"
+    :several_in_doubt(count) => "{count} stranded or undetermined writes share this reference"
+    :twin_has_no_ack => "a write with no ack shares this reference"
+  }
+
+  "check first: {reason}"
 }
