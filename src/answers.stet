@@ -1,8 +1,9 @@
 // Reads what the staff have learned: which writes they looked for in the database, and which have
 // been sent again.
 import csv
+import ./cells { BadRow, bad_row }
 import ./history { BranchId, History, Position, Write }
-import ./rows { BadRow, BranchName, Sender, bad_row, cell, optional_cell }
+import ./rows { BranchName, Sender }
 
 // Whether a write is in the database that's now in use, and the line of the file that says so.
 pub data Lookup { is_found: Bool, line: Int }
@@ -28,13 +29,13 @@ const answer_columns: List<Text> = ["found", "resent"]
 const ignored_columns: List<Text> = ["status", "time", "note"]
 
 pub fn parse(text: Str, logged: History) -> Answers {
-  var reader = rows.read_header(text)
+  var reader = cells.read_header(text)
   check_header(reader)
   var ids = Map<BranchName, BranchId>(), given = Map<Position, Answer>()
   for id, branch in logged.branches { ids[branch.name] = id }
   var by_sender = Map<Sender, List<Position>>()  // This is only filled in if a row needs it.
-  while rows.next_row(edit reader) {
-    for content in reader.row { rows.refuse_line_break(reader, content) }
+  while cells.next_row(edit reader) {
+    for content in reader.row { cells.refuse_line_break(reader, content) }
     if number_columns.any(column => is_filled(reader, column)) {
       add_by_number(edit given, reader, ids, logged.writes)
     } else {
@@ -158,17 +159,17 @@ fn is_filled(reader: csv.Reader, column: Str) -> Bool {
 
 // Drops the ' with which --csv keeps a spreadsheet from changing a cell.
 fn unmarked_cell(reader: csv.Reader, column: Str) -> Text {
-  csv.unescape_formula(cell(reader, column))
+  csv.unescape_formula(cells.required(reader, column))
 }
 
 fn number(reader: csv.Reader, column: Str) -> rows.Seq {
-  rows.parse_number(reader, column, unmarked_cell(reader, column))
+  cells.parse_number(reader, column, unmarked_cell(reader, column))
 }
 
 // Unescaping also drops some marks that --csv never adds, and would take 'R2 for another write's
 // R2.
 fn sender_cell(reader: csv.Reader, column: Str) -> Text {
-  text = cell(reader, column)
+  text = cells.required(reader, column)
   unmarked = csv.unescape_formula(text)
   if unmarked != text and as_exported(unmarked) == text { unmarked } else { text }
 }
@@ -198,7 +199,7 @@ fn parse_answer(reader: csv.Reader) -> Answer {
 }
 
 fn parse_found(reader: csv.Reader) -> Lookup? {
-  match optional_cell(reader, "found").lower_ascii() {
+  match cells.optional(reader, "found").lower_ascii() {
     "yes" => Lookup { is_found: true, line: reader.line }
     "no" => Lookup { is_found: false, line: reader.line }
     "" => none
@@ -207,7 +208,7 @@ fn parse_found(reader: csv.Reader) -> Lookup? {
 }
 
 fn parse_resent(reader: csv.Reader) -> Bool {
-  match optional_cell(reader, "resent").lower_ascii() {
+  match cells.optional(reader, "resent").lower_ascii() {
     "yes" => true
     "" => false
     else => fail bad_row(reader, "resent must be yes or empty")

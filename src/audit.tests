@@ -1,8 +1,9 @@
 import random
 import ./answers { Lookup }
+import ./cells { BadRow }
 import ./cluster { Faults, Loss, Night }
 import ./fates { Fate }
-import ./rows { BadRow, Sender }
+import ./rows { Sender }
 import ./samples {
   acked_write, demote, history_of, mixed_header, number_header, promote, replicated, write,
 }

@@ -2,9 +2,10 @@
 // holds one write at each number, and holds a branch's writes from its first on, so one lookup can
 // settle many.
 import ./answers { Answers, Lookup }
+import ./cells { BadRow }
 import ./fates { Fate, Finding }
 import ./history { BranchId, Position, Write }
-import ./rows { BadRow, Sender, Seq }
+import ./rows { Sender, Seq }
 
 // For each write that's settled, whether it's in the database, and the line from which that
 // follows.

@@ -4,10 +4,10 @@ import io
 import system
 import ./answers { Answers }
 import ./audit { Uncertainty }
+import ./cells { BadRow }
 import ./history { BranchId, History }
 import ./rebuild { Rebuilder }
 import ./report
-import ./rows { BadRow }
 
 // Rebuilds database failovers from the servers' logs, and lists the writes that were stranded.
 data Options {

@@ -1,9 +1,10 @@
 // Replays each server's rows in the order that it logged them. Rows of different servers may come
 // in any order, since no clock is trusted to say which branch came from which.
+import ./cells { BadRow }
 import ./history {
   Branch, BranchId, Confirmation, History, Leader, Position, Server, Tenure, Write,
 }
-import ./rows { BadRow, BranchName, Row, Sender, Seq }
+import ./rows { BranchName, Row, Sender, Seq }
 
 pub type Rebuilder {
   uncertainty: Duration,

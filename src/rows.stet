@@ -1,7 +1,7 @@
-// Reads a log's CSV into rows, by helpers that read the answers too. No message quotes a cell that
-// was refused, since a file that's given by mistake may hold clinical content.
+// Reads a log's CSV into rows.
 import csv
 import time
+import ./cells { BadRow, bad_row }
 
 // A write's sequence number. As a position in a history, 0 is before the first write.
 pub type Seq = Int where it >= 0
@@ -22,8 +22,6 @@ pub type Event = promote(Seq) | demote | write(Seq, Sender) | ack(Seq) | replica
 // `branch` is the one that was copied in a `replicated` row, and the server's own in any other.
 pub data Row { line: Int, time: Moment, server: Text, branch: BranchName, event: Event }
 
-pub data BadRow { line: Int, problem: Text }
-
 const columns: List<Text> = [
   "time", "server", "event", "term", "seq", "source", "department", "reference",
 ]
@@ -36,48 +34,30 @@ table Kind   | unused_columns: List<Text> {
   replicated | ["department", "reference"]
 }
 
-pub fn bad_row(reader: csv.Reader, problem: Str) -> BadRow { BadRow { line: reader.line, problem } }
-
-fn bad_csv(error: csv.ParseError) -> BadRow {
-  BadRow { line: error.line, problem: "{error.kind.message()}" }
-}
-
-// Two stray quotes make one cell of all that's between them, even if that takes in other rows.
-pub fn refuse_line_break(reader: csv.Reader, text: Str) {
-  if text.has('\n') or text.has('\r') {
-    problem = "a cell has a line break, so a stray quote or a ditto mark may be hiding rows"
-    fail bad_row(reader, problem)
+// Ditto marks on two rows make one cell of all that's between them, which has a comma for each
+// column but one. If they're in the first or the last column, that cell's line break is at one end,
+// where it would be trimmed off and the hidden row go unnoticed.
+fn refuse_hidden_row(reader: csv.Reader, column: Str, text: Str) {
+  has_room_for_a_row = text.count(",") >= columns.size - 1
+  if has_room_for_a_row {
+    cells.refuse_line_break(reader, cells.untrimmed(reader, column))
   }
 }
 
-pub fn optional_cell(reader: csv.Reader, column: Str) -> Text {
-  untrimmed = reader.get(column) else panic("the header has every column")
-  text = untrimmed.trim()
-  for char in text.chars {
-    if char.is_unsafe_to_print() { fail bad_row(reader, "{column} has a control character") }
-  }
-
-  // Ditto marks in the first or last column hide a row behind a line break that's trimmed off.
-  if text.size < untrimmed.size and text.count(",") >= reader.row.size - 1 {
-    refuse_line_break(reader, untrimmed)
-  }
-
+fn optional_cell(reader: csv.Reader, column: Str) -> Str {
+  text = cells.optional(reader, column)
+  refuse_hidden_row(reader, column, text)
   text
 }
 
-pub fn cell(reader: csv.Reader, column: Str) -> Text {
-  text = optional_cell(reader, column)
-  if text.is_empty() { fail bad_row(reader, "{column} is empty") }
+fn cell(reader: csv.Reader, column: Str) -> Str {
+  text = cells.required(reader, column)
+  refuse_hidden_row(reader, column, text)
   text
-}
-
-pub fn parse_number(reader: csv.Reader, column: Str, text: Str) -> Seq {
-  if text.to_int() is some(value) and value >= 0 { return value }
-  fail bad_row(reader, "{column} must be a whole number from 0 to {Int.max_value()}")
 }
 
 fn number(reader: csv.Reader, column: Str) -> Seq {
-  parse_number(reader, column, cell(reader, column))
+  cells.parse_number(reader, column, cell(reader, column))
 }
 
 fn parse_row(reader: csv.Reader) -> Row {
@@ -108,29 +88,11 @@ fn parse_row(reader: csv.Reader) -> Row {
   Row { line: reader.line, time: moment, server, branch, event }
 }
 
-// A row that's cut short may still parse, as when 101 is cut to 10.
-fn check_last_line(text: Str) {
-  if text.ends_with("\n") or text.trim_prefix("\u{feff}").is_empty() { return }
-  fail BadRow {
-    line: text.count("\n") + 1,
-    problem: "the last line has no line end, so the file may be truncated; if it's whole, add one",
-  }
-}
-
-pub fn read_header(text: Str) -> csv.Reader {
-  check_last_line(text)
-  csv.named_reader(text, ',') catch e { fail bad_csv(e) }
-}
-
-pub fn next_row(edit reader: csv.Reader) -> Bool {
-  reader.next() catch e { fail bad_csv(e) }
-}
-
 pub fn each_row(text: Str, handle: fn(Row) fails BadRow) {
-  var reader = read_header(text)
+  var reader = cells.read_header(text)
   if reader.names.sorted() != columns.sorted() {
     fail bad_row(reader, "the header must have just these columns: {columns.join(",")}")
   }
 
-  while next_row(edit reader) { handle(parse_row(reader)) }
+  while cells.next_row(edit reader) { handle(parse_row(reader)) }
 }
