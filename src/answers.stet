@@ -3,7 +3,8 @@
 import csv
 import ./cells { BadRow, bad_row }
 import ./history { BranchId, History, Position, Write }
-import ./rows { BranchName, Sender }
+import ./rows { BranchName, Sender, Seq }
+import ./sheet { Column }
 
 // Whether a write is in the database that's now in use, and the line of the file that says so.
 pub data Lookup { is_found: Bool, line: Int }
@@ -19,14 +20,10 @@ pub data Answer {
 
 pub type Answers = Map<Position, Answer>
 
-// A row names its write by one of these two sets of columns.
-const number_columns: List<Text> = ["server", "term", "seq"]
-const sender_columns: List<Text> = ["department", "reference"]
-
-const answer_columns: List<Text> = ["found", "resent"]
-
-// The other columns of --csv, so that a saved sheet can be fed back.
-const ignored_columns: List<Text> = ["status", "time", "note"]
+const number_columns = sheet.column_names(:number)
+const sender_columns = sheet.column_names(:sender)
+const answer_columns = sheet.column_names(:answer)
+const ignored_columns = sheet.column_names(:ignored)
 
 pub fn parse(text: Str, logged: History) -> Answers {
   var reader = cells.read_header(text)
@@ -53,8 +50,8 @@ fn add_by_number(
   ids: Map<BranchName, BranchId>,
   writes: Map<Position, Write>,
 ) {
-  name = BranchName { server: unmarked_cell(reader, "server"), term: number(reader, "term") }
-  seq = number(reader, "seq")
+  name = BranchName { server: loosely_unmarked(reader, :server), term: parse_number(reader, :term) }
+  seq = parse_number(reader, :seq)
   answer = parse_answer(reader)
   if ids.get(name) is some(branch) and writes.has(Position { branch, seq }) {
     given.get_or_insert(Position { branch, seq }, Answer {}).add(answer)
@@ -148,7 +145,7 @@ fn check_header(reader: csv.Reader) {
   required = if is_numbered { number_columns + answer_columns } else { answer_columns }
   if names.difference(Set.of(sender_columns + ignored_columns)) != Set.of(required) {
     problem = "the header must have these columns, and no others but those of --csv"
-    choices = [number_columns, sender_columns].map(naming => "{naming.join(",")},found,resent")
+    choices = [number_columns, sender_columns].map(naming => (naming + answer_columns).join(","))
     fail bad_row(reader, "{problem}: {choices.join(" or ")}")
   }
 }
@@ -157,30 +154,16 @@ fn is_filled(reader: csv.Reader, column: Str) -> Bool {
   reader.get(column) is some(text) and not text.trim().is_empty()
 }
 
-// Drops the ' with which --csv keeps a spreadsheet from changing a cell.
-fn unmarked_cell(reader: csv.Reader, column: Str) -> Text {
-  csv.unescape_formula(cells.required(reader, column))
+fn parse_number(reader: csv.Reader, column: Column) -> Seq {
+  cells.parse_number(reader, column.name, loosely_unmarked(reader, column))
 }
 
-fn number(reader: csv.Reader, column: Str) -> rows.Seq {
-  cells.parse_number(reader, column, unmarked_cell(reader, column))
+fn loosely_unmarked(reader: csv.Reader, column: Column) -> Text {
+  sheet.unmark_loosely(cells.required(reader, column.name))
 }
 
-// Unescaping also drops some marks that --csv never adds, and would take 'R2 for another write's
-// R2.
-fn sender_cell(reader: csv.Reader, column: Str) -> Text {
-  text = cells.required(reader, column)
-  unmarked = csv.unescape_formula(text)
-  if unmarked != text and as_exported(unmarked) == text { unmarked } else { text }
-}
-
-// What a sheet from --csv has in the cell for this department or reference.
-fn as_exported(name: Str) -> Text {
-  var writer = csv.Writer.for_people(',', [:words])
-  writer.write_cell(name)
-  writer.end_row()
-  sheet = csv.rows(writer.take_text(), ',') catch _ { panic("a writer's text is well formed") }
-  sheet[0][0]
+fn exactly_unmarked(reader: csv.Reader, column: Column) -> Text {
+  sheet.unmark_exactly(column, cells.required(reader, column.name))
 }
 
 fn parse_sender(reader: csv.Reader) -> Sender {
@@ -189,8 +172,8 @@ fn parse_sender(reader: csv.Reader) -> Sender {
   }
 
   Sender {
-    department: sender_cell(reader, "department"),
-    reference: sender_cell(reader, "reference"),
+    department: exactly_unmarked(reader, :department),
+    reference: exactly_unmarked(reader, :reference),
   }
 }
 
@@ -199,7 +182,7 @@ fn parse_answer(reader: csv.Reader) -> Answer {
 }
 
 fn parse_found(reader: csv.Reader) -> Lookup? {
-  match cells.optional(reader, "found").lower_ascii() {
+  match cells.optional(reader, Column.found.name).lower_ascii() {
     "yes" => Lookup { is_found: true, line: reader.line }
     "no" => Lookup { is_found: false, line: reader.line }
     "" => none
@@ -208,7 +191,7 @@ fn parse_found(reader: csv.Reader) -> Lookup? {
 }
 
 fn parse_resent(reader: csv.Reader) -> Bool {
-  match cells.optional(reader, "resent").lower_ascii() {
+  match cells.optional(reader, Column.resent.name).lower_ascii() {
     "yes" => true
     "" => false
     else => fail bad_row(reader, "resent must be yes or empty")

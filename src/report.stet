@@ -1,11 +1,11 @@
 // Writes an audit as a report, or as a spreadsheet of its writes.
-import csv
 import unicode
 import ./audit { Audit }
 import ./entries { Duty, Entry }
 import ./fates { Fate, Reason }
 import ./history { Branch, BranchId, History, Leader }
 import ./periods { Certainty, Incident }
+import ./sheet { Column }
 import ./twins { Caution }
 import ./warnings { Warning }
 
@@ -48,45 +48,32 @@ pub fn text(found: Audit) -> Text {
 
 // Has a row for each acknowledged write, in order of sequence number.
 pub fn spreadsheet(found: Audit) -> Text {
-  var writer = csv.Writer.for_people(',', Column.all.map(column => column.format), line_ending: :lf)
-  answer_columns: List<Text> = if found.has_answers { ["found", "resent"] } else { [] }
-  writer.write_row(Column.all.map(column => "{column.name}") + answer_columns)
+  printed = sheet.printed_columns(found.has_answers)
+  var writer = sheet.new_writer(printed)
+  writer.write_row(printed.map(column => "{column.name}"))
   var out = "\u{feff}{writer.take_text()}"  // Excel needs this mark to read UTF-8.
   for entry in found.acknowledged {
-    branch = found.history.branches[entry.position.branch].name
-    var cells: List<Text> = [
-      status_of(entry.fate).name,
-      entry.write.sender.department,
-      entry.write.sender.reference,
-      branch.server,
-      "{branch.term}",
-      "{entry.position.seq}",
-      "{entry.write.time}",
-      remarks(found, entry).join("; "),
-    ]
-    if found.has_answers { cells += answer_cells(entry) }
-    writer.write_row(cells)
+    writer.write_row(printed.map(column => sheet_cell(found, entry, column)))
     out += writer.take_text()
   }
 
   out
 }
 
-fn answer_cells(entry: Entry) -> List<Text> {
-  found = entry.was_found.map(is_found => if is_found { "yes" } else { "no" }) else ""
-  [found, if entry.is_resent { "yes" } else { "" }]
-}
-
-// A cell of :words is marked if a spreadsheet would change it, as it would 007.
-table Column | format: csv.ColumnFormat {
-  status     | :general
-  department | :words
-  reference  | :words
-  server     | :words
-  term       | :words
-  seq        | :words
-  time       | :general
-  note       | :general
+fn sheet_cell(found: Audit, entry: Entry, column: Column) -> Text {
+  branch = found.history.branches[entry.position.branch].name
+  match column {
+    :status => status_of(entry.fate).name
+    :department => entry.write.sender.department
+    :reference => entry.write.sender.reference
+    :server => branch.server
+    :term => "{branch.term}"
+    :seq => "{entry.position.seq}"
+    :time => "{entry.write.time}"
+    :note => remarks(found, entry).join("; ")
+    :found => entry.was_found.map(is_found => if is_found { "yes" } else { "no" }) else ""
+    :resent => if entry.is_resent { "yes" } else { "" }
+  }
 }
 
 table Status   | heading: Str {

@@ -1,3 +1,4 @@
+import csv
 import ./answers
 import ./audit
 import ./samples { ack, acked_write, demote, history_of, number_header, promote, replicated, write }
