@@ -93,17 +93,17 @@ pub fn ancestries(logged: History, uncertainty: Duration) -> List<Ancestry> {
   claim result.size == logged.branches.size
   claim every id, branch in logged.branches { describes(result[id], branch, logged, uncertainty) }
 
-  has_every_log = logged.branches.all(branch => branch.leader is not none)
-  logged.branches.map(branch => ancestry_of(branch, logged, uncertainty, has_every_log))
+  has_every_promotion = logged.branches.all(branch => branch.leader is not none)
+  logged.branches.map(branch => ancestry_of(branch, logged, uncertainty, has_every_promotion))
 }
 
 fn ancestry_of(
   branch: Branch,
   logged: History,
   uncertainty: Duration,
-  has_every_log: Bool,
+  has_every_promotion: Bool,
 ) -> Ancestry {
-  claim if has_every_log == (every other in logged.branches { other.leader is not none }) {
+  claim if has_every_promotion == (every other in logged.branches { other.leader is not none }) {
     describes(result, branch, logged, uncertainty)
   }
 
@@ -116,7 +116,7 @@ fn ancestry_of(
 
   // The data moved after the log last placed it. It may even have been rewound onto another branch,
   // and a leader whose log is missing, even for just that term, could have supplied anything.
-  if not has_every_log or may_predate_logs(leader, logged.branches, uncertainty) {
+  if not has_every_promotion or may_predate_logs(leader, logged.branches, uncertainty) {
     return unknown_through(base)
   }
 

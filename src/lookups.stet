@@ -20,7 +20,7 @@ spec fn was_answered(given: Answers, position: Position, is_found: Bool) -> Bool
     and lookup.is_found == is_found
 }
 
-spec fn is_shared(writes: Map<Position, Write>, sender: Sender) -> Bool {
+spec fn has_shared_reference(writes: Map<Position, Write>, sender: Sender) -> Bool {
   sender.reference != "" and any one, first in writes {
     first.sender == sender
       and any other, second in writes { other != one and second.sender == sender }
@@ -32,7 +32,7 @@ spec fn is_surely_found(writes: Map<Position, Write>, given: Answers, position: 
   was_answered(given, position, true)
     and given.get(position)?.is_resent == false
     and writes.get(position) is some(write)
-    and not is_shared(writes, write.sender)
+    and not has_shared_reference(writes, write.sender)
 }
 
 // Whether this write, or a later one of its branch, was surely found.
@@ -187,7 +187,7 @@ pub fn refuse_ambiguous_lookups(findings: [Finding], given: Answers, conclusions
 // The nonempty references that a department has given to several logged writes. A search for one of
 // those may find another write than the one that was meant.
 pub fn shared_senders(writes: Map<Position, Write>) -> Set<Sender> {
-  claim every sender: Sender { result.has(sender) == is_shared(writes, sender) }
+  claim every sender: Sender { result.has(sender) == has_shared_reference(writes, sender) }
 
   var seen = Set<Sender>(), shared = Set<Sender>()
   for _, write in writes {

@@ -1,4 +1,5 @@
-// Finds the periods with two leaders or none. `uncertainty` is the most by which two clocks differ.
+// Finds the periods with two leaders or none. `uncertainty` is the most by which two rows' times
+// may be out of step: the stated uncertainty, plus the largest step back in any log.
 part proofs/periods
 
 import ./history { Branch, History, Tenure }
@@ -118,11 +119,6 @@ spec fn is_long(period: Period, uncertainty: Duration) -> Bool {
 pub fn incidents(logged: History, uncertainty: Duration) -> List<Incident> {
   require uncertainty >= 0s
 
-  // Two leaders are only certain if they overlap by more than the clock uncertainty.
-  claim every incident in result {
-    if incident.leaders is :two(_, _) { is_cautious(incident.period, uncertainty) }
-  }
-
   claim every incident in result { is_founded(incident, logged.branches, uncertainty) }
   claim misses_no_overlap(result, logged.branches, uncertainty)
 
@@ -147,11 +143,14 @@ pub fn incidents(logged: History, uncertainty: Duration) -> List<Incident> {
 
   prove misses_no_overlap(found, branches, uncertainty)
   spec overlapping = found
-  has_every_log = branches.all(branch => {
+
+  // A leader may be unknown if a promotion is missing, or if nobody logged writing a branch's
+  // start.
+  are_all_leaders_known = branches.all(branch => {
     branch.leader is not none and logged.unknown_start(branch, uncertainty) is none
   })
 
-  for period in gaps(reigns, uncertainty, has_every_log) {
+  for period in gaps(reigns, uncertainty, are_all_leaders_known) {
     found.push(Incident { period, leaders: :nobody })
   }
 
@@ -168,7 +167,7 @@ fn all_overlaps(reigns: [Reign], uncertainty: Duration) -> List<Incident> {
   require uncertainty >= 0s
   proved require is_in_order(reigns)
   claim every incident in result { is_cautious(incident.period, uncertainty) }
-  claim every incident in result { is_shared(incident, reigns) }
+  claim every incident in result { is_overlap_among(incident, reigns) }
   claim every i, first in reigns {
     every j, second in reigns {
       if i < j { lists_overlaps(result, first, second, uncertainty) }
@@ -259,10 +258,12 @@ fn overlaps(a: Tenure, b: Tenure, uncertainty: Duration) -> List<Period> {
   [if end > max(start, last_seen) { while_silent(start, end) } else { too_close(start, end) }]
 }
 
-fn gaps(reigns: [Reign], uncertainty: Duration, has_every_log: Bool) -> List<Period> {
+fn gaps(reigns: [Reign], uncertainty: Duration, are_all_leaders_known: Bool) -> List<Period> {
   proved require is_in_order(reigns)
   claim every period in result {
-    if period.certainty is :certain { has_every_log and is_vacant(period, reigns, uncertainty) }
+    if period.certainty is :certain {
+      are_all_leaders_known and is_vacant(period, reigns, uncertainty)
+    }
   }
 
   var found = List<Period>()
@@ -278,7 +279,7 @@ fn gaps(reigns: [Reign], uncertainty: Duration, has_every_log: Bool) -> List<Per
     start = seen_last.tenure.last_seen
     end = next.tenure.start
     if start < end {
-      found += split_gap(start, end, all_ended_by, uncertainty, has_every_log)
+      found += split_gap(start, end, all_ended_by, uncertainty, are_all_leaders_known)
     } else if start - end < uncertainty and seen_last.name.server != next.name.server {
       found.push(too_close(start, end))
     }
@@ -289,7 +290,9 @@ fn gaps(reigns: [Reign], uncertainty: Duration, has_every_log: Bool) -> List<Per
 
   // If the last leader to be seen was still leading, then it's just the logs that end.
   if seen_last.tenure.ended_by is not none {
-    found += split_gap(seen_last.tenure.last_seen, none, all_ended_by, uncertainty, has_every_log)
+    found += split_gap(
+      seen_last.tenure.last_seen, none, all_ended_by, uncertainty, are_all_leaders_known,
+    )
   }
 
   found
@@ -301,11 +304,11 @@ fn split_gap(
   end: Moment?,
   all_ended_by: Moment?,
   uncertainty: Duration,
-  has_every_log: Bool,
+  are_all_leaders_known: Bool,
 ) -> List<Period> {
   vacant_from = all_ended_by else return [while_silent(start, end)]
   if end is some(until) and until <= vacant_from { return [while_silent(start, end)] }
-  certainty: Certainty = if not has_every_log {
+  certainty: Certainty = if not are_all_leaders_known {
     :possible(:missing_log)
   } else if end is some(until) and until - vacant_from <= uncertainty {
     :possible(:clocks)

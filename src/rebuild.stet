@@ -7,7 +7,7 @@ import ./history {
 import ./rows { BranchName, Row, Sender, Seq }
 
 pub type Rebuilder {
-  uncertainty: Duration,
+  stated_uncertainty: Duration,  // No step back may be larger than this.
   history: History,
   ids: Map<BranchName, BranchId>,
   used: Set<BranchId>,  // The terms that their own server has named so far.
@@ -15,8 +15,8 @@ pub type Rebuilder {
 
 pub type BadHistory = no_rows | own_ancestor(BranchName)
 
-pub fn Rebuilder.new(uncertainty: Duration) -> Rebuilder {
-  Rebuilder { uncertainty, history: History {}, ids: Map(), used: Set() }
+pub fn Rebuilder.new(stated_uncertainty: Duration) -> Rebuilder {
+  Rebuilder { stated_uncertainty, history: History {}, ids: Map(), used: Set() }
 }
 
 pub fn Rebuilder.add_log(edit self, text: Str) { rows.each_row(text, row => @add_row(row)) }
@@ -35,7 +35,7 @@ fn contradiction(row: Row, problem: Str) -> BadRow { BadRow { line: row.line, pr
 fn Rebuilder.add_row(edit self, row: Row) {
   var server = @history.servers.get(row.server) else Server { last_time: row.time }
   step = server.last_time - row.time
-  if step > @uncertainty {
+  if step > @stated_uncertainty {
     fail contradiction(row, "{row.server}'s time goes back by more than the clock uncertainty")
   }
 

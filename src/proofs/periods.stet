@@ -10,7 +10,7 @@ spec fn is_in_order(reigns: [Reign]) -> Bool {
 }
 
 // The incident has two leaders, and if it's certain, they're two of these and led all through it.
-spec fn is_shared(incident: Incident, reigns: [Reign]) -> Bool {
+spec fn is_overlap_among(incident: Incident, reigns: [Reign]) -> Bool {
   incident.leaders is :two(a, b)
     and a.server != b.server
     and if incident.period.certainty is :certain {
