@@ -28,24 +28,24 @@ const ignored_columns = sheet.column_names(:ignored)
 pub fn parse(text: Str, logged: History) -> Answers {
   var reader = cells.read_header(text)
   check_header(reader)
-  var ids = Map<BranchName, BranchId>(), given = Map<Position, Answer>()
+  var ids = Map<BranchName, BranchId>(), answers = Map<Position, Answer>()
   for id, branch in logged.branches { ids[branch.name] = id }
   var by_sender = Map<Sender, List<Position>>()  // This is only filled in if a row needs it.
   while cells.next_row(edit reader) {
     for content in reader.row { cells.refuse_line_break(reader, content) }
     if number_columns.any(column => is_filled(reader, column)) {
-      add_by_number(edit given, reader, ids, logged.writes)
+      add_by_number(edit answers, reader, ids, logged.writes)
     } else {
       if by_sender.is_empty() { by_sender = positions_by_sender(logged.writes) }
-      add_by_sender(edit given, reader, by_sender)
+      add_by_sender(edit answers, reader, by_sender)
     }
   }
 
-  given
+  answers
 }
 
 fn add_by_number(
-  edit given: Answers,
+  edit answers: Answers,
   reader: csv.Reader,
   ids: Map<BranchName, BranchId>,
   writes: Map<Position, Write>,
@@ -54,21 +54,25 @@ fn add_by_number(
   seq = parse_number(reader, :seq)
   answer = parse_answer(reader)
   if ids.get(name) is some(branch) and writes.has(Position { branch, seq }) {
-    given.get_or_insert(Position { branch, seq }, Answer {}).add(answer)
+    answers.get_or_insert(Position { branch, seq }, Answer {}).add(answer)
   } else {
     fail bad_row(reader, "no log shows this write")
   }
 }
 
 // Whether this write was answered `no`, and whether it's marked resent.
-spec fn no_and_resent(given: Answers, position: Position) -> (Bool, Bool) {
-  (given.get(position)?.lookup?.is_found == false, given.get(position)?.is_resent == true)
+spec fn no_and_resent(answers: Answers, position: Position) -> (Bool, Bool) {
+  (answers.get(position)?.lookup?.is_found == false, answers.get(position)?.is_resent == true)
 }
 
-fn add_by_sender(edit given: Answers, reader: csv.Reader, by_sender: Map<Sender, List<Position>>) {
+fn add_by_sender(
+  edit answers: Answers,
+  reader: csv.Reader,
+  by_sender: Map<Sender, List<Position>>,
+) {
   // A `no` or a `resent` only reaches a write that's alone with its department and reference.
   claim every position: Position {
-    if no_and_resent(given, position) != no_and_resent(old given, position) {
+    if no_and_resent(answers, position) != no_and_resent(old answers, position) {
       any _, named in by_sender { named.size == 1 and named[0] == position }
     }
   }
@@ -78,21 +82,21 @@ fn add_by_sender(edit given: Answers, reader: csv.Reader, by_sender: Map<Sender,
   positions = by_sender.get(sender)
     else fail bad_row(reader, "no log shows a write with this department and reference")
   if positions.size == 1 {
-    given.get_or_insert(positions[0], Answer {}).add(answer)
+    answers.get_or_insert(positions[0], Answer {}).add(answer)
   } else if answer.is_resent or answer.lookup?.is_found == false {
     problem =
       "several writes have this department and reference, so a no or a resent can't say which"
     fail bad_row(reader, "{problem}; name the write by its server, term and seq")
   } else if answer.lookup is some(yes) {
-    add_shared_yes(edit given, positions, yes)
+    add_shared_yes(edit answers, positions, yes)
   }
 }
 
-fn add_shared_yes(edit given: Answers, positions: [Position], yes: Lookup) {
+fn add_shared_yes(edit answers: Answers, positions: [Position], yes: Lookup) {
   // A sheet may have a row for each of many such writes, and repeats add nothing.
-  if given.get(positions[0])?.shared_yes is not none { return }
+  if answers.get(positions[0])?.shared_yes is not none { return }
   for position in positions {
-    edit answer = given.get_or_insert(position, Answer {})
+    edit answer = answers.get_or_insert(position, Answer {})
     answer.shared_yes = yes
   }
 }
@@ -145,8 +149,9 @@ fn check_header(reader: csv.Reader) {
   required = if is_numbered { number_columns + answer_columns } else { answer_columns }
   if names.difference(Set.of(sender_columns + ignored_columns)) != Set.of(required) {
     problem = "the header must have these columns, and no others but those of --csv"
-    choices = [number_columns, sender_columns].map(naming => (naming + answer_columns).join(","))
-    fail bad_row(reader, "{problem}: {choices.join(" or ")}")
+    by_number = (number_columns + answer_columns).join(",")
+    by_sender = (sender_columns + answer_columns).join(",")
+    fail bad_row(reader, "{problem}: {by_number} or {by_sender}")
   }
 }
 

@@ -22,19 +22,19 @@ test "a file may have just a header" { expect parse(number_header, night()).is_e
 test "rows add up in any order and any letter case, and may name a write with no ack" {
   lines: List<Text> = ["a,1,2,,YES\n", " a , 1 , 2 , No ,\n", "a,1,2,,\n", "a,1,2,no,yes\n"]
   first = each(0..4)
-  given = parse(number_header + (lines[first..] + lines[..first]).join(""), night())
-  expect given.map((position, answer) => (position, answer.lookup?.is_found, answer.is_resent))
+  answers = parse(number_header + (lines[first..] + lines[..first]).join(""), night())
+  expect answers.map((position, answer) => (position, answer.lookup?.is_found, answer.is_resent))
     == [(Position { branch: 0, seq: 2 }, false, true)]
 }
 
 test "a saved sheet is read, without its other columns and the marks that --csv added" {
-  given = parse(
+  answers = parse(
     "\u{feff}resent,status,department,reference,server,term,seq,time,note,found\r\n"
       + "yes,stranded,Lab,'007,'01,1,'400638133393,06/01/2027,\"by phone, twice\",\r\n"
       + ",,,,'a,1,1,,,Yes\r\n",
     night(),
   )
-  expect given.into_list() == [
+  expect answers.into_list() == [
     (Position { branch: 1, seq: 400_638_133_393 }, Answer { is_resent: true }),
     (Position { branch: 2, seq: 1 }, Answer { lookup: Lookup { is_found: true, line: 3 } }),
   ]
@@ -206,9 +206,9 @@ test "a reply is refused, or reaches the write that it's about and settles no ot
     }
   }
 
-  given = parse(mixed_header + lines.join(""), logged)
+  answers = parse(mixed_header + lines.join(""), logged)
   for position, _ in logged.writes {
-    expect (given.get(position) else Answer {}) == (meant.get(position.seq) else Answer {})
+    expect (answers.get(position) else Answer {}) == (meant.get(position.seq) else Answer {})
   }
 }
 

@@ -28,8 +28,13 @@ pub data Audit {
   twins: Twins,
 }
 
-spec fn may_be_in_use(logged: History, uncertainty: Duration, stated: BranchId?, id: Int) -> Bool {
-  if stated is some(named) {
+spec fn may_be_in_use(
+  logged: History,
+  uncertainty: Duration,
+  stated_survivor: BranchId?,
+  id: Int,
+) -> Bool {
+  if stated_survivor is some(named) {
     id == named
   } else {
     survivor.may_have_survived(logged, uncertainty, id)
@@ -83,26 +88,26 @@ spec fn is_judged(evidence: Evidence, entry: Entry) -> Bool {
 // The entry repeats its answers. It has each definite verdict that the logs or the lookups give, so
 // those agree, and otherwise it keeps the logs' reason. A shared `yes` gives no verdict, and only
 // stands where the write survives without it.
-spec fn follows_answers(writes: Map<Position, Write>, given: Answers, entry: Entry) -> Bool {
+spec fn follows_answers(writes: Map<Position, Write>, answers: Answers, entry: Entry) -> Bool {
   at = entry.position
-  entry.is_resent == (given.get(at)?.is_resent == true)
-    and entry.was_found == (given.get(at)?.lookup else given.get(at)?.shared_yes)?.is_found
-    and (given.get(at)?.shared_yes is none or entry.fate is :surviving)
+  entry.is_resent == (answers.get(at)?.is_resent == true)
+    and entry.was_found == (answers.get(at)?.lookup else answers.get(at)?.shared_yes)?.is_found
+    and (answers.get(at)?.shared_yes is none or entry.fate is :surviving)
     and (entry.fate is :surviving)
-      == (entry.logged_fate is :surviving or lookups.is_kept(writes, given, at))
+      == (entry.logged_fate is :surviving or lookups.is_kept(writes, answers, at))
     and (entry.fate is :stranded)
-      == (entry.logged_fate is :stranded or lookups.is_lost(writes, given, at))
+      == (entry.logged_fate is :stranded or lookups.is_lost(writes, answers, at))
     and if entry.fate is :undetermined(_) { entry.fate == entry.logged_fate }
 }
 
 pub fn examine(
   take logged: History,
   stated_uncertainty: Uncertainty,
-  stated: BranchId? = none,
-  answered: Answers? = none,
+  stated_survivor: BranchId? = none,
+  answers_file: Answers? = none,
 ) -> Audit {
   // Only answers can be refused.
-  claim if answered is none { succeeds }
+  claim if answers_file is none { succeeds }
 
   // Every acknowledged write has exactly one entry, and nothing else has one.
   claim if succeeds {
@@ -132,7 +137,7 @@ pub fn examine(
 
   claim if succeeds {
     every id: BranchId {
-      result.survivors.has(id) == may_be_in_use(old logged, result.uncertainty, stated, id)
+      result.survivors.has(id) == may_be_in_use(old logged, result.uncertainty, stated_survivor, id)
     }
   }
 
@@ -153,8 +158,8 @@ pub fn examine(
 
   claim if succeeds {
     every entry in result.acknowledged + result.unacknowledged {
-      if answered is some(answers_given) {
-        follows_answers((old logged).writes, answers_given, entry)
+      if answers_file is some(answers) {
+        follows_answers((old logged).writes, answers, entry)
       } else {
         entry.fate == entry.logged_fate and not entry.is_resent
       }
@@ -167,7 +172,7 @@ pub fn examine(
 
   // With nobody in charge, a standby that's behind may be promoted next, so only the user can say
   // that all is well.
-  claim if succeeds and is_all_clear(result) and stated is none {
+  claim if succeeds and is_all_clear(result) and stated_survivor is none {
     any branch in result.history.branches {
       survivor.may_be_in_charge(result.history, result.uncertainty, branch)
     }
@@ -194,7 +199,7 @@ pub fn examine(
   // If clocks step back together, one's row from before the step may meet another's from after it.
   uncertainty = stated_uncertainty + logged.largest_step
   candidates = survivor.candidates(logged, uncertainty)
-  survivors: List<BranchId> = if stated is some(id) { [id] } else { candidates }
+  survivors: List<BranchId> = if stated_survivor is some(id) { [id] } else { candidates }
 
   evidence = Evidence {
     ancestries: ancestry.ancestries(logged, uncertainty),
@@ -202,17 +207,18 @@ pub fn examine(
     held_through: survivor.held_through(logged, survivors),
   }
 
-  given = answered else Map()
-  conclusions = lookups.conclude(logged.writes, given)
-  acknowledged = list_entries(logged.writes, evidence, given, conclusions, is_acknowledged: true)
-  unacknowledged = list_entries(logged.writes, evidence, given, conclusions, is_acknowledged: false)
-  is_survivor_stated = stated is not none
+  answers = answers_file else Map()
+  conclusions = lookups.conclude(logged.writes, answers)
+  acknowledged = list_entries(logged.writes, evidence, answers, conclusions, is_acknowledged: true)
+  unacknowledged =
+    list_entries(logged.writes, evidence, answers, conclusions, is_acknowledged: false)
+  is_survivor_stated = stated_survivor is not none
   found = Audit {
     stated_uncertainty,
     uncertainty,
     survivors,
     is_survivor_stated,
-    has_answers: answered is not none,
+    has_answers: answers_file is not none,
     incidents: periods.incidents(logged, uncertainty),
     warnings: warnings.find(
       logged,
@@ -230,7 +236,7 @@ pub fn examine(
     history: logged,
   }
 
-  prove if stated is none and found.survivors.size == 1 and found.warnings.size == 0 {
+  prove if stated_survivor is none and found.survivors.size == 1 and found.warnings.size == 0 {
     any branch in found.history.branches {
       survivor.may_be_in_charge(found.history, uncertainty, branch)
     }
@@ -291,7 +297,7 @@ pub fn Audit.next_lookups(self) -> List<Entry> {
 fn list_entries(
   writes: Map<Position, Write>,
   evidence: Evidence,
-  given: Answers,
+  answers: Answers,
   conclusions: Conclusions,
   is_acknowledged: Bool,
 ) -> List<Entry> {
@@ -308,21 +314,21 @@ fn list_entries(
     }
   }
 
-  claim if succeeds and lookups.are_concluded(writes, given, conclusions) {
-    every entry in result { follows_answers(writes, given, entry) }
+  claim if succeeds and lookups.are_concluded(writes, answers, conclusions) {
+    every entry in result { follows_answers(writes, answers, entry) }
   }
 
-  claim if conclusions.size == 0 and (every _, answer in given { answer.shared_yes is none }) {
+  claim if conclusions.size == 0 and (every _, answer in answers { answer.shared_yes is none }) {
     succeeds
   }
 
   positions = writes.keys().filter(position => writes[position].is_acknowledged == is_acknowledged)
   findings = fates.judge(evidence, positions)
   lookups.refuse_contradictions(findings, conclusions)
-  lookups.refuse_ambiguous_lookups(findings, given, conclusions)
+  lookups.refuse_ambiguous_lookups(findings, answers, conclusions)
   found = findings.map(finding => {
     position = finding.position
-    answer = given.get(position) else Answer {}
+    answer = answers.get(position) else Answer {}
     Entry {
       position,
       write: writes[position],

@@ -116,7 +116,7 @@ test "a write that every server has dropped or never had isn't called surviving"
     replicated(2, "b", "a", 1, 1) + promote(10, "b", 2, 1) + demote(30, "b", 2),
     replicated(2, "c", "a", 1, 1),
   ])
-  found = examine(logged, samples.uncertainty, stated: 0)
+  found = examine(logged, samples.uncertainty, stated_survivor: 0)
   expect found.acknowledged.map(entry => entry.fate) == [:surviving, :undetermined(:not_held)]
   expect found.needs_attention()
 }
@@ -132,16 +132,16 @@ test "a former leader may be restored from a standby that holds its own term" {
 
 // Answers about a night, in which every lookup is true. Any write may have been resent.
 fn true_answers(logged: History, night: Night, edit rng: random.Rng) -> Answers {
-  var given = Map<Position, Answer>()
+  var answers_file = Map<Position, Answer>()
   for position, made in logged.writes {
-    lookup = Lookup { is_found: night.kept.has(made.sender.reference), line: given.size + 2 }
-    given[position] = Answer {
+    lookup = Lookup { is_found: night.kept.has(made.sender.reference), line: answers_file.size + 2 }
+    answers_file[position] = Answer {
       lookup: if rng.chance(0.2) { lookup } else { none },
       is_resent: rng.chance(if lookup.is_found { 0.02 } else { 0.7 }),
     }
   }
 
-  given
+  answers_file
 }
 
 test "true answers are never refused, make no fate wrong, and hide no loss or duplicate" {
@@ -150,9 +150,9 @@ test "true answers are never refused, make no fate wrong, and hide no loss or du
     var rng = random.new(seed)
     night = cluster.run_night(seed, faults)
     logged = history_of(night.logs)
-    given = true_answers(logged, night, edit rng)
+    answers_file = true_answers(logged, night, edit rng)
     before = examine(logged, samples.uncertainty)
-    after = examine(logged, samples.uncertainty, answered: given)
+    after = examine(logged, samples.uncertainty, answers_file: answers_file)
     expect after.survivors == before.survivors and after.incidents == before.incidents
     expect after.acknowledged.map(entry => (entry.position, entry.logged_fate))
       == before.acknowledged.map(entry => (entry.position, entry.fate))
@@ -161,7 +161,7 @@ test "true answers are never refused, make no fate wrong, and hide no loss or du
     for entry in after.acknowledged + after.unacknowledged {
       reference = entry.write.sender.reference
       truth: Fate = if night.kept.has(reference) { :surviving } else { :stranded }
-      answer = given[entry.position]
+      answer = answers_file[entry.position]
       if answer.lookup is not none or entry.fate is not :undetermined(_) {
         expect (seed, entry.fate) == (seed, truth)
       }
@@ -184,8 +184,8 @@ fn examine_answered(answer_rows: Str) -> Audit {
     write(1, "a", 1, 4) + replicated(20, "a", "b", 2, 4),
     replicated(1, "b", "a", 1, 1) + promote(9, "b", 2, 3) + write(10, "b", 2, 4),
   ])
-  given = answers.parse(number_header + answer_rows, logged)
-  examine(logged, samples.uncertainty, answered: given)
+  answers_file = answers.parse(number_header + answer_rows, logged)
+  examine(logged, samples.uncertainty, answers_file: answers_file)
 }
 
 test "an answer that contradicts the logs is refused, even if it may have seen a copy" {
@@ -203,8 +203,11 @@ test "so is one that only contradicts them by inference" {
   entries = examine(logged, samples.uncertainty).unacknowledged
   expect entries.filter(entry => entry.position.branch == 0).map(entry => entry.fate)
     == [:stranded, :undetermined(:unconfirmed)]
-  given = answers.parse("{number_header}a,1,2,yes,\n", logged)
-  expect examine(logged, samples.uncertainty, answered: given) fails BadRow { line: 2, .. }
+  answers_file = answers.parse("{number_header}a,1,2,yes,\n", logged)
+  expect examine(logged, samples.uncertainty, answers_file: answers_file) fails BadRow {
+    line: 2,
+    ..,
+  }
 }
 
 test "the warning about lost acks goes by settled fates, and leaves out what's stranded and resent" {
@@ -221,8 +224,8 @@ test "the warning about lost acks goes by settled fates, and leaves out what's s
 }
 
 fn entries_after(logged: History, answer_rows: Str) -> List<Entry> {
-  given = answers.parse(mixed_header + answer_rows, logged)
-  found = examine(logged, samples.uncertainty, answered: given)
+  answers_file = answers.parse(mixed_header + answer_rows, logged)
+  found = examine(logged, samples.uncertainty, answers_file: answers_file)
   found.acknowledged + found.unacknowledged
 }
 

@@ -1,7 +1,7 @@
 // Works out what follows from the lookups, and refuses those that can't be believed. The database
 // holds one write at each number, and holds a branch's writes from its first on, so one lookup can
 // settle many.
-import ./answers { Answers, Lookup }
+import ./answers { Answers, Lookup, contradiction }
 import ./cells { BadRow }
 import ./fates { Fate, Finding }
 import ./history { BranchId, Position, Write }
@@ -14,8 +14,8 @@ pub type Conclusions = Map<Position, Lookup>
 // A write, and the lookup that settles it.
 data Settled { position: Position, lookup: Lookup }
 
-spec fn was_answered(given: Answers, position: Position, is_found: Bool) -> Bool {
-  given.get(position) is some(answer)
+spec fn was_answered(answers: Answers, position: Position, is_found: Bool) -> Bool {
+  answers.get(position) is some(answer)
     and answer.lookup is some(lookup)
     and lookup.is_found == is_found
 }
@@ -28,46 +28,50 @@ spec fn has_shared_reference(writes: Map<Position, Write>, sender: Sender) -> Bo
 }
 
 // Whether the lookup that found this write can't have seen a copy.
-spec fn is_surely_found(writes: Map<Position, Write>, given: Answers, position: Position) -> Bool {
-  was_answered(given, position, true)
-    and given.get(position)?.is_resent == false
+spec fn is_surely_found(
+  writes: Map<Position, Write>,
+  answers: Answers,
+  position: Position,
+) -> Bool {
+  was_answered(answers, position, true)
+    and answers.get(position)?.is_resent == false
     and writes.get(position) is some(write)
     and not has_shared_reference(writes, write.sender)
 }
 
 // Whether this write, or a later one of its branch, was surely found.
-spec fn is_vouched_for(writes: Map<Position, Write>, given: Answers, position: Position) -> Bool {
+spec fn is_vouched_for(writes: Map<Position, Write>, answers: Answers, position: Position) -> Bool {
   any later: Position {
     later.branch == position.branch
       and position.seq <= later.seq
-      and is_surely_found(writes, given, later)
+      and is_surely_found(writes, answers, later)
   }
 }
 
-spec fn counts_as_no(writes: Map<Position, Write>, given: Answers, position: Position) -> Bool {
-  was_answered(given, position, false) or any rival, _ in writes {
-    rival.seq == position.seq and rival != position and is_vouched_for(writes, given, rival)
+spec fn counts_as_no(writes: Map<Position, Write>, answers: Answers, position: Position) -> Bool {
+  was_answered(answers, position, false) or any rival, _ in writes {
+    rival.seq == position.seq and rival != position and is_vouched_for(writes, answers, rival)
   }
 }
 
 // The rule for a write that the lookups make surviving. It shares no helper with the code.
-pub spec fn is_kept(writes: Map<Position, Write>, given: Answers, position: Position) -> Bool {
-  was_answered(given, position, true) or is_vouched_for(writes, given, position)
+pub spec fn is_kept(writes: Map<Position, Write>, answers: Answers, position: Position) -> Bool {
+  was_answered(answers, position, true) or is_vouched_for(writes, answers, position)
 }
 
 // The rule for a write that they strand. It shares no helper with the code either.
-pub spec fn is_lost(writes: Map<Position, Write>, given: Answers, position: Position) -> Bool {
+pub spec fn is_lost(writes: Map<Position, Write>, answers: Answers, position: Position) -> Bool {
   any earlier, _ in writes {
     earlier.branch == position.branch
       and earlier.seq <= position.seq
-      and counts_as_no(writes, given, earlier)
+      and counts_as_no(writes, answers, earlier)
   }
 }
 
 // Whether a database could hold just these of the logged writes, and every lookup is true of it.
 pub spec fn are_true_of(
   writes: Map<Position, Write>,
-  given: Answers,
+  answers: Answers,
   stored: Set<Position>,
 ) -> Bool {
   (every position, _ in writes {
@@ -80,7 +84,7 @@ pub spec fn are_true_of(
     and (every one in stored {
       every other in stored { one.seq != other.seq or one == other }
     })
-    and every position, answer in given {
+    and every position, answer in answers {
       if answer.lookup is some(lookup) { lookup.is_found == stored.has(position) }
     }
 }
@@ -88,50 +92,50 @@ pub spec fn are_true_of(
 // If the answers are true, those rules call no lost write kept and no kept one lost.
 pub proof fn true_answers_never_mislead(
   writes: Map<Position, Write>,
-  given: Answers,
+  answers: Answers,
   stored: Set<Position>,
   position: Position,
 ) {
-  require are_true_of(writes, given, stored), writes.has(position)
-  claim if is_kept(writes, given, position) { stored.has(position) }
-  claim if is_lost(writes, given, position) { not stored.has(position) }
+  require are_true_of(writes, answers, stored), writes.has(position)
+  claim if is_kept(writes, answers, position) { stored.has(position) }
+  claim if is_lost(writes, answers, position) { not stored.has(position) }
 }
 
 pub spec fn are_concluded(
   writes: Map<Position, Write>,
-  given: Answers,
+  answers: Answers,
   conclusions: Conclusions,
 ) -> Bool {
   every position, _ in writes {
-    (conclusions.get(position)?.is_found == true) == is_kept(writes, given, position)
-      and (conclusions.get(position)?.is_found == false) == is_lost(writes, given, position)
+    (conclusions.get(position)?.is_found == true) == is_kept(writes, answers, position)
+      and (conclusions.get(position)?.is_found == false) == is_lost(writes, answers, position)
   }
 }
 
-pub fn conclude(writes: Map<Position, Write>, given: Answers) -> Conclusions {
+pub fn conclude(writes: Map<Position, Write>, answers: Answers) -> Conclusions {
   claim fails == any position, _ in writes {
-    is_kept(writes, given, position) and is_lost(writes, given, position)
+    is_kept(writes, answers, position) and is_lost(writes, answers, position)
   }
 
-  claim if succeeds { are_concluded(writes, given, result) }
+  claim if succeeds { are_concluded(writes, answers, result) }
 
-  if given.is_empty() { return Map() }  // This spares a search of every write's reference.
-  last_found = last_found_by_branch(writes, given)
-  first_missing = first_missing_by_branch(writes, given, holders_by_number(writes, last_found))
+  if answers.is_empty() { return Map() }  // This spares a search of every write's reference.
+  last_found = last_found_by_branch(writes, answers)
+  first_missing = first_missing_by_branch(writes, answers, holders_by_number(writes, last_found))
   var conclusions = Map<Position, Lookup>()
   for position, _ in writes {
     invariant every done, _ in writes {
       if _rest.has(done) {
         not conclusions.has(done)
       } else {
-        (conclusions.get(done)?.is_found == true) == is_kept(writes, given, done)
-          and (conclusions.get(done)?.is_found == false) == is_lost(writes, given, done)
+        (conclusions.get(done)?.is_found == true) == is_kept(writes, answers, done)
+          and (conclusions.get(done)?.is_found == false) == is_lost(writes, answers, done)
       }
     }
 
-    yes = lookup_of(given, position, is_found: true) else found_by_later(last_found, position)
+    yes = lookup_of(answers, position, is_found: true) else found_by_later(last_found, position)
     no = missing_by_earlier(first_missing, position)
-    if yes is some(one) and no is some(other) { fail answers.contradiction(one, other) }
+    if yes is some(one) and no is some(other) { fail contradiction(one, other) }
     if (yes else no) is some(lookup) { conclusions[position] = lookup }
   }
 
@@ -162,14 +166,14 @@ pub fn refuse_contradictions(findings: [Finding], conclusions: Conclusions) {
 }
 
 // Believing a `yes` of every write with a shared reference could call a lost one surviving.
-pub fn refuse_ambiguous_lookups(findings: [Finding], given: Answers, conclusions: Conclusions) {
+pub fn refuse_ambiguous_lookups(findings: [Finding], answers: Answers, conclusions: Conclusions) {
   claim fails == any finding in findings {
-    given.get(finding.position)?.shared_yes is not none
+    answers.get(finding.position)?.shared_yes is not none
       and settle(finding.fate, conclusions.get(finding.position)) is not :surviving
   }
 
   for finding in findings {
-    yes = given.get(finding.position)?.shared_yes else continue
+    yes = answers.get(finding.position)?.shared_yes else continue
     conclusion = conclusions.get(finding.position)
     harm = match (settle(finding.fate, conclusion), conclusion) {
       (:surviving, _) => continue
@@ -214,41 +218,41 @@ pub fn shared_senders(writes: Map<Position, Write>) -> Set<Sender> {
   shared
 }
 
-fn lookup_of(given: Answers, position: Position, is_found: Bool) -> Lookup? {
-  lookup = try given.get(position)?.lookup
+fn lookup_of(answers: Answers, position: Position, is_found: Bool) -> Lookup? {
+  lookup = try answers.get(position)?.lookup
   if lookup.is_found == is_found { lookup } else { none }
 }
 
 // The last write of each branch that was found, where the lookup can't have seen a copy.
-fn last_found_by_branch(writes: Map<Position, Write>, given: Answers) -> Map<BranchId, Settled> {
+fn last_found_by_branch(writes: Map<Position, Write>, answers: Answers) -> Map<BranchId, Settled> {
   claim every branch, last in result {
     last.position.branch == branch
       and last.lookup.is_found
-      and is_surely_found(writes, given, last.position)
+      and is_surely_found(writes, answers, last.position)
   }
 
   claim every position: Position {
-    if is_surely_found(writes, given, position) {
+    if is_surely_found(writes, answers, position) {
       result.get(position.branch) is some(last) and position.seq <= last.position.seq
     }
   }
 
   shared = shared_senders(writes)
   var last_found = Map<BranchId, Settled>()
-  for position, answer in given {
+  for position, answer in answers {
     invariant every branch, last in last_found {
       last.position.branch == branch
         and last.lookup.is_found
-        and is_surely_found(writes, given, last.position)
+        and is_surely_found(writes, answers, last.position)
     }
 
     invariant every done: Position {
-      if not _rest.has(done) and is_surely_found(writes, given, done) {
+      if not _rest.has(done) and is_surely_found(writes, answers, done) {
         last_found.get(done.branch) is some(last) and done.seq <= last.position.seq
       }
     }
 
-    lookup = lookup_of(given, position, is_found: true) else continue
+    lookup = lookup_of(answers, position, is_found: true) else continue
     may_be_copy = answer.is_resent or shared.has(writes[position].sender)
     if not may_be_copy and found_by_later(last_found, position) is none {
       last_found[position.branch] = Settled { position, lookup }
@@ -268,8 +272,8 @@ spec fn reaches(last_found: Map<BranchId, Settled>, position: Position) -> Bool 
   last_found.get(position.branch) is some(last) and position.seq <= last.position.seq
 }
 
-spec fn is_ruled_out(given: Answers, holders: Map<Seq, Settled>, position: Position) -> Bool {
-  was_answered(given, position, false)
+spec fn is_ruled_out(answers: Answers, holders: Map<Seq, Settled>, position: Position) -> Bool {
+  was_answered(answers, position, false)
     or (holders.get(position.seq) is some(holder) and holder.position != position)
 }
 
@@ -313,7 +317,7 @@ fn holders_by_number(
     }
 
     lookup = found_by_later(last_found, position) else continue
-    if holders.get(position.seq) is some(rival) { fail answers.contradiction(rival.lookup, lookup) }
+    if holders.get(position.seq) is some(rival) { fail contradiction(rival.lookup, lookup) }
     holders[position.seq] = Settled { position, lookup }
   }
 
@@ -323,18 +327,18 @@ fn holders_by_number(
 // The first write of each branch that wasn't found, or whose number another branch's write holds.
 fn first_missing_by_branch(
   writes: Map<Position, Write>,
-  given: Answers,
+  answers: Answers,
   holders: Map<Seq, Settled>,
 ) -> Map<BranchId, Settled> {
   claim every branch, first in result {
     first.position.branch == branch
       and not first.lookup.is_found
       and writes.has(first.position)
-      and is_ruled_out(given, holders, first.position)
+      and is_ruled_out(answers, holders, first.position)
   }
 
   claim every position, _ in writes {
-    if is_ruled_out(given, holders, position) {
+    if is_ruled_out(answers, holders, position) {
       result.get(position.branch) is some(first) and first.position.seq <= position.seq
     }
   }
@@ -345,17 +349,17 @@ fn first_missing_by_branch(
       first.position.branch == branch
         and not first.lookup.is_found
         and writes.has(first.position)
-        and is_ruled_out(given, holders, first.position)
+        and is_ruled_out(answers, holders, first.position)
     }
 
     invariant every done, _ in writes {
-      if not _rest.has(done) and is_ruled_out(given, holders, done) {
+      if not _rest.has(done) and is_ruled_out(answers, holders, done) {
         first_missing.get(done.branch) is some(first) and first.position.seq <= done.seq
       }
     }
 
     lookup =
-      lookup_of(given, position, is_found: false) else displaced(holders, position) else continue
+      lookup_of(answers, position, is_found: false) else displaced(holders, position) else continue
     if missing_by_earlier(first_missing, position) is none {
       first_missing[position.branch] = Settled { position, lookup }
     }

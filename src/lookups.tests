@@ -62,14 +62,14 @@ fn disagree(all: [Asked], one: Asked, other: Asked) -> Bool {
 }
 
 fn conclude_from(all: [Asked]) -> Conclusions {
-  var writes = Map<Position, Write>(), given = Map<Position, Answer>()
+  var writes = Map<Position, Write>(), answers = Map<Position, Answer>()
   for line, asked in all {
     writes[asked.position] = Write { time: samples.at(0), sender: asked.sender }
     lookup = asked.found.map(is_found => Lookup { is_found, line })
-    given[asked.position] = Answer { lookup, is_resent: asked.is_resent }
+    answers[asked.position] = Answer { lookup, is_resent: asked.is_resent }
   }
 
-  conclude(writes, given)
+  conclude(writes, answers)
 }
 
 test "lookups settle just what the rules say, and a contradiction names two lines that disagree" {

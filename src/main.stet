@@ -57,7 +57,7 @@ fn read_history(options: Options) -> History {
   }
 }
 
-fn stated_survivor(options: Options, logged: History) -> BranchId? {
+fn find_survivor(options: Options, logged: History) -> BranchId? {
   name = try options.survivor
   id = logged.branches.find_where(branch => "{branch.name}" == name)
     else fail Refusal { message: "--survivor must be a branch in the logs, as SERVER/TERM" }
@@ -77,9 +77,9 @@ fn run(options: Options) -> u8 {
   }
 
   logged = read_history(options)
-  stated = stated_survivor(options, logged)
-  answered = read_answers(options, logged)
-  found = audit.examine(logged, options.clock_uncertainty, stated, answered) catch e {
+  stated_survivor = find_survivor(options, logged)
+  answers_file = read_answers(options, logged)
+  found = audit.examine(logged, options.clock_uncertainty, stated_survivor, answers_file) catch e {
     fail refusal_of(options.answers else panic("only answers can be refused"), e)
   }
 

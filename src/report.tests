@@ -103,7 +103,7 @@ test "with answers, each write is listed once, and one that's resent is never to
 
   var sheet: Text = number_header
   for at, cells in cells_given { sheet += "a,1,{at + 1},{cells}\n" }
-  found = audit.examine(logged, samples.uncertainty, answered: answers.parse(sheet, logged))
+  found = audit.examine(logged, samples.uncertainty, answers_file: answers.parse(sheet, logged))
   (printed, exported) = (text(found), csv.rows(spreadsheet(found), ','))
   var to_resend = 0, to_look_up = 0, to_check = 0
   for at, write in writes {
@@ -151,7 +151,7 @@ test "a write to resend says to check first just if another logged write has its
     if is_resent { sheet += "a,1,{at + 1},,yes\n" }
   }
 
-  found = audit.examine(logged, samples.uncertainty, answered: answers.parse(sheet, logged))
+  found = audit.examine(logged, samples.uncertainty, answers_file: answers.parse(sheet, logged))
   (printed, exported) = (text(found), csv.rows(spreadsheet(found), ','))
   for at, (planned, _) in writes {
     [(heading, notes)] = listings(printed, planned, at + 1) else panic("it's listed once")
@@ -204,8 +204,8 @@ test "notes line up after the widest reference of up to 64 characters" (drawn: L
 
 fn overview_after(lines: [Text], answer_rows: Str) -> List<Text> {
   logged = history_of(lines)
-  given = answers.parse(number_header + answer_rows, logged)
-  overview(audit.examine(logged, samples.uncertainty, answered: given))
+  answers_file = answers.parse(number_header + answer_rows, logged)
+  overview(audit.examine(logged, samples.uncertainty, answers_file: answers_file))
     .lines()
     .map(line => "{line}")
 }

@@ -4,9 +4,10 @@ import ./cluster { Faults }
 import ./samples { demote, history_of, promote, replicated, write }
 
 // Branch 0 is a/1, which starts after 100.
-fn concerns(lines: [Text], stated: BranchId? = none) -> List<Concern> {
+fn concerns(lines: [Text], stated_survivor: BranchId? = none) -> List<Concern> {
   logged = history_of([promote(0, "a", 1, 100), lines.join("")])
-  audit.examine(logged, samples.uncertainty, stated).warnings.map(warning => warning.concern)
+  audit.examine(logged, samples.uncertainty, stated_survivor).warnings
+    .map(warning => warning.concern)
 }
 
 test "numbers that are skipped, or confirmed but never logged, are missing" {
@@ -54,8 +55,8 @@ test "a step back in any log adds to that limit" {
 }
 
 test "a stated survivor is compared with the logs" {
-  expect concerns([promote(9, "b", 2, 100)], stated: 1) == [:log_stops]
-  expect concerns([demote(5, "a", 1), promote(9, "b", 2, 100)], stated: 0)
+  expect concerns([promote(9, "b", 2, 100)], stated_survivor: 1) == [:log_stops]
+  expect concerns([demote(5, "a", 1), promote(9, "b", 2, 100)], stated_survivor: 0)
     == [:unlikely_survivor, :log_stops]
 }
 
