@@ -140,10 +140,8 @@ fn to_do_lines(found: Audit) -> Text {
   if not found.has_answers { return "" }
   counts = Duty.all.map(duty => "{found.duty_count(duty)} to {action(duty)}")
   var out = "Still to do: {counts.join(", ")}\n"
-
-  // A warning has a colon after its branch, which sorts a/10 before a/1.
-  branches = found.history.branches
-  for entry in found.next_lookups().sorted_by(it => "{branches[it.position.branch].name}: ") {
+  suggested = found.next_lookups()
+  for entry in suggested.sorted_by(it => warning_prefix(found.history, it.position.branch)) {
     sender = entry.write.sender
     label = found.history.label(entry.position)
     out += "Look up next: {label} ({sender.department}, {sender.reference})\n"
@@ -185,8 +183,12 @@ fn warning_text(logged: History, warning: Warning) -> Text {
     }
   }
 
-  "{logged.branches[warning.branch].name}: {problem}"
+  warning_prefix(logged, warning.branch) + problem
 }
+
+// Warnings are sorted as text, so this also decides the order of their branches, and of the writes
+// to look up. The colon puts a/10 before a/1.
+fn warning_prefix(logged: History, id: BranchId) -> Text { "{logged.branches[id].name}: " }
 
 fn branch_table(found: Audit) -> Text {
   branches = found.history.branches.sorted_by(branch => {
@@ -244,10 +246,16 @@ fn by_department(found: Audit, entries: [Entry]) -> Text {
 
 // A long reference and its note stay out of the table, and are added to the end of their line.
 fn write_table(found: Audit, entries: [Entry]) -> Text {
-  var rows = entries.map(entry => write_row(found, entry)), overflows = Map<Int, List<Text>>()
+  var rows = List<List<Text>>(), overflows = Map<Int, List<Text>>()
   for at, entry in entries {
-    if entry.write.sender.reference.char_count() > max_aligned_reference {
-      overflows[at] = rows[at].split_off(2)
+    (label, time) = (found.history.label(entry.position), "{entry.write.time}")
+    reference = entry.write.sender.reference
+    notes = listed_notes(found, entry)
+    if reference.char_count() > max_aligned_reference {
+      rows.push([label, time])
+      overflows[at] = [reference, notes]
+    } else {
+      rows.push([label, time, reference, notes])
     }
   }
 
@@ -262,13 +270,15 @@ fn write_table(found: Audit, entries: [Entry]) -> Text {
   out
 }
 
-fn write_row(found: Audit, entry: Entry) -> List<Text> {
-  write = entry.write
+fn listed_notes(found: Audit, entry: Entry) -> Text {
   var parts = remarks(found, entry)
 
   // These writes are under a heading that doesn't give their verdict.
-  if entry.is_resent or not write.is_acknowledged { parts.insert(0, status_of(entry.fate).name) }
-  [found.history.label(entry.position), "{write.time}", write.sender.reference, parts.join("; ")]
+  if entry.is_resent or not entry.write.is_acknowledged {
+    parts.insert(0, status_of(entry.fate).name)
+  }
+
+  parts.join("; ")
 }
 
 fn remarks(found: Audit, entry: Entry) -> List<Text> {
